@@ -1,0 +1,59 @@
+// Turns the names of attributes and values into numbers, which are all that the search works with.
+
+import ../best_pattern { Attribute, Item, Problem }
+
+// An attribute's number is its position in the list. So is a value's, so higher values have higher
+// numbers.
+pub type Catalog {
+  pub readonly attributes: List<Attribute>,
+  attribute_numbers: Map<Text, Size>,
+  value_numbers: List<Map<Text, Size>>,
+}
+
+// An item in numbers. It has a list for each attribute, which holds the item's value or is empty.
+pub data Profile { values: List<List<Size>> }
+
+Profile is Ordered
+
+pub fn Catalog.new(take attributes: List<Attribute>) -> Catalog fails Problem {
+  var attribute_numbers = Map<Text, Size>()
+  for number, attribute in attributes {
+    if attribute_numbers.has(attribute.name) { fail :repeated_attribute(attribute.name) }
+    attribute_numbers[attribute.name] = number
+  }
+
+  value_numbers = attributes.map(number_values)
+  Catalog { attributes, attribute_numbers, value_numbers }
+}
+
+fn number_values(attribute: Attribute) -> Map<Text, Size> fails Problem {
+  if attribute.values.is_empty() { fail :no_values(attribute.name) }
+
+  var numbers = Map<Text, Size>()
+  for number, value in attribute.values {
+    if numbers.has(value) { fail :repeated_value(attribute.name, value) }
+    numbers[value] = number
+  }
+
+  numbers
+}
+
+pub fn Catalog.attribute(self, name: Str) -> Size fails Problem {
+  @attribute_numbers.get(name) else fail :unknown_attribute(name)
+}
+
+fn Catalog.value(self, attribute: Size, name: Str) -> Size fails Problem {
+  @value_numbers[attribute].get(name) else fail :unknown_value(@attributes[attribute].name, name)
+}
+
+pub fn Catalog.profile(self, item: Item) -> Profile fails Problem {
+  :ordinary(pairs) = item
+  var values = List.filled(@attributes.size, List<Size>())
+  for (name, value) in pairs {
+    attribute = @attribute(name)
+    if not values[attribute].is_empty() { fail :repeated_attribute(name) }
+    values[attribute].push(@value(attribute, value))
+  }
+
+  Profile { values }
+}
