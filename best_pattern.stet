@@ -2,4 +2,72 @@
 
 pub module
 
-part items, problems
+part items, patterns, answers, problems
+
+import ./engine/catalog { Catalog, Profile }
+import ./engine/plan { Plan }
+import ./engine/search { Solution }
+
+// Attributes and patterns that have been checked. Make them once, and use them for many bags.
+pub type Rules {
+  catalog: Catalog,
+  // From the highest rank to the lowest.
+  plans: List<Plan>,
+}
+
+pub fn Rules.new(attributes: [Attribute], patterns: [Pattern]) -> Rules fails BadRules {
+  catalog = Catalog(copy attributes) catch problem { fail BadRules { pattern: none, problem } }
+  var plans = List<Plan>()
+  for pattern in patterns {
+    plan = Plan(catalog, pattern) catch problem { fail BadRules { pattern: pattern.name, problem } }
+    plans.push(plan)
+  }
+
+  plans.sort_with((a, b) => a.pattern.rank > b.pattern.rank)
+  Rules { catalog, plans }
+}
+
+// Returns the best pattern in the bag, or none if it contains none of them.
+pub fn Rules.best(self, bag: [Item]) -> Match? fails BadItem {
+  profiles = @profiles(bag)
+
+  // The search only sees the items in sorted order, so their order in the bag can't affect it.
+  solution = try search.best(@plans, profiles.sorted())
+  @describe(solution, sorted_positions(profiles))
+}
+
+fn Rules.profiles(self, bag: [Item]) -> List<Profile> fails BadItem {
+  var profiles = List<Profile>()
+  for position, item in bag {
+    profile = @catalog.profile(item) catch problem { fail BadItem { position, problem } }
+    profiles.push(profile)
+  }
+
+  profiles
+}
+
+// Returns where each item of `profiles.sorted()` came from.
+fn sorted_positions(profiles: [Profile]) -> List<Size> {
+  var positions = List.filled_by(profiles.size, position => Size(position))
+  positions.sort_with((a, b) => profiles[a] < profiles[b])
+  positions
+}
+
+// Puts a solution in the user's terms.
+fn Rules.describe(self, solution: Solution, positions: [Size]) -> Match {
+  plan = @plans[solution.plan]
+  var groups = List.filled(plan.pattern.groups.size, List<Member>())
+  var is_used = List.filled(positions.size, false)
+  for number, place in plan.places {
+    item = positions[solution.items[number]]
+    groups[place.group].push(Member { item })
+    is_used[item] = true
+  }
+
+  var leftovers = List<Size>()
+  for item, used in is_used {
+    if not used { leftovers.push(item) }
+  }
+
+  Match { pattern: plan.pattern.name, groups, leftovers }
+}

@@ -2,12 +2,28 @@
 
 part of best_pattern
 
+// The pattern is none if the problem is in the attributes.
+pub data BadRules { pattern: Text?, problem: Problem }
+
+pub data BadItem { position: Size, problem: Problem }
+
 pub type Problem =
   | unknown_attribute(Text)
   | repeated_attribute(Text)
   | no_values(Text)
   | unknown_value(Text, Text)  // The attribute, and then the value.
   | repeated_value(Text, Text)
+  | size_below_one(Int)
+
+BadRules is Shown {
+  fn text(self) -> Text {
+    if @pattern is some(name) { "in the pattern '{name}', {@problem}" } else { "{@problem}" }
+  }
+}
+
+BadItem is Shown {
+  fn text(self) -> Text { "in the item at position {@position}, {@problem}" }
+}
 
 Problem is Shown {
   fn text(self) -> Text {
@@ -17,6 +33,7 @@ Problem is Shown {
       :no_values(name) => "no values are listed for '{name}'"
       :unknown_value(name, value) => "'{value}' isn't a value of '{name}'"
       :repeated_value(name, value) => "'{name}' has the value '{value}' twice"
+      :size_below_one(size) => "a group's size is {size}, and has to be at least 1"
     }
   }
 }

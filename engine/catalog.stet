@@ -46,6 +46,20 @@ fn Catalog.value(self, attribute: Size, name: Str) -> Size fails Problem {
   @value_numbers[attribute].get(name) else fail :unknown_value(@attributes[attribute].name, name)
 }
 
+// Returns a list for each attribute, which has its listed values in ascending order, or is empty
+// if the attribute isn't mentioned.
+pub fn Catalog.limits(self, limits: [(Text, List<Text>)]) -> List<List<Size>> fails Problem {
+  var values = List.filled(@attributes.size, List<Size>())
+  for (name, listed) in limits {
+    attribute = @attribute(name)
+    if not values[attribute].is_empty() { fail :repeated_attribute(name) }
+    if listed.is_empty() { fail :no_values(name) }
+    values[attribute] = listed.map(value => @value(attribute, value)).sorted()
+  }
+
+  values
+}
+
 pub fn Catalog.profile(self, item: Item) -> Profile fails Problem {
   :ordinary(pairs) = item
   var values = List.filled(@attributes.size, List<Size>())

@@ -1,0 +1,36 @@
+import best_pattern { BadItem, BadRules, Group, Item, Pattern, Rules, named, numbered }
+
+// Returns the message that the pattern is refused with.
+fn refusal(pattern: Pattern) -> Text {
+  _ = Rules([numbered("face", 1, 6)], [pattern]) catch e { return "{e}" }
+  "accepted"
+}
+
+fn group_refusal(group: Group) -> Text {
+  refusal(Pattern { name: "p", rank: 1, groups: [group] }).trim_prefix("in the pattern 'p', ")
+}
+
+test "a refusal names the pattern, if it's about one" {
+  expect refusal(Pattern { name: "sixes", rank: 1, groups: [named(2, "fase", "6")] })
+    == "in the pattern 'sixes', there's no attribute 'fase'"
+  expect Rules([numbered("face", 1, 0)], []) fails BadRules {
+    pattern: none,
+    problem: :no_values("face"),
+  }
+}
+
+test "a group that makes no sense is refused" {
+  expect group_refusal(named(1, "face", "7")) == "'7' isn't a value of 'face'"
+  expect group_refusal(Group { size: 0 }) == "a group's size is 0, and has to be at least 1"
+  expect group_refusal(Group { size: 1, only: [("face", [])] }) == "no values are listed for 'face'"
+  expect group_refusal(Group { size: 1, only: [("face", ["1"]), ("face", ["2"])] })
+    == "the attribute 'face' is given twice"
+}
+
+test "a bad item is refused with its position, even if no pattern would use it" {
+  bag = ["1", "7"].map(face => Item.ordinary([("face", face)]))
+  expect Rules([numbered("face", 1, 6)], []).best(bag) fails BadItem {
+    position: 1,
+    problem: :unknown_value("face", "7"),
+  }
+}
