@@ -15,9 +15,14 @@ pub data Pattern {
 // items will do.
 pub data Group {
   size: Int,
+  // The attributes in which the items are all alike.
+  same: List<Text> = [],
   // For each of these attributes, every item has one of the listed values.
   only: List<(Text, List<Text>)> = [],
 }
+
+// Returns a group of items that have the same value, whichever that is, such as three of a kind.
+pub fn alike(size: Int, attribute: Str) -> Group { Group { size, same: [attribute] } }
 
 // Returns a group of items that all have the given value, such as two of a recipe's ingredient.
 pub fn named(size: Int, attribute: Str, value: Str) -> Group {

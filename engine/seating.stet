@@ -2,6 +2,7 @@
 // enough, since a later place may have needed it.
 
 import ./catalog { Profile }
+import ./choices { Choices }
 import ./plan { Plan }
 
 pub type Seating {
@@ -18,10 +19,18 @@ pub fn Seating.items(self) -> List<Size> {
   @item_in.map(item => item else panic("every place has been filled"))
 }
 
-// Fills every place, or returns false if that can't be done.
-pub fn Seating.fill(edit self, plan: Plan, bag: [Profile]) -> Bool {
+// Fills every place, or returns false if that can't be done. Items that still fit stay where the
+// last call left them, so there's little to do after one decision, and nothing to undo.
+pub fn Seating.fill(edit self, plan: Plan, bag: [Profile], choices: Choices) -> Bool {
   for place in 0..@item_in.size {
-    if not @seat(place, plan, bag) { return false }
+    if @item_in[place] is some(item) and not choices.fits(plan, place, bag[item]) {
+      @item_in[place] = none
+      @place_of[item] = none
+    }
+  }
+
+  for place in 0..@item_in.size {
+    if @item_in[place] is none and not @seat(place, plan, bag, choices) { return false }
   }
 
   true
@@ -29,7 +38,7 @@ pub fn Seating.fill(edit self, plan: Plan, bag: [Profile]) -> Bool {
 
 // Fills an empty place. It may take another place's item, if that place can take another's, and so
 // on until one takes a free item. This looks for the shortest such chain.
-fn Seating.seat(edit self, empty: Size, plan: Plan, bag: [Profile]) -> Bool {
+fn Seating.seat(edit self, empty: Size, plan: Plan, bag: [Profile], choices: Choices) -> Bool {
   var asked_by: List<Size?> = List.filled(@item_in.size, none)
   var queue: List<Size> = [empty], next = 0
   while next < queue.size {
@@ -38,7 +47,7 @@ fn Seating.seat(edit self, empty: Size, plan: Plan, bag: [Profile]) -> Bool {
     for item in reverse 0..bag.size {
       holder = @place_of[item]
       if holder is some(other) and asked_by[other] is not none { continue }
-      if not fits(plan, place, bag[item]) { continue }
+      if not choices.fits(plan, place, bag[item]) { continue }
       if holder is some(other) {
         asked_by[other] = place
         queue.push(other)
@@ -60,11 +69,4 @@ fn Seating.pass_along(edit self, last: Size, free_item: Size, asked_by: [Size?])
     item = replace(edit @item_in[place], item) else return
     place = asked_by[place] else panic("a place only joins a chain when it's asked for its item")
   }
-}
-
-fn fits(plan: Plan, number: Size, item: Profile) -> Bool {
-  place = plan.places[number]
-  plan.cells[place.start..place.end].all(
-    cell => item.values[cell.attribute].any(v => cell.only.has(v))
-  )
 }

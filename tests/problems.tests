@@ -21,6 +21,7 @@ test "a refusal names the pattern, if it's about one" {
 
 test "a group that makes no sense is refused" {
   expect group_refusal(named(1, "face", "7")) == "'7' isn't a value of 'face'"
+  expect group_refusal(Group { size: 2, same: ["fase"] }) == "there's no attribute 'fase'"
   expect group_refusal(Group { size: 0 }) == "a group's size is 0, and has to be at least 1"
   expect group_refusal(Group { size: 1, only: [("face", [])] }) == "no values are listed for 'face'"
   expect group_refusal(Group { size: 1, only: [("face", ["1"]), ("face", ["2"])] })

@@ -1,0 +1,33 @@
+// Helpers for the tests that use playing cards.
+
+import best_pattern { Attribute, Group, Item, Match, Pattern, Rules }
+
+pub const ranks = Attribute {
+  name: "rank",
+  values: ["2", "3", "4", "5", "6", "7", "8", "9", "T", "J", "Q", "K", "A"],
+}
+
+pub const suits = Attribute { name: "suit", values: ["c", "d", "h", "s"] }
+
+// Reads cards such as "Kh 2c". A card without a suit, such as "K", lacks that attribute.
+pub fn hand(cards: Str) -> List<Item> { cards.words().map(card) }
+
+fn card(name: Str) -> Item {
+  if name.size == 1 { return :ordinary([("rank", name)]) }
+  :ordinary([("rank", name[..1]), ("suit", name[1..])])
+}
+
+pub fn pattern_of(groups: [Group]) -> Pattern {
+  Pattern { name: "it", rank: 1, groups: copy groups }
+}
+
+// Returns what one pattern makes of the cards, as in "Kh Kc | 2d", or else "none".
+pub fn bind(pattern: Pattern, cards: Str) -> Text {
+  found = Rules([ranks, suits], [pattern]).best(hand(cards)) else return "none"
+  show(found, cards)
+}
+
+pub fn show(found: Match, cards: Str) -> Text {
+  names = cards.words().list()
+  found.groups.map(group => group.map(member => names[member.item]).join(" ")).join(" | ")
+}
