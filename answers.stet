@@ -5,11 +5,22 @@ part of best_pattern
 pub data Match {
   // The pattern's name.
   pattern: Text,
-  // The items that fill each of the pattern's groups.
+  // The items that fill each of the pattern's groups. A ranked group has its highest item first.
   groups: List<List<Member>>,
   // The positions in the bag of all the other items, in ascending order.
   leftovers: List<Size>,
+  key: Key,
 }
+
+// Compares one bag with another under the same rules. The greater key wins, and equal keys tie.
+pub data Key {
+  rank: Int,
+  // For each group, and each attribute that it's ranked by, the value of each member. A value is
+  // given as its position in its attribute's list.
+  tie_breaks: List<Size>,
+}
+
+Key is Ordered
 
 // An item that fills a place.
 pub data Member {

@@ -59,7 +59,7 @@ fn Rules.describe(self, solution: Solution, positions: [Size]) -> Match {
   var groups = List.filled(plan.pattern.groups.size, List<Member>())
   var is_used = List.filled(positions.size, false)
   for number, place in plan.places {
-    item = positions[solution.items[number]]
+    item = positions[solution.binding.items[number]]
     groups[place.group].push(Member { item })
     is_used[item] = true
   }
@@ -69,5 +69,5 @@ fn Rules.describe(self, solution: Solution, positions: [Size]) -> Match {
     if not used { leftovers.push(item) }
   }
 
-  Match { pattern: plan.pattern.name, groups, leftovers }
+  Match { pattern: plan.pattern.name, groups, leftovers, key: solution.key }
 }

@@ -4,8 +4,9 @@ part of best_pattern
 
 pub data Pattern {
   name: Text,
-  // A higher rank wins.
+  // A higher rank wins. Among patterns of the same rank, the one with the higher key does.
   rank: Int,
+  // Earlier groups count for more in the key.
   groups: List<Group>,
   // If this is false, the pattern has to use every item in the bag.
   allows_leftovers: Bool = true,
@@ -19,12 +20,22 @@ pub data Group {
   same: List<Text> = [],
   // For each of these attributes, every item has one of the listed values.
   only: List<(Text, List<Text>)> = [],
+  // The attributes in which higher values are better, with the most important first. They choose
+  // the items, and go into the key.
+  ranked_by: List<Text> = [],
 }
 
 // Returns a group of items that have the same value, whichever that is, such as three of a kind.
-pub fn alike(size: Int, attribute: Str) -> Group { Group { size, same: [attribute] } }
+// A higher value is better.
+pub fn alike(size: Int, attribute: Str) -> Group {
+  Group { size, same: [attribute], ranked_by: [attribute] }
+}
 
 // Returns a group of items that all have the given value, such as two of a recipe's ingredient.
 pub fn named(size: Int, attribute: Str, value: Str) -> Group {
   Group { size, only: [(attribute, [value])] }
 }
+
+// Returns a group of the highest items that the groups before it can spare, such as poker's
+// kickers.
+pub fn highest(size: Int, attribute: Str) -> Group { Group { size, ranked_by: [attribute] } }

@@ -10,12 +10,15 @@ pub data Plan {
   places: List<Place> = [],
   cells: List<Cell> = [],
   variables: List<Variable> = [],
+  // The cells whose values make up the key, from the most significant to the least.
+  key_cells: List<Size> = [],
 }
 
 // Room for one item. Its cells are `plan.cells[start..end]`.
 pub data Place { group: Size, start: Size, end: Size }
 
 pub data Cell {
+  place: Size,
   attribute: Size,
   variable: Size,
   // The values that it's limited to, in ascending order. It's empty if there's no limit.
@@ -50,24 +53,38 @@ data Demand {
 fn Plan.add_group(edit self, catalog: Catalog, number: Size, group: Group) fails Problem {
   if group.size < 1 { fail :size_below_one(group.size) }
 
-  demands = @demands(catalog, group)
+  ranked = group.ranked_by.map(name => catalog.attribute(name))
+  demands = @demands(catalog, group, ranked)
+  first_cell = @cells.size
   for _ in 0..group.size {
     start = @cells.size
     for demand in demands {
       variable = demand.variable else { @add_variable(catalog, demand.attribute) }
-      @add_cell(Cell { attribute: demand.attribute, variable, only: demand.only })
+      @add_cell(Cell {
+        place: @places.size,
+        attribute: demand.attribute,
+        variable,
+        only: demand.only,
+      })
     }
 
     @places.push(Place { group: number, start, end: @cells.size })
   }
+
+  for attribute in ranked {
+    for cell in first_cell..@cells.size {
+      if @cells[cell].attribute == attribute { @key_cells.push(cell) }
+    }
+  }
 }
 
-fn Plan.demands(edit self, catalog: Catalog, group: Group) -> List<Demand> fails Problem {
+fn Plan.demands(edit self, catalog: Catalog, group: Group, ranked: [Size]) -> List<Demand>
+    fails Problem {
   same = group.same.map(name => catalog.attribute(name))
   var demands = List<Demand>()
   for attribute, only in catalog.limits(group.only) {
     variable: Size? = if same.has(attribute) { @add_variable(catalog, attribute) } else { none }
-    if variable is not none or not only.is_empty() {
+    if variable is not none or not only.is_empty() or ranked.has(attribute) {
       demands.push(Demand { attribute, only, variable })
     }
   }

@@ -4,28 +4,37 @@
 // the seating says whether there are still items for every place. So the work grows with the
 // number of values, and not with the number of ways to pick items from the bag.
 
+import ../best_pattern { Key }
 import ./catalog { Profile }
-import ./choices { Choices }
+import ./choices { Choices, Domain }
 import ./plan { Plan }
 import ./seating { Seating }
 
-pub data Solution {
-  plan: Size,
-  // The item in each place.
-  items: List<Size>,
+pub data Solution { plan: Size, key: Key, binding: Binding }
+
+pub data Binding {
+  items: List<Size>,   // For each place.
+  values: List<Size>,  // For each cell.
 }
 
 type Search { plan: read Plan, bag: [Profile], choices: Choices, seating: Seating }
 
-// The plans have to be in descending order of rank.
+// The plans have to be in descending order of rank. Of those that tie, the first wins.
 pub fn best(plans: [Plan], bag: [Profile]) -> Solution? {
+  var leader: Solution? = none
   for number, plan in plans {
+    rank = plan.pattern.rank
+    if leader is some(ahead) and ahead.key.rank > rank { break }
     if not has_right_size(plan, bag.size) { continue }
+
     var search = Search(plan, bag)
-    if search.any_binding() is some(items) { return Solution { plan: number, items } }
+    binding = search.best_binding() else continue
+    key = Key { rank, tie_breaks: plan.key_cells.map(cell => binding.values[cell]) }
+    if leader is some(ahead) and ahead.key >= key { continue }
+    leader = Solution { plan: number, key, binding }
   }
 
-  none
+  leader
 }
 
 fn has_right_size(plan: Plan, bag_size: Size) -> Bool {
@@ -37,11 +46,39 @@ fn Search.new(plan: Plan, bag: [Profile]) -> Search {
   Search { plan, bag, choices: Choices(plan), seating: Seating(plan.places.size, bag.size) }
 }
 
+// Returns a binding with the highest key. An earlier part of a key outweighs all the later ones, so
+// each can be raised as far as it goes, and then held there.
+fn Search.best_binding(edit self) -> Binding? {
+  var binding = try @any_binding()
+  for cell in @plan.key_cells { @raise_and_hold(cell, edit binding) }
+
+  binding
+}
+
+fn Search.raise_and_hold(edit self, cell: Size, edit binding: Binding) {
+  variable = @plan.cells[cell].variable
+  domain = @choices.domains[variable]
+  if domain.low == domain.high { return }
+
+  // Higher values are tried first, so the value in hand is often the best already. Asking for just
+  // one more shows that at once, and halving the gap every other time bounds the worst case.
+  var high = domain.high, should_halve = false
+  while binding.values[cell] < high {
+    reached = binding.values[cell]
+    low = reached + if should_halve { (high - reached).ceil_div(2) } else { 1 }
+    @choices.set_domain(variable, Domain { low, high })
+    if @any_binding() is some(better) { binding = better } else { high = low - 1 }
+    should_halve = not should_halve
+  }
+
+  @choices.set_domain(variable, Domain { low: high, high })
+}
+
 // Returns some way to fill the places that agrees with the choices, and leaves those as they were.
-fn Search.any_binding(edit self) -> List<Size>? {
+fn Search.any_binding(edit self) -> Binding? {
   if not @seating.fill(@plan, @bag, @choices) { return none }
 
-  variable = @next_variable() else return @seating.items()
+  variable = @next_variable() else return @seated_binding()
   domain = @choices.domains[variable]
   for value in reverse domain.low..=domain.high {
     @choices.decide(variable, value)
@@ -53,10 +90,23 @@ fn Search.any_binding(edit self) -> List<Size>? {
   none
 }
 
+// A variable with only one value left goes first, since deciding it isn't a guess.
 fn Search.next_variable(self) -> Size? {
+  var next: Size? = none
   for variable, domain in @choices.domains {
-    if not domain.is_decided and @plan.needs_deciding(variable) { return variable }
+    if domain.is_decided or not @plan.needs_deciding(variable) { continue }
+    if domain.low == domain.high { return variable }
+    if next is none { next = variable }
   }
 
-  none
+  next
+}
+
+fn Search.seated_binding(self) -> Binding {
+  items = @seating.items()
+  values = @plan.cells.map(cell => {
+    @choices.value_in(cell, @bag[items[cell.place]]) else panic("a seated item fits its place")
+  })
+
+  Binding { items, values }
 }

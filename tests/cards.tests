@@ -1,6 +1,6 @@
 // Helpers for the tests that use playing cards.
 
-import best_pattern { Attribute, Group, Item, Match, Pattern, Rules }
+import best_pattern { Attribute, Group, Item, Key, Match, Pattern, Rules }
 
 pub const ranks = Attribute {
   name: "rank",
@@ -30,4 +30,8 @@ pub fn bind(pattern: Pattern, cards: Str) -> Text {
 pub fn show(found: Match, cards: Str) -> Text {
   names = cards.words().list()
   found.groups.map(group => group.map(member => names[member.item]).join(" ")).join(" | ")
+}
+
+pub fn key_of(patterns: [Pattern], cards: Str) -> Key {
+  Rules([ranks, suits], patterns).best(hand(cards))?.key else panic("{cards} has no pattern")
 }
