@@ -5,7 +5,8 @@ part of best_pattern
 pub data Match {
   // The pattern's name.
   pattern: Text,
-  // The items that fill each of the pattern's groups. A ranked group has its highest item first.
+  // The items that fill each of the pattern's groups. A run is listed from its end back to its
+  // start, and any other ranked group from its highest item down.
   groups: List<List<Member>>,
   // The positions in the bag of all the other items, in ascending order.
   leftovers: List<Size>,

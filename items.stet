@@ -4,7 +4,14 @@ part of best_pattern
 
 // Something that items have, such as a rank, a suit or a brand. Its values go from the lowest to
 // the highest.
-pub data Attribute { name: Text, values: List<Text> }
+pub data Attribute { name: Text, values: List<Text>, ends: Ends = :stop }
+
+// What a run may do at the ends of an attribute's values. A run never has a value twice, and it's
+// ranked by the value that it ends on.
+pub type Ends =
+  | stop
+  | highest_may_start  // As an ace does in A-2-3-4-5. K-A-2 still isn't a run.
+  | wrap               // The values form a circle, so K-A-2 is a run.
 
 // Returns an attribute whose values are the numbers from `lowest` to `highest`, such as "1" to "6".
 pub fn numbered(name: Str, lowest: Int, highest: Int) -> Attribute {

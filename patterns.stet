@@ -18,6 +18,8 @@ pub data Group {
   size: Int,
   // The attributes in which the items are all alike.
   same: List<Text> = [],
+  // The attribute in which the items have consecutive values.
+  run: Text? = none,
   // For each of these attributes, every item has one of the listed values.
   only: List<(Text, List<Text>)> = [],
   // The attributes in which higher values are better, with the most important first. They choose
@@ -29,6 +31,11 @@ pub data Group {
 // A higher value is better.
 pub fn alike(size: Int, attribute: Str) -> Group {
   Group { size, same: [attribute], ranked_by: [attribute] }
+}
+
+// Returns a group of items with consecutive values. A run that ends higher is better.
+pub fn run(size: Int, attribute: Str) -> Group {
+  Group { size, run: attribute, ranked_by: [attribute] }
 }
 
 // Returns a group of items that all have the given value, such as two of a recipe's ingredient.

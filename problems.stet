@@ -14,6 +14,8 @@ pub type Problem =
   | unknown_value(Text, Text)  // The attribute, and then the value.
   | repeated_value(Text, Text)
   | size_below_one(Int)
+  | too_few_values(Text)
+  | alike_and_different(Text)
 
 BadRules is Shown {
   fn text(self) -> Text {
@@ -34,6 +36,9 @@ Problem is Shown {
       :unknown_value(name, value) => "'{value}' isn't a value of '{name}'"
       :repeated_value(name, value) => "'{name}' has the value '{value}' twice"
       :size_below_one(size) => "a group's size is {size}, and has to be at least 1"
+      :too_few_values(name) => "a group needs more values of '{name}' than there are"
+      :alike_and_different(name) =>
+        "the same items have to be alike in '{name}' and to differ in it"
     }
   }
 }

@@ -42,8 +42,6 @@ pub fn Catalog.attribute(self, name: Str) -> Size fails Problem {
   @attribute_numbers.get(name) else fail :unknown_attribute(name)
 }
 
-pub fn Catalog.value_count(self, attribute: Size) -> Size { @attributes[attribute].values.size }
-
 fn Catalog.value(self, attribute: Size, name: Str) -> Size fails Problem {
   @value_numbers[attribute].get(name) else fail :unknown_value(@attributes[attribute].name, name)
 }

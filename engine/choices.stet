@@ -34,5 +34,5 @@ pub fn Choices.value_in(self, cell: Cell, item: Profile) -> Size? {
 
 fn Choices.admits(self, cell: Cell, value: Size) -> Bool {
   domain = @domains[cell.variable]
-  domain.low <= value <= domain.high and cell.allows(value)
+  domain.low <= cell.variable_value(value) <= domain.high and cell.allows(value)
 }

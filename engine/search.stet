@@ -58,6 +58,8 @@ fn Search.best_binding(edit self) -> Binding? {
 fn Search.raise_and_hold(edit self, cell: Size, edit binding: Binding) {
   variable = @plan.cells[cell].variable
   domain = @choices.domains[variable]
+
+  // This skips all but the first cell of a run, so below, a cell's value is its variable's.
   if domain.low == domain.high { return }
 
   // Higher values are tried first, so the value in hand is often the best already. Asking for just

@@ -28,6 +28,14 @@ test "a group that makes no sense is refused" {
     == "the attribute 'face' is given twice"
 }
 
+test "a run that can't exist is refused" {
+  expect group_refusal(Group { size: 6, run: "face" }) == "accepted"
+  expect group_refusal(Group { size: 7, run: "face" })
+    == "a group needs more values of 'face' than there are"
+  expect group_refusal(Group { size: 2, run: "face", same: ["face"] })
+    == "the same items have to be alike in 'face' and to differ in it"
+}
+
 test "a bad item is refused with its position, even if no pattern would use it" {
   bag = ["1", "7"].map(face => Item.ordinary([("face", face)]))
   expect Rules([numbered("face", 1, 6)], []).best(bag) fails BadItem {
