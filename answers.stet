@@ -27,4 +27,7 @@ Key is Ordered
 pub data Member {
   // Its position in the bag.
   item: Size,
+  // This is none for an ordinary item. For a wild, it has an (attribute, value) pair for each
+  // attribute that matters in its place, in the order that the attributes were declared.
+  stood_for: List<(Text, Text)>?,
 }

@@ -33,7 +33,7 @@ pub fn Rules.best(self, bag: [Item]) -> Match? fails BadItem {
 
   // The search only sees the items in sorted order, so their order in the bag can't affect it.
   solution = try search.best(@plans, profiles.sorted())
-  @describe(solution, sorted_positions(profiles))
+  @describe(solution, bag, sorted_positions(profiles))
 }
 
 fn Rules.profiles(self, bag: [Item]) -> List<Profile> fails BadItem {
@@ -54,13 +54,21 @@ fn sorted_positions(profiles: [Profile]) -> List<Size> {
 }
 
 // Puts a solution in the user's terms.
-fn Rules.describe(self, solution: Solution, positions: [Size]) -> Match {
+fn Rules.describe(self, solution: Solution, bag: [Item], positions: [Size]) -> Match {
   plan = @plans[solution.plan]
   var groups = List.filled(plan.pattern.groups.size, List<Member>())
   var is_used = List.filled(positions.size, false)
   for number, place in plan.places {
     item = positions[solution.binding.items[number]]
-    groups[place.group].push(Member { item })
+    var member = Member { item, stood_for: none }
+    if bag[item] is :wild(_) {
+      member.stood_for = List.filled_by(place.end - place.start, offset => {
+        cell = place.start + offset
+        @catalog.names(plan.cells[cell].attribute, solution.binding.values[cell])
+      })
+    }
+
+    groups[place.group].push(member)
     is_used[item] = true
   }
 

@@ -21,6 +21,10 @@ pub fn numbered(name: Str, lowest: Int, highest: Int) -> Attribute {
   Attribute { name, values }
 }
 
-// An ordinary item lists (attribute, value) pairs. If it leaves an attribute out, it can't fill a
-// place that asks about that attribute.
-pub type Item = ordinary(List<(Text, Text)>)
+pub type Item =
+  // Has (attribute, value) pairs. If it leaves an attribute out, it can't fill a place that asks
+  // about that attribute.
+  | ordinary(List<(Text, Text)>)
+  // Has (attribute, values) pairs, which limit what it may stand for. In an attribute that it
+  // leaves out, it may have any value, so `:wild([])` can be anything.
+  | wild(List<(Text, List<Text>)>)

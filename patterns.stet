@@ -10,6 +10,8 @@ pub data Pattern {
   groups: List<Group>,
   // If this is false, the pattern has to use every item in the bag.
   allows_leftovers: Bool = true,
+  // The most wilds that it may use, if there's a limit.
+  max_wilds: Size? = none,
 }
 
 // Some places in a pattern, and what the items that fill them must be like. With only a size, any
@@ -25,6 +27,7 @@ pub data Group {
   // The attributes in which higher values are better, with the most important first. They choose
   // the items, and go into the key.
   ranked_by: List<Text> = [],
+  allows_wilds: Bool = true,
 }
 
 // Returns a group of items that have the same value, whichever that is, such as three of a kind.

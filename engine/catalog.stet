@@ -10,9 +10,11 @@ pub type Catalog {
   value_numbers: List<Map<Text, Size>>,
 }
 
-// An item in numbers. It has a list for each attribute, which holds the item's value or is empty.
-pub data Profile { values: List<List<Size>> }
+// An item in numbers. It has a list for each attribute, of the values that it may have there, in
+// ascending order. An empty list means no value for an ordinary item, and any value for a wild.
+pub data Profile { is_wild: Bool, values: List<List<Size>> }
 
+// The wilds sort last.
 Profile is Ordered
 
 pub fn Catalog.new(take attributes: List<Attribute>) -> Catalog fails Problem {
@@ -61,7 +63,13 @@ pub fn Catalog.limits(self, limits: [(Text, List<Text>)]) -> List<List<Size>> fa
 }
 
 pub fn Catalog.profile(self, item: Item) -> Profile fails Problem {
-  :ordinary(pairs) = item
+  match item {
+    :ordinary(pairs) => Profile { is_wild: false, values: @values(pairs) }
+    :wild(limits) => Profile { is_wild: true, values: @limits(limits) }
+  }
+}
+
+fn Catalog.values(self, pairs: [(Text, Text)]) -> List<List<Size>> fails Problem {
   var values = List.filled(@attributes.size, List<Size>())
   for (name, value) in pairs {
     attribute = @attribute(name)
@@ -69,5 +77,10 @@ pub fn Catalog.profile(self, item: Item) -> Profile fails Problem {
     values[attribute].push(@value(attribute, value))
   }
 
-  Profile { values }
+  values
+}
+
+// Returns the names of an attribute and one of its values.
+pub fn Catalog.names(self, attribute: Size, value: Size) -> (Text, Text) {
+  (@attributes[attribute].name, @attributes[attribute].values[value])
 }

@@ -9,6 +9,13 @@ test "an item's values are numbered, in whatever order it gives them" {
   expect dice().profile(:ordinary([("color", "blue")])).values == [[], [1]]
 }
 
+test "a wild's limits are numbered and sorted" {
+  expect dice().profile(:wild([("face", ["6", "2"])]))
+    == Profile { is_wild: true, values: [[1, 5], []] }
+  expect dice().profile(:wild([("face", [])])) fails :no_values("face")
+  expect dice().profile(:wild([("face", ["0"])])) fails :unknown_value("face", "0")
+}
+
 test "a misspelled or ambiguous item is refused" {
   expect dice().profile(:ordinary([("fase", "6")])) fails :unknown_attribute("fase")
   expect dice().profile(:ordinary([("face", "7")])) fails :unknown_value("face", "7")

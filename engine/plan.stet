@@ -15,7 +15,7 @@ pub data Plan {
 }
 
 // Room for one item. Its cells are `plan.cells[start..end]`.
-pub data Place { group: Size, start: Size, end: Size }
+pub data Place { group: Size, allows_wilds: Bool, start: Size, end: Size }
 
 pub data Cell {
   place: Size,
@@ -34,6 +34,12 @@ pub data Variable { low: Size, high: Size, cells: List<Size> = [] }
 pub fn Cell.variable_value(self, value: Size) -> Size {
   raised = value + @offset
   if raised < @value_count { raised } else { raised - @value_count }
+}
+
+// Returns the value that the cell has when its variable has this one.
+pub fn Cell.value_at(self, variable_value: Size) -> Size {
+  lowered = variable_value - @offset
+  if lowered >= 0 { lowered } else { lowered + @value_count }
 }
 
 pub fn Cell.allows(self, value: Size) -> Bool {
@@ -127,7 +133,12 @@ fn Plan.add_place(edit self, catalog: Catalog, group: Size, step: Size, demands:
     })
   }
 
-  @places.push(Place { group, start, end: @cells.size })
+  @places.push(Place {
+    group,
+    allows_wilds: @pattern.groups[group].allows_wilds,
+    start,
+    end: @cells.size,
+  })
 }
 
 fn Plan.add_cell(edit self, take cell: Cell) {

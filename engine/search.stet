@@ -5,6 +5,7 @@
 // number of values, and not with the number of ways to pick items from the bag.
 
 import ../best_pattern { Key }
+import ./bag { Bag }
 import ./catalog { Profile }
 import ./choices { Choices, Domain }
 import ./plan { Plan }
@@ -15,26 +16,34 @@ pub data Solution { plan: Size, key: Key, binding: Binding }
 pub data Binding {
   items: List<Size>,   // For each place.
   values: List<Size>,  // For each cell.
+  wild_count: Size,
 }
 
-type Search { plan: read Plan, bag: [Profile], choices: Choices, seating: Seating }
+type Search { plan: read Plan, bag: read Bag, choices: Choices, seating: Seating, max_wilds: Size }
 
 // The plans have to be in descending order of rank. Of those that tie, the first wins.
-pub fn best(plans: [Plan], bag: [Profile]) -> Solution? {
+// The items have to be sorted.
+pub fn best(plans: [Plan], items: [Profile]) -> Solution? {
+  bag = Bag(items)
   var leader: Solution? = none
   for number, plan in plans {
     rank = plan.pattern.rank
     if leader is some(ahead) and ahead.key.rank > rank { break }
-    if not has_right_size(plan, bag.size) { continue }
+    if not has_right_size(plan, items.size) { continue }
 
     var search = Search(plan, bag)
     binding = search.best_binding() else continue
     key = Key { rank, tie_breaks: plan.key_cells.map(cell => binding.values[cell]) }
-    if leader is some(ahead) and ahead.key >= key { continue }
-    leader = Solution { plan: number, key, binding }
+    solution = Solution { plan: number, key, binding }
+    if leader is some(ahead) and not solution.beats(ahead) { continue }
+    leader = solution
   }
 
   leader
+}
+
+fn Solution.beats(self, other: Solution) -> Bool {
+  if @key == other.key { @binding.wild_count < other.binding.wild_count } else { @key > other.key }
 }
 
 fn has_right_size(plan: Plan, bag_size: Size) -> Bool {
@@ -42,15 +51,29 @@ fn has_right_size(plan: Plan, bag_size: Size) -> Bool {
   if plan.pattern.allows_leftovers { bag_size >= needed } else { bag_size == needed }
 }
 
-fn Search.new(plan: Plan, bag: [Profile]) -> Search {
-  Search { plan, bag, choices: Choices(plan), seating: Seating(plan.places.size, bag.size) }
+fn Search.new(plan: Plan, bag: Bag) -> Search {
+  seating = Seating(plan.places.size, bag.items.size)
+  max_wilds = if plan.pattern.max_wilds is some(limit) {
+    min(limit, bag.wild_count())
+  } else {
+    bag.wild_count()
+  }
+
+  Search { plan, bag, choices: Choices(plan, bag), seating, max_wilds }
 }
 
-// Returns a binding with the highest key. An earlier part of a key outweighs all the later ones, so
-// each can be raised as far as it goes, and then held there.
+// Returns a binding with the highest key, and the fewest wilds for that key.
 fn Search.best_binding(edit self) -> Binding? {
   var binding = try @any_binding()
+
+  // An earlier part of a key outweighs all the later ones, so each can be raised as far as it goes,
+  // and then held there.
   for cell in @plan.key_cells { @raise_and_hold(cell, edit binding) }
+
+  while binding.wild_count > 0 {
+    @max_wilds = binding.wild_count - 1
+    binding = @any_binding() else break
+  }
 
   binding
 }
@@ -78,7 +101,7 @@ fn Search.raise_and_hold(edit self, cell: Size, edit binding: Binding) {
 
 // Returns some way to fill the places that agrees with the choices, and leaves those as they were.
 fn Search.any_binding(edit self) -> Binding? {
-  if not @seating.fill(@plan, @bag, @choices) { return none }
+  if not @seating.fill(@choices, @max_wilds) { return none }
 
   variable = @next_variable() else return @seated_binding()
   domain = @choices.domains[variable]
@@ -107,8 +130,8 @@ fn Search.next_variable(self) -> Size? {
 fn Search.seated_binding(self) -> Binding {
   items = @seating.items()
   values = @plan.cells.map(cell => {
-    @choices.value_in(cell, @bag[items[cell.place]]) else panic("a seated item fits its place")
+    @choices.value_in(cell, items[cell.place]) else panic("a seated item fits its place")
   })
 
-  Binding { items, values }
+  Binding { items, values, wild_count: items.count(item => @bag.is_wild(item)) }
 }

@@ -1,9 +1,7 @@
 // Gives each place an item of its own, by bipartite matching. Taking the first item that fits isn't
 // enough, since a later place may have needed it.
 
-import ./catalog { Profile }
 import ./choices { Choices }
-import ./plan { Plan }
 
 pub type Seating {
   item_in: List<Size?>,   // For each place.
@@ -19,18 +17,33 @@ pub fn Seating.items(self) -> List<Size> {
   @item_in.map(item => item else panic("every place has been filled"))
 }
 
-// Fills every place, or returns false if that can't be done. Items that still fit stay where the
-// last call left them, so there's little to do after one decision, and nothing to undo.
-pub fn Seating.fill(edit self, plan: Plan, bag: [Profile], choices: Choices) -> Bool {
+// Fills every place, with as few wilds as possible. Returns false if that can't be done with at
+// most `max_wilds`. Ordinary items that still fit stay where the last call left them, so there's
+// little to do after one decision, and nothing to undo.
+pub fn Seating.fill(edit self, choices: Choices, max_wilds: Size) -> Bool {
+  bag = choices.bag
   for place in 0..@item_in.size {
-    if @item_in[place] is some(item) and not choices.fits(plan, place, bag[item]) {
+    item = @item_in[place] else continue
+    if bag.is_wild(item) or not choices.fits(place, item) {
       @item_in[place] = none
       @place_of[item] = none
     }
   }
 
+  // Seating another item moves those that are seated, but never unseats one. So once as many
+  // ordinary items as possible are in, the wilds can't displace them.
+  @fill_from(bag.first_wild, max_wilds, choices) and @fill_from(bag.items.size, 0, choices)
+}
+
+// Fills places from the first `item_count` items, and returns false if more than `max_gaps` stay
+// empty.
+fn Seating.fill_from(edit self, item_count: Size, max_gaps: Size, choices: Choices) -> Bool {
+  var gaps = 0
   for place in 0..@item_in.size {
-    if @item_in[place] is none and not @seat(place, plan, bag, choices) { return false }
+    if @item_in[place] is none and not @seat(place, item_count, choices) {
+      gaps += 1
+      if gaps > max_gaps { return false }
+    }
   }
 
   true
@@ -38,16 +51,16 @@ pub fn Seating.fill(edit self, plan: Plan, bag: [Profile], choices: Choices) -> 
 
 // Fills an empty place. It may take another place's item, if that place can take another's, and so
 // on until one takes a free item. This looks for the shortest such chain.
-fn Seating.seat(edit self, empty: Size, plan: Plan, bag: [Profile], choices: Choices) -> Bool {
+fn Seating.seat(edit self, empty: Size, item_count: Size, choices: Choices) -> Bool {
   var asked_by: List<Size?> = List.filled(@item_in.size, none)
   var queue: List<Size> = [empty], next = 0
   while next < queue.size {
     place = queue[next]
     next += 1
-    for item in reverse 0..bag.size {
+    for item in reverse 0..item_count {
       holder = @place_of[item]
       if holder is some(other) and asked_by[other] is not none { continue }
-      if not choices.fits(plan, place, bag[item]) { continue }
+      if not choices.fits(place, item) { continue }
       if holder is some(other) {
         asked_by[other] = place
         queue.push(other)

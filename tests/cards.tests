@@ -1,6 +1,6 @@
 // Helpers for the tests that use playing cards.
 
-import best_pattern { Attribute, Group, Item, Key, Match, Pattern, Rules }
+import best_pattern { Attribute, Group, Item, Key, Match, Member, Pattern, Rules }
 
 pub const ranks = Attribute {
   name: "rank",
@@ -9,10 +9,17 @@ pub const ranks = Attribute {
 
 pub const suits = Attribute { name: "suit", values: ["c", "d", "h", "s"] }
 
-// Reads cards such as "Kh 2c". A card without a suit, such as "K", lacks that attribute.
+// Reads cards such as "Kh 2c". A card without a suit, such as "K", lacks that attribute. "*" is
+// a joker, "*dh" is one that has to be a diamond or a heart, and "?K" is a king of any suit.
 pub fn hand(cards: Str) -> List<Item> { cards.words().map(card) }
 
 fn card(name: Str) -> Item {
+  if name == "*" { return :wild([]) }
+  if name.strip_prefix("*") is some(rest) {
+    return :wild([("suit", rest.char_list().map(c => "{c}"))])
+  }
+
+  if name.strip_prefix("?") is some(rank) { return :wild([("rank", [rank])]) }
   if name.size == 1 { return :ordinary([("rank", name)]) }
   :ordinary([("rank", name[..1]), ("suit", name[1..])])
 }
@@ -21,7 +28,8 @@ pub fn pattern_of(groups: [Group]) -> Pattern {
   Pattern { name: "it", rank: 1, groups: copy groups }
 }
 
-// Returns what one pattern makes of the cards, as in "Kh Kc | 2d", or else "none".
+// Returns what one pattern makes of the cards, as in "Kh Kc | 2d", or else "none". A wild is shown
+// with what it stood for, as in "*=Kh".
 pub fn bind(pattern: Pattern, cards: Str) -> Text {
   found = Rules([ranks, suits], [pattern]).best(hand(cards)) else return "none"
   show(found, cards)
@@ -29,7 +37,14 @@ pub fn bind(pattern: Pattern, cards: Str) -> Text {
 
 pub fn show(found: Match, cards: Str) -> Text {
   names = cards.words().list()
-  found.groups.map(group => group.map(member => names[member.item]).join(" ")).join(" | ")
+  found.groups
+    .map(group => group.map(member => show_member(member, names[member.item])).join(" "))
+    .join(" | ")
+}
+
+fn show_member(member: Member, name: Str) -> Text {
+  pairs = member.stood_for else return name
+  "{name}={pairs.map(((_, value)) => value).join("")}"
 }
 
 pub fn key_of(patterns: [Pattern], cards: Str) -> Key {
