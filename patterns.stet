@@ -8,11 +8,16 @@ pub data Pattern {
   rank: Int,
   // Earlier groups count for more in the key.
   groups: List<Group>,
+  // No value of a link's attribute appears in more than one of its groups.
+  distinct: List<Link> = [],
   // If this is false, the pattern has to use every item in the bag.
   allows_leftovers: Bool = true,
   // The most wilds that it may use, if there's a limit.
   max_wilds: Size? = none,
 }
+
+// Relates some of a pattern's groups, which are given by their positions in it, counting from 0.
+pub data Link { attribute: Text, groups: List<Int> }
 
 // Some places in a pattern, and what the items that fill them must be like. With only a size, any
 // items will do.
@@ -20,6 +25,8 @@ pub data Group {
   size: Int,
   // The attributes in which the items are all alike.
   same: List<Text> = [],
+  // The attributes in which no two of the items are alike.
+  different: List<Text> = [],
   // The attribute in which the items have consecutive values.
   run: Text? = none,
   // For each of these attributes, every item has one of the listed values.

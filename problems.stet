@@ -16,6 +16,8 @@ pub type Problem =
   | size_below_one(Int)
   | too_few_values(Text)
   | alike_and_different(Text)
+  | unknown_group(Int)
+  | repeated_group(Int)
 
 BadRules is Shown {
   fn text(self) -> Text {
@@ -39,6 +41,8 @@ Problem is Shown {
       :too_few_values(name) => "a group needs more values of '{name}' than there are"
       :alike_and_different(name) =>
         "the same items have to be alike in '{name}' and to differ in it"
+      :unknown_group(number) => "there's no group {number}, counting from 0"
+      :repeated_group(number) => "a link has group {number} twice"
     }
   }
 }

@@ -1,7 +1,7 @@
 // What the search has settled so far, and which items that leaves for each place.
 
 import ./bag { Bag }
-import ./plan { Cell, Plan }
+import ./plan { Cell, Membership, Plan }
 
 // The values that a variable may still take.
 pub data Domain { low: Size, high: Size, is_decided: Bool = false }
@@ -10,18 +10,38 @@ pub type Choices {
   pub readonly plan: read Plan,
   pub readonly bag: read Bag,
   pub readonly domains: List<Domain>,
+  // For a spread and a value, the part that a decision has given it to. The newest entry is last.
+  owners: Map<(Size, Size), Size>,
 }
+
+// Takes back a decision.
+pub type Undo { variable: Size, domain: Domain, owner_count: Size }
 
 pub fn Choices.new(plan: Plan, bag: Bag) -> Choices {
-  Choices {
-    plan,
-    bag,
-    domains: plan.variables.map(variable => Domain { low: variable.low, high: variable.high }),
-  }
+  domains = plan.variables.map(variable => Domain { low: variable.low, high: variable.high })
+  Choices { plan, bag, domains, owners: Map() }
 }
 
-pub fn Choices.decide(edit self, variable: Size, value: Size) {
+// Gives a variable its value. If another part of a spread has that value already, it stays the
+// owner, and so no item fits the cell that came too late.
+pub fn Choices.decide(edit self, variable: Size, value: Size) -> Undo {
+  undo = Undo { variable, domain: @domains[variable], owner_count: @owners.size }
   @domains[variable] = Domain { low: value, high: value, is_decided: true }
+  plan = @plan
+  for number in plan.variables[variable].cells {
+    cell = plan.cells[number]
+    for member in cell.memberships {
+      _ = @owners.get_or_insert((member.spread, cell.value_at(value)), member.part)
+    }
+  }
+
+  undo
+}
+
+// Decisions have to be taken back in the opposite order to the one they were made in.
+pub fn Choices.undo(edit self, undo: Undo) {
+  @domains[undo.variable] = undo.domain
+  while @owners.size > undo.owner_count { @owners.swap_remove(@owners.key_at(@owners.size - 1)) }
 }
 
 pub fn Choices.set_domain(edit self, variable: Size, domain: Domain) { @domains[variable] = domain }
@@ -53,5 +73,12 @@ pub fn Choices.value_in(self, cell: Cell, item: Size) -> Size? {
 
 fn Choices.admits(self, cell: Cell, value: Size) -> Bool {
   domain = @domains[cell.variable]
-  domain.low <= cell.variable_value(value) <= domain.high and cell.allows(value)
+  domain.low <= cell.variable_value(value) <= domain.high
+    and cell.allows(value)
+    and cell.memberships.all(member => @is_open_to(member, value))
+}
+
+fn Choices.is_open_to(self, member: Membership, value: Size) -> Bool {
+  owner = @owners.get((member.spread, value)) else return true
+  owner == member.part
 }

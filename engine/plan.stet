@@ -1,8 +1,9 @@
 // A pattern, laid out for the search. Each of its places has a cell for every attribute that
 // matters there, and each cell gets its value from a variable. Cells that must be alike have the
-// same variable. So do the cells of a run, whose variable is the value that it ends on.
+// same variable. So do the cells of a run, whose variable is the value that it ends on. Cells
+// that must differ belong to different parts of a spread.
 
-import ../best_pattern { Attribute, Ends, Group, Pattern, Problem }
+import ../best_pattern { Attribute, Ends, Group, Link, Pattern, Problem }
 import ./catalog { Catalog }
 
 pub data Plan {
@@ -10,6 +11,7 @@ pub data Plan {
   places: List<Place> = [],
   cells: List<Cell> = [],
   variables: List<Variable> = [],
+  spreads: List<Spread> = [],
   // The cells whose values make up the key, from the most significant to the least.
   key_cells: List<Size> = [],
 }
@@ -26,7 +28,14 @@ pub data Cell {
   offset: Size,
   // The values that it's limited to, in ascending order. It's empty if there's no limit.
   only: List<Size>,
+  memberships: List<Membership> = [],
 }
+
+// No value may appear in two of its parts, each of which is a list of cells.
+pub data Spread { parts: List<List<Size>> }
+
+// Says that a cell is in `plan.spreads[spread].parts[part]`.
+pub data Membership { spread: Size, part: Size }
 
 pub data Variable { low: Size, high: Size, cells: List<Size> = [] }
 
@@ -48,13 +57,49 @@ pub fn Cell.allows(self, value: Size) -> Bool {
 
 // Whether the search has to try the variable's values in turn. If it doesn't, the variable affects
 // only one place, and takes its value from whichever item ends up there.
-pub fn Plan.needs_deciding(self, variable: Size) -> Bool { @variables[variable].cells.size > 1 }
+pub fn Plan.needs_deciding(self, variable: Size) -> Bool {
+  cells = @variables[variable].cells
+  cells.size > 1 or not @cells[cells[0]].memberships.is_empty()
+}
 
 pub fn Plan.new(catalog: Catalog, pattern: Pattern) -> Plan fails Problem {
+  for link in pattern.distinct { check_link(catalog, link, pattern.groups.size) }
+
   var plan = Plan { pattern }
   for number, group in pattern.groups { plan.add_group(catalog, number, group) }
+  for link in pattern.distinct {
+    attribute = catalog.attribute(link.attribute)
+    plan.add_spread(link.groups.map(group => plan.cells_of(group, attribute)))
+  }
 
   plan
+}
+
+fn check_link(catalog: Catalog, link: Link, group_count: Size) fails Problem {
+  _ = catalog.attribute(link.attribute)
+  for at, group in link.groups {
+    if not 0 <= group < group_count { fail :unknown_group(group) }
+    if link.groups[..at].has(group) { fail :repeated_group(group) }
+  }
+}
+
+fn Plan.cells_of(self, group: Int, attribute: Size) -> List<Size> {
+  var found = List<Size>()
+  for number, cell in @cells {
+    if @places[cell.place].group == group and cell.attribute == attribute { found.push(number) }
+  }
+
+  found
+}
+
+fn Plan.add_spread(edit self, take parts: List<List<Size>>) {
+  for part, cells in parts {
+    for cell in cells {
+      @cells[cell].memberships.push(Membership { spread: @spreads.size, part })
+    }
+  }
+
+  @spreads.push(Spread { parts })
 }
 
 // What a group asks of one attribute.
@@ -69,38 +114,56 @@ data Demand {
 fn Plan.add_group(edit self, catalog: Catalog, number: Size, group: Group) fails Problem {
   if group.size < 1 { fail :size_below_one(group.size) }
 
-  ranked = group.ranked_by.map(name => catalog.attribute(name))
-  demands = @demands(catalog, group, ranked)
-  first_cell = @cells.size
-  for step in 0..group.size { @add_place(catalog, number, step, demands) }
+  for name in group.same + group.different + group.ranked_by { _ = catalog.attribute(name) }
+  if group.run is some(name) { _ = catalog.attribute(name) }
 
-  for attribute in ranked {
-    for cell in first_cell..@cells.size {
-      if @cells[cell].attribute == attribute { @key_cells.push(cell) }
-    }
-  }
-}
-
-fn Plan.demands(edit self, catalog: Catalog, group: Group, ranked: [Size]) -> List<Demand>
-    fails Problem {
-  same = group.same.map(name => catalog.attribute(name))
-  run: Size? = if group.run is some(name) { catalog.attribute(name) } else { none }
   var demands = List<Demand>()
   for attribute, only in catalog.limits(group.only) {
-    declared = catalog.attributes[attribute]
-    if run == attribute {
-      if same.has(attribute) { fail :alike_and_different(declared.name) }
-      if group.size > declared.values.size { fail :too_few_values(declared.name) }
-      variable = @add_variable(declared, lowest_end(declared.ends, group.size))
-      demands.push(Demand { attribute, only, variable, is_run: true })
-    } else if same.has(attribute) {
-      demands.push(Demand { attribute, only, variable: @add_variable(declared) })
-    } else if not only.is_empty() or ranked.has(attribute) {
-      demands.push(Demand { attribute, only })
-    }
+    if @demand(catalog, number, group, attribute, only) is some(demand) { demands.push(demand) }
   }
 
-  demands
+  for step in 0..group.size { @add_place(catalog, number, step, demands) }
+  for name in group.different {
+    @add_spread(@cells_of(number, catalog.attribute(name)).map(cell => [cell]))
+  }
+
+  for name in group.ranked_by { @key_cells += @cells_of(number, catalog.attribute(name)) }
+}
+
+// Returns none if the attribute doesn't matter to the group.
+fn Plan.demand(
+  edit self,
+  catalog: Catalog,
+  number: Size,
+  group: Group,
+  attribute: Size,
+  only: [Size],
+) -> Demand? fails Problem {
+  declared = catalog.attributes[attribute]
+  name = declared.name
+  is_run = group.run == name
+  is_alike = group.same.has(name)
+  must_differ = is_run or group.different.has(name)
+  if is_alike and must_differ { fail :alike_and_different(name) }
+  if must_differ and group.size > declared.values.size { fail :too_few_values(name) }
+
+  var demand = Demand { attribute, only, is_run }
+  if is_run {
+    demand.variable = @add_variable(declared, lowest_end(declared.ends, group.size))
+  } else if is_alike {
+    demand.variable = @add_variable(declared)
+  }
+
+  matters = is_alike
+    or must_differ
+    or not only.is_empty()
+    or group.ranked_by.has(name)
+    or is_linked(@pattern.distinct, number, name)
+  if matters { demand } else { none }
+}
+
+fn is_linked(links: [Link], group: Size, attribute: Str) -> Bool {
+  links.any(link => link.attribute == attribute and link.groups.has(group))
 }
 
 // Returns the lowest value that a run of this size can end on.

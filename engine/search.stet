@@ -106,9 +106,9 @@ fn Search.any_binding(edit self) -> Binding? {
   variable = @next_variable() else return @seated_binding()
   domain = @choices.domains[variable]
   for value in reverse domain.low..=domain.high {
-    @choices.decide(variable, value)
+    undo = @choices.decide(variable, value)
     found = @any_binding()
-    @choices.set_domain(variable, domain)
+    @choices.undo(undo)
     if found is not none { return found }
   }
 

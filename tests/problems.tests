@@ -1,4 +1,4 @@
-import best_pattern { BadItem, BadRules, Group, Item, Pattern, Rules, named, numbered }
+import best_pattern { BadItem, BadRules, Group, Item, Link, Pattern, Rules, named, numbered }
 
 // Returns the message that the pattern is refused with.
 fn refusal(pattern: Pattern) -> Text {
@@ -34,6 +34,24 @@ test "a run that can't exist is refused" {
     == "a group needs more values of 'face' than there are"
   expect group_refusal(Group { size: 2, run: "face", same: ["face"] })
     == "the same items have to be alike in 'face' and to differ in it"
+}
+
+test "a group that can't all differ is refused" {
+  expect group_refusal(Group { size: 2, different: ["fase"] }) == "there's no attribute 'fase'"
+  expect group_refusal(Group { size: 7, different: ["face"] })
+    == "a group needs more values of 'face' than there are"
+  expect group_refusal(Group { size: 2, different: ["face"], same: ["face"] })
+    == "the same items have to be alike in 'face' and to differ in it"
+}
+
+test "a link has to name real groups, once each" {
+  pair = Pattern { name: "p", rank: 1, groups: [Group { size: 1 }, Group { size: 1 }] }
+  expect refusal(Pattern { ..pair, distinct: [Link { attribute: "face", groups: [1, 2] }] })
+    == "in the pattern 'p', there's no group 2, counting from 0"
+  expect refusal(Pattern { ..pair, distinct: [Link { attribute: "face", groups: [0, 0] }] })
+    == "in the pattern 'p', a link has group 0 twice"
+  expect refusal(Pattern { ..pair, distinct: [Link { attribute: "fase", groups: [] }] })
+    == "in the pattern 'p', there's no attribute 'fase'"
 }
 
 test "a bad item is refused with its position, even if no pattern would use it" {

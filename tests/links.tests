@@ -1,0 +1,44 @@
+import best_pattern { Group, Link, Pattern, alike, highest, run }
+import ./cards { bind, pattern_of }
+
+const first_two_ranks = Link { attribute: "rank", groups: [0, 1] }
+
+fn apart(groups: [Group]) -> Pattern {
+  Pattern { ..pattern_of(groups), distinct: [first_two_ranks] }
+}
+
+test "four alike are two pairs, unless the pairs are declared distinct" {
+  pairs = [alike(2, "rank"), alike(2, "rank")]
+  expect bind(pattern_of(pairs), "K K K K") == "K K | K K"
+  expect bind(apart(pairs), "K K K K") == "none"
+  expect bind(apart(pairs), "K K K K 3 3") == "K K | 3 3"
+}
+
+test "a wild doesn't take a value that a distinct group has" {
+  expect bind(apart([alike(1, "rank"), alike(1, "rank")]), "* *") == "*=A | *=K"
+  expect bind(apart([alike(2, "rank"), highest(1, "rank")]), "A A ?A") == "none"
+}
+
+test "distinct runs don't overlap anywhere" {
+  runs = apart([run(3, "rank"), run(3, "rank")])
+  expect bind(runs, "2 3 4 4 5 6") == "none"
+  expect bind(runs, "2 3 4 4 5 6 7") == "7 6 5 | 4 3 2"
+}
+
+test "a link doesn't affect other groups, or the items within one" {
+  expect bind(apart([alike(1, "rank"), highest(2, "rank"), highest(1, "rank")]), "A A A 9 9")
+    == "A | 9 9 | A"
+}
+
+test "a group's items can be made to differ" {
+  set = pattern_of([Group { ..alike(3, "rank"), different: ["suit"] }])
+  expect bind(set, "Kh Kh Ks") == "none"
+  expect bind(set, "Kh Kh Ks *hs") == "none"
+  expect bind(set, "Kh Kh Ks *ch") == "Ks Kh *ch=Kc"
+}
+
+test "a joker in a flush of different ranks isn't a second ace" {
+  flush = Group { ..highest(3, "rank"), same: ["suit"] }
+  expect bind(pattern_of([flush]), "Ah 4h *") == "Ah *=Ah 4h"
+  expect bind(pattern_of([Group { ..flush, different: ["rank"] }]), "Ah 4h *") == "Ah *=Kh 4h"
+}
