@@ -10,6 +10,8 @@ pub data Pattern {
   groups: List<Group>,
   // No value of a link's attribute appears in more than one of its groups.
   distinct: List<Link> = [],
+  // All the items in a link's groups have the same value of its attribute.
+  shared: List<Link> = [],
   // If this is false, the pattern has to use every item in the bag.
   allows_leftovers: Bool = true,
   // The most wilds that it may use, if there's a limit.

@@ -63,13 +63,16 @@ pub fn Plan.needs_deciding(self, variable: Size) -> Bool {
 }
 
 pub fn Plan.new(catalog: Catalog, pattern: Pattern) -> Plan fails Problem {
-  for link in pattern.distinct { check_link(catalog, link, pattern.groups.size) }
+  for link in pattern.distinct + pattern.shared { check_link(catalog, link, pattern.groups.size) }
 
   var plan = Plan { pattern }
   for number, group in pattern.groups { plan.add_group(catalog, number, group) }
   for link in pattern.distinct {
     attribute = catalog.attribute(link.attribute)
-    plan.add_spread(link.groups.map(group => plan.cells_of(group, attribute)))
+    parts = link.groups.map(group => plan.cells_of(group, attribute))
+    variables = Set.of(parts.map(cells => plan.cells[cells[0]].variable))
+    if variables.size < parts.size { fail :alike_and_different(link.attribute) }
+    plan.add_spread(parts)
   }
 
   plan
@@ -142,7 +145,7 @@ fn Plan.demand(
   declared = catalog.attributes[attribute]
   name = declared.name
   is_run = group.run == name
-  is_alike = group.same.has(name)
+  is_alike = group.same.has(name) or is_linked(@pattern.shared, number, name)
   must_differ = is_run or group.different.has(name)
   if is_alike and must_differ { fail :alike_and_different(name) }
   if must_differ and group.size > declared.values.size { fail :too_few_values(name) }
@@ -151,7 +154,12 @@ fn Plan.demand(
   if is_run {
     demand.variable = @add_variable(declared, lowest_end(declared.ends, group.size))
   } else if is_alike {
-    demand.variable = @add_variable(declared)
+    first = first_to_share(@pattern.shared, number, name)
+    demand.variable = if first == number {
+      @add_variable(declared)
+    } else {
+      @cells[@cells_of(first, attribute)[0]].variable
+    }
   }
 
   matters = is_alike
@@ -164,6 +172,20 @@ fn Plan.demand(
 
 fn is_linked(links: [Link], group: Size, attribute: Str) -> Bool {
   links.any(link => link.attribute == attribute and link.groups.has(group))
+}
+
+// Returns the first group that has to have the same value as this one, through any chain of links.
+fn first_to_share(links: [Link], group: Size, attribute: Str) -> Int {
+  var reached = Set.of([Int(group)])
+  for _ in links {
+    for link in links {
+      if link.attribute == attribute and link.groups.any(other => reached.has(other)) {
+        reached.extend(link.groups)
+      }
+    }
+  }
+
+  reached.keys().min() else panic("a group shares with itself")
 }
 
 // Returns the lowest value that a run of this size can end on.

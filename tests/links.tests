@@ -1,4 +1,4 @@
-import best_pattern { Group, Link, Pattern, alike, highest, run }
+import best_pattern { Group, Link, Pattern, alike, highest, named, run }
 import ./cards { bind, pattern_of }
 
 const first_two_ranks = Link { attribute: "rank", groups: [0, 1] }
@@ -41,4 +41,25 @@ test "a joker in a flush of different ranks isn't a second ace" {
   flush = Group { ..highest(3, "rank"), same: ["suit"] }
   expect bind(pattern_of([flush]), "Ah 4h *") == "Ah *=Ah 4h"
   expect bind(pattern_of([Group { ..flush, different: ["rank"] }]), "Ah 4h *") == "Ah *=Kh 4h"
+}
+
+test "groups can share a value, which a wild takes too" {
+  couple = pattern_of([named(1, "rank", "K"), named(1, "rank", "Q")])
+  marriage = Pattern { ..couple, shared: [Link { attribute: "suit", groups: [0, 1] }] }
+  expect bind(marriage, "Ks Qh") == "none"
+  expect bind(marriage, "Ks Qh Kd Qd") == "Kd | Qd"
+  expect bind(marriage, "Ks Qh *ch") == "*ch=Kh | Qh"
+}
+
+test "sharing carries through a chain of links" {
+  chain = Pattern {
+    ..pattern_of(List.filled(4, highest(1, "rank"))),
+    shared: [[0, 3], [1, 2], [2, 3]].map(groups => Link {
+      attribute: "suit",
+      groups: groups.list(),
+    }),
+  }
+
+  expect bind(chain, "Ah Kh Qs Js") == "none"
+  expect bind(chain, "Ah Kh Qs Js 2s 3s") == "Qs | Js | 3s | 2s"
 }

@@ -54,6 +54,22 @@ test "a link has to name real groups, once each" {
     == "in the pattern 'p', there's no attribute 'fase'"
 }
 
+test "groups can't both share a value and differ in it" {
+  both = [Link { attribute: "face", groups: [0, 1] }]
+  pair = Pattern {
+    name: "p",
+    rank: 1,
+    groups: [Group { size: 1 }, Group { size: 2 }],
+    shared: both,
+  }
+
+  message = "in the pattern 'p', the same items have to be alike in 'face' and to differ in it"
+  expect refusal(pair) == "accepted"
+  expect refusal(Pattern { ..pair, distinct: both }) == message
+  expect refusal(Pattern { ..pair, groups: [Group { size: 1 }, Group { size: 2, run: "face" }] })
+    == message
+}
+
 test "a bad item is refused with its position, even if no pattern would use it" {
   bag = ["1", "7"].map(face => Item.ordinary([("face", face)]))
   expect Rules([numbered("face", 1, 6)], []).best(bag) fails BadItem {
