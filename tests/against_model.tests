@@ -1,0 +1,181 @@
+// Compares the package with the model, on random rules and bags. They're drawn from few values, so
+// that groups often compete for the same items.
+
+import best_pattern { Attribute, Ends, Group, Item, Link, Match, Pattern, Rules, numbered }
+import random { Rng }
+import ./model { Face, Model, Worth }
+
+data Game { attributes: List<Attribute>, patterns: List<Pattern>, bag: List<Item> }
+
+test "the answer is a true binding, and none is better" (seed: u64) {
+  var rng = random.new(seed)
+  game = draw_game(edit rng)
+  model = Model { attributes: game.attributes }
+  found = Rules(game.attributes, game.patterns).best(game.bag)
+  expect found.map(it => (it.pattern, worth_of(it, game))) == model.best(game.patterns, game.bag)
+}
+
+test "shuffling changes nothing but the positions" (seed: u64) {
+  var rng = random.new(seed)
+  game = draw_game(edit rng)
+  var shuffled = copy game.bag
+  rng.shuffle(edit shuffled)
+
+  rules = Rules(game.attributes, game.patterns)
+  first = rules.best(game.bag)
+  second = rules.best(shuffled)
+  expect first?.key == second?.key and first?.pattern == second?.pattern
+  expect first.map(it => faces_in(it, game.bag)) == second.map(it => faces_in(it, shuffled))
+}
+
+// Checks a match by the model's rules, and returns what the model says it's worth.
+fn worth_of(found: Match, game: Game) -> Worth {
+  model = Model { attributes: game.attributes }
+  pattern = game.patterns.first_where(it => it.name == found.pattern) else panic("no such pattern")
+  members = found.groups.flat_map(group => group)
+  expect (members.map(member => member.item) + found.leftovers).sorted()
+    == List.filled_by(game.bag.size, at => Size(at))
+
+  for number, group in found.groups {
+    for member in group {
+      item = game.bag[member.item]
+      expect (member.stood_for is not none) == (item is :wild(_))
+      pairs = member.stood_for else continue
+      expect pattern.groups[number].allows_wilds
+      expect model.faces(item).any(face => pairs.all(((name, value)) => face[name] == value))
+    }
+  }
+
+  wild_count = members.count(member => member.stood_for is not none)
+  worth = model.worth(pattern, faces_in(found, game.bag), wild_count, found.leftovers.size)
+    else panic("not the pattern")
+  expect worth.key == found.key
+  worth
+}
+
+fn faces_in(found: Match, bag: [Item]) -> List<List<Face>> {
+  found.groups.map(group => group.map(member => {
+    match bag[member.item] {
+      :ordinary(pairs) => Map.of_pairs(pairs)
+      :wild(_) => Map.of_pairs(member.stood_for else panic("a wild wasn't reported"))
+    }
+  }))
+}
+
+fn draw_game(edit rng: Rng) -> Game {
+  attributes: List<Attribute> = [
+    Attribute { ..numbered("number", 1, 3 + rng.below(3)), ends: Ends.all[rng.below(3)] },
+    numbered("color", 1, 2),
+  ]
+
+  var patterns = List<Pattern>()
+  while patterns.size < 2 {
+    pattern = draw_pattern(edit rng, attributes, "p{patterns.size}")
+
+    // A pattern that contradicts itself is refused, which problems.tests covers.
+    _ = Rules(attributes, [pattern]) catch _ { continue }
+    patterns.push(pattern)
+  }
+
+  // The model's work multiplies with each wild.
+  var bag = List<Item>()
+  for _ in 0..rng.below(3) { bag.push(:wild(draw_limits(edit rng, attributes))) }
+  for _ in 0..1 + rng.below(6 - bag.size) { bag.push(draw_ordinary(edit rng, attributes)) }
+  rng.shuffle(edit bag)
+  Game { attributes, patterns, bag }
+}
+
+fn draw_pattern(edit rng: Rng, attributes: [Attribute], name: Str) -> Pattern {
+  var groups = List<Group>(), room = 2 + rng.below(4)
+  while room > 0 {
+    // Repeated groups are common in real rules.
+    group = if groups.last() is some(last) and last.size <= room and rng.below(2) == 0 {
+      copy last
+    } else {
+      draw_group(edit rng, attributes, 1 + rng.below(min(room, 4)))
+    }
+
+    room -= group.size
+    groups.push(group)
+  }
+
+  distinct = draw_links(edit rng, attributes, groups.size, 3)
+  shared = draw_links(edit rng, attributes, groups.size, 8)
+  Pattern {
+    name,
+    rank: rng.below(2),
+    groups,
+    distinct,
+    shared,
+    allows_leftovers: rng.below(8) > 0,
+    max_wilds: if rng.below(5) == 0 { Size(rng.below(2)) } else { none },
+  }
+}
+
+fn draw_group(edit rng: Rng, attributes: [Attribute], size: Int) -> Group {
+  var group = Group {
+    size,
+    only: draw_limits(edit rng, attributes),
+    allows_wilds: rng.below(8) > 0,
+  }
+
+  for attribute in attributes {
+    match rng.below(6) {
+      0 | 1 => group.same.push(attribute.name)
+      2 => group.different.push(attribute.name)
+      3 => group.run = attribute.name
+      else => {}
+    }
+
+    if rng.below(2) == 0 { group.ranked_by.push(attribute.name) }
+  }
+
+  rng.shuffle(edit group.ranked_by)
+  group
+}
+
+// Each attribute gets a link with a chance of one in `odds`, and may then get more.
+fn draw_links(edit rng: Rng, attributes: [Attribute], group_count: Int, odds: Int) -> List<Link> {
+  var links = List<Link>()
+  for attribute in attributes {
+    while rng.below(odds) == 0 {
+      groups = List.filled_by(group_count, group => Int(group)).filter(_ => rng.below(4) > 0)
+      links.push(Link { attribute: attribute.name, groups })
+    }
+  }
+
+  links
+}
+
+fn draw_limits(edit rng: Rng, attributes: [Attribute]) -> List<(Text, List<Text>)> {
+  var limits = List<(Text, List<Text>)>()
+  for attribute in attributes {
+    values = attribute.values.filter(_ => rng.below(3) > 0)
+    if rng.below(4) == 0 and not values.is_empty() { limits.push((attribute.name, values)) }
+  }
+
+  limits
+}
+
+fn draw_ordinary(edit rng: Rng, attributes: [Attribute]) -> Item {
+  var pairs = List<(Text, Text)>()
+  for attribute in attributes {
+    if rng.below(12) > 0 {
+      pairs.push((attribute.name, attribute.values[rng.below(attribute.values.size)]))
+    }
+  }
+
+  :ordinary(pairs)
+}
+
+test "the random games are neither too easy nor too hard" {
+  var rng = random.new(1), matches = 0, with_wilds = 0
+  for _ in 0..1000 {
+    game = draw_game(edit rng)
+    found = Rules(game.attributes, game.patterns).best(game.bag) else continue
+    matches += 1
+    if worth_of(found, game).minus_wilds < 0 { with_wilds += 1 }
+  }
+
+  expect 300 < matches < 700 and with_wilds > 150
+}
