@@ -100,6 +100,7 @@ fn Search.raise_and_hold(edit self, cell: Size, edit binding: Binding) {
 }
 
 // Returns some way to fill the places that agrees with the choices, and leaves those as they were.
+// allow(may-not-terminate): each level decides one more of the pattern's variables
 fn Search.any_binding(edit self) -> Binding? {
   if not @seating.fill(@choices, @max_wilds) { return none }
 
