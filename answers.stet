@@ -6,7 +6,7 @@ pub data Match {
   // The pattern's name.
   pattern: Text,
   // The items that fill each of the pattern's groups. A run is listed from its end back to its
-  // start, and any other ranked group from its highest item down.
+  // start, and any other ranked group from its highest item down. Apart from that, wilds come last.
   groups: List<List<Member>>,
   // The positions in the bag of all the other items, in ascending order.
   leftovers: List<Size>,

@@ -4,9 +4,10 @@ pub module
 
 part items, patterns, answers, problems
 
+import ./engine/bag { Bag }
 import ./engine/catalog { Catalog, Profile }
 import ./engine/plan { Plan }
-import ./engine/search { Solution }
+import ./engine/search { Binding, Solution }
 
 // Attributes and patterns that have been checked. Make them once, and use them for many bags.
 pub type Rules {
@@ -32,7 +33,8 @@ pub fn Rules.best(self, bag: [Item]) -> Match? fails BadItem {
   profiles = @profiles(bag)
 
   // The search only sees the items in sorted order, so their order in the bag can't affect it.
-  solution = try search.best(@plans, profiles.sorted())
+  sorted = profiles.sorted()
+  solution = try search.best(@plans, Bag(sorted, @catalog.attributes.size))
   @describe(solution, bag, sorted_positions(profiles))
 }
 
@@ -58,7 +60,8 @@ fn Rules.describe(self, solution: Solution, bag: [Item], positions: [Size]) -> M
   plan = @plans[solution.plan]
   var groups = List.filled(plan.pattern.groups.size, List<Member>())
   var is_used = List.filled(positions.size, false)
-  for number, place in plan.places {
+  for number in listing_order(plan, solution.binding, item => bag[positions[item]] is :wild(_)) {
+    place = plan.places[number]
     item = positions[solution.binding.items[number]]
     var member = Member { item, stood_for: none }
     if bag[item] is :wild(_) {
@@ -78,4 +81,31 @@ fn Rules.describe(self, solution: Solution, bag: [Item], positions: [Size]) -> M
   }
 
   Match { pattern: plan.pattern.name, groups, leftovers, key: solution.key }
+}
+
+// Returns the places in the order to list them. Where a group's items could swap places, the search
+// leaves them in no useful order, so this puts the ordinary ones first, from the highest down.
+fn listing_order(plan: Plan, binding: Binding, is_wild: fn(Size) -> Bool) -> List<Size> {
+  var keys = List<(Size, Bool, Int, Size)>(), tier = 0
+  for number, item in binding.items {
+    if number > 0 and not can_swap_with_previous(plan, binding, number) { tier += 1 }
+    keys.push((tier, is_wild(item), -item, number))
+  }
+
+  keys.sort()
+  keys.map(key => key.3)
+}
+
+fn can_swap_with_previous(plan: Plan, binding: Binding, number: Size) -> Bool {
+  place = plan.places[number]
+  if plan.places[number - 1].group != place.group { return false }
+
+  width = place.end - place.start
+  for cell in place.start..place.end {
+    if plan.cells[cell].sets_order and binding.values[cell] != binding.values[cell - width] {
+      return false
+    }
+  }
+
+  true
 }

@@ -8,7 +8,7 @@ test "the demo shows each bag's best pattern" {
     "Poker",
     "  joker J♥ 9♥ 9♣ 10♥ K♥ 2♠: straight flush [K♥ joker=Q♥ J♥ 10♥ 9♥], leaving 9♣ 2♠",
     "  K♠ K♦ 9♥ 9♣ 10♥ K♥ 2♠: full house [K♠ K♥ K♦] [9♥ 9♣], leaving 10♥ 2♠",
-    "  A♣ 10♦ 9♥ 9♣ 10♥ K♥ 2♠: two pair [10♥ 10♦] [9♣ 9♥] [A♣], leaving K♥ 2♠",
+    "  A♣ 10♦ 9♥ 9♣ 10♥ K♥ 2♠: two pair [10♥ 10♦] [9♥ 9♣] [A♣], leaving K♥ 2♠",
     "  Ann wins",
     "Dice",
     "  3 1 4 2 4: small straight [4 3 2 1], leaving 4",

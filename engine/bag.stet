@@ -1,14 +1,51 @@
-// The items, in the order that the search sees them.
+// The items, in the order that the search sees them, with an index for each attribute.
 
 import ./catalog { Profile }
 
 // The items are sorted, so the ordinary ones come before `first_wild`.
-pub type Bag { pub readonly items: [Profile], pub readonly first_wild: Size }
+pub type Bag {
+  pub readonly items: [Profile],
+  pub readonly first_wild: Size,
+  // For each attribute, the ordinary items that have it, in ascending order of value.
+  indexes: List<List<Holder>>,
+}
 
-pub fn Bag.new(items: [Profile]) -> Bag {
-  Bag { items, first_wild: items.partition_point(item => not item.is_wild) }
+pub data Holder { value: Size, item: Size }
+
+pub fn Bag.new(items: [Profile], attribute_count: Size) -> Bag {
+  first_wild = items.partition_point(item => not item.is_wild)
+  indexes = List.filled_by(attribute_count, attribute => index(items[..first_wild], attribute))
+  Bag { items, first_wild, indexes }
+}
+
+fn index(items: [Profile], attribute: Size) -> List<Holder> {
+  var holders = List<Holder>()
+  holders.reserve(items.size)
+  for item, profile in items {
+    for value in profile.values[attribute] { holders.push(Holder { value, item }) }
+  }
+
+  holders.sort_by_int(holder => holder.value)
+  holders
 }
 
 pub fn Bag.wild_count(self) -> Size { @items.size - @first_wild }
 
 pub fn Bag.is_wild(self, item: Size) -> Bool { item >= @first_wild }
+
+// Returns the ordinary items whose value is from `low` to `high`, in ascending order of value.
+pub fn Bag.holders(self, attribute: Size, low: Int, high: Int) -> [Holder] {
+  if low > high { return [] }
+
+  all = @indexes[attribute]
+  all[count_below(all, low)..count_below(all, high + 1)]
+}
+
+// For a hand of cards, counting is quicker than a binary search.
+fn count_below(holders: [Holder], value: Int) -> Size {
+  if holders.size <= 16 {
+    holders.count(holder => holder.value < value)
+  } else {
+    holders.partition_point(holder => holder.value < value)
+  }
+}

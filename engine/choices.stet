@@ -1,6 +1,6 @@
 // What the search has settled so far, and which items that leaves for each place.
 
-import ./bag { Bag }
+import ./bag { Bag, Holder }
 import ./plan { Cell, Membership, Plan }
 
 // The values that a variable may still take.
@@ -45,6 +45,62 @@ pub fn Choices.undo(edit self, undo: Undo) {
 }
 
 pub fn Choices.set_domain(edit self, variable: Size, domain: Domain) { @domains[variable] = domain }
+
+// Returns a short list that includes every ordinary item that fits the place, or none if the place
+// asks for nothing.
+pub fn Choices.candidates(self, number: Size) -> [Holder]? {
+  place = @plan.places[number]
+  var shortest: [Holder]? = none
+  for cell in @plan.cells[place.start..place.end] {
+    domain = @domains[cell.variable]
+    low = cell.value_at(domain.low)
+    high = cell.value_at(domain.high)
+
+    // A cell of a run may have values at both ends of its attribute.
+    is_split = domain.low < cell.offset <= domain.high
+    holders = if is_split {
+      @bag.holders(cell.attribute, 0, cell.value_count)
+    } else {
+      @bag.holders(cell.attribute, low, high)
+    }
+
+    if shortest is some(other) and other.size <= holders.size { continue }
+    shortest = holders
+  }
+
+  shortest
+}
+
+// Returns the highest value up to `high` that's worth trying for the variable. It passes over those
+// that too few items in the bag have, which is much quicker than failing to seat them.
+pub fn Choices.next_value(self, variable: Size, high: Int, max_wilds: Size) -> Size? {
+  low = @domains[variable].low
+  if high < low { return none }
+
+  cells = @plan.variables[variable].cells
+  needed = cells.size - max_wilds
+  if needed <= 0 { return high }
+
+  last = @plan.cells[cells[cells.size - 1]]
+  if last.offset > 0 {
+    for value in reverse low..=high {
+      if cells.count(cell => @is_held(@plan.cells[cell], value)) >= needed { return value }
+    }
+  } else {
+    holders = @bag.holders(last.attribute, low, high)
+    for at in reverse needed - 1..holders.size {
+      if holders[at - (needed - 1)].value == holders[at].value { return holders[at].value }
+    }
+  }
+
+  none
+}
+
+// Whether some ordinary item has the value that the cell would get from its variable.
+fn Choices.is_held(self, cell: Cell, variable_value: Size) -> Bool {
+  value = cell.value_at(variable_value)
+  not @bag.holders(cell.attribute, value, value).is_empty()
+}
 
 // Whether the item could fill the place. While a variable that ties places together is undecided,
 // this can say yes wrongly, but it never says no wrongly.

@@ -28,6 +28,8 @@ pub data Cell {
   offset: Size,
   // The values that it's limited to, in ascending order. It's empty if there's no limit.
   only: List<Size>,
+  // Whether its value fixes the order of its group's members, as in a run or a ranked group.
+  sets_order: Bool,
   memberships: List<Membership> = [],
 }
 
@@ -111,7 +113,8 @@ data Demand {
   only: List<Size>,
   // The variable that all of the group's places use. If it's none, each place gets its own.
   variable: Size? = none,
-  is_run: Bool = false,
+  is_run: Bool,
+  is_ranked: Bool,
 }
 
 fn Plan.add_group(edit self, catalog: Catalog, number: Size, group: Group) fails Problem {
@@ -150,7 +153,7 @@ fn Plan.demand(
   if is_alike and must_differ { fail :alike_and_different(name) }
   if must_differ and group.size > declared.values.size { fail :too_few_values(name) }
 
-  var demand = Demand { attribute, only, is_run }
+  var demand = Demand { attribute, only, is_run, is_ranked: group.ranked_by.has(name) }
   if is_run {
     demand.variable = @add_variable(declared, lowest_end(declared.ends, group.size))
   } else if is_alike {
@@ -165,7 +168,7 @@ fn Plan.demand(
   matters = is_alike
     or must_differ
     or not only.is_empty()
-    or group.ranked_by.has(name)
+    or demand.is_ranked
     or is_linked(@pattern.distinct, number, name)
   if matters { demand } else { none }
 }
@@ -215,6 +218,7 @@ fn Plan.add_place(edit self, catalog: Catalog, group: Size, step: Size, demands:
       variable,
       offset: if demand.is_run { step } else { 0 },
       only: demand.only,
+      sets_order: demand.is_run or demand.is_ranked,
     })
   }
 

@@ -6,7 +6,6 @@
 
 import ../best_pattern { Key }
 import ./bag { Bag }
-import ./catalog { Profile }
 import ./choices { Choices, Domain }
 import ./plan { Plan }
 import ./seating { Seating }
@@ -22,17 +21,17 @@ pub data Binding {
 type Search { plan: read Plan, bag: read Bag, choices: Choices, seating: Seating, max_wilds: Size }
 
 // The plans have to be in descending order of rank. Of those that tie, the first wins.
-// The items have to be sorted.
-pub fn best(plans: [Plan], items: [Profile]) -> Solution? {
-  bag = Bag(items)
-  var leader: Solution? = none
+pub fn best(plans: [Plan], bag: Bag) -> Solution? {
+  var leader: Solution? = none, seating = Seating(bag.items.size)
   for number, plan in plans {
     rank = plan.pattern.rank
     if leader is some(ahead) and ahead.key.rank > rank { break }
-    if not has_right_size(plan, items.size) { continue }
+    if not has_right_size(plan, bag.items.size) { continue }
 
-    var search = Search(plan, bag)
-    binding = search.best_binding() else continue
+    var search = Search(plan, bag, seating)
+    found = search.best_binding()
+    seating = take search.seating
+    binding = found else continue
     key = Key { rank, tie_breaks: plan.key_cells.map(cell => binding.values[cell]) }
     solution = Solution { plan: number, key, binding }
     if leader is some(ahead) and not solution.beats(ahead) { continue }
@@ -51,8 +50,8 @@ fn has_right_size(plan: Plan, bag_size: Size) -> Bool {
   if plan.pattern.allows_leftovers { bag_size >= needed } else { bag_size == needed }
 }
 
-fn Search.new(plan: Plan, bag: Bag) -> Search {
-  seating = Seating(plan.places.size, bag.items.size)
+fn Search.new(plan: Plan, bag: Bag, take seating: Seating) -> Search {
+  seating.reset(plan.places.size)
   max_wilds = if plan.pattern.max_wilds is some(limit) {
     min(limit, bag.wild_count())
   } else {
@@ -105,12 +104,13 @@ fn Search.any_binding(edit self) -> Binding? {
   if not @seating.fill(@choices, @max_wilds) { return none }
 
   variable = @next_variable() else return @seated_binding()
-  domain = @choices.domains[variable]
-  for value in reverse domain.low..=domain.high {
+  var high: Int = @choices.domains[variable].high
+  while @choices.next_value(variable, high, @max_wilds) is some(value) {
     undo = @choices.decide(variable, value)
     found = @any_binding()
     @choices.undo(undo)
     if found is not none { return found }
+    high = value - 1
   }
 
   none

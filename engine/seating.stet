@@ -6,10 +6,24 @@ import ./choices { Choices }
 pub type Seating {
   item_in: List<Size?>,   // For each place.
   place_of: List<Size?>,  // For each item.
+
+  // The places that the search for a chain has reached, and for each place, the one that asked for
+  // its item.
+  reached: List<Size> = [],
+  asked_by: List<Size?>,
 }
 
-pub fn Seating.new(place_count: Size, item_count: Size) -> Seating {
-  Seating { item_in: List.filled(place_count, none), place_of: List.filled(item_count, none) }
+pub fn Seating.new(item_count: Size) -> Seating {
+  Seating { item_in: [], place_of: List.filled(item_count, none), asked_by: [] }
+}
+
+// Starts again with empty places. This takes no longer for a large bag than for a small one.
+pub fn Seating.reset(edit self, place_count: Size) {
+  for place in 0..@item_in.size { @unseat(place) }
+  @forget_chains()
+  @item_in.grow_to(place_count, none)
+  @item_in.truncate(place_count)
+  @asked_by.grow_to(place_count, none)
 }
 
 // Returns the item in each place. It's only for use after `fill` has succeeded.
@@ -21,29 +35,28 @@ pub fn Seating.items(self) -> List<Size> {
 // most `max_wilds`. Ordinary items that still fit stay where the last call left them, so there's
 // little to do after one decision, and nothing to undo.
 pub fn Seating.fill(edit self, choices: Choices, max_wilds: Size) -> Bool {
-  bag = choices.bag
   for place in 0..@item_in.size {
     item = @item_in[place] else continue
-    if bag.is_wild(item) or not choices.fits(place, item) {
-      @item_in[place] = none
-      @place_of[item] = none
-    }
+    if choices.bag.is_wild(item) or not choices.fits(place, item) { @unseat(place) }
   }
 
   // Seating another item moves those that are seated, but never unseats one. So once as many
   // ordinary items as possible are in, the wilds can't displace them.
-  @fill_from(bag.first_wild, max_wilds, choices) and @fill_from(bag.items.size, 0, choices)
+  @fill_from(:ordinary_items, max_wilds, choices) and @fill_from(:all_items, 0, choices)
 }
 
-// Fills places from the first `item_count` items, and returns false if more than `max_gaps` stay
-// empty.
-fn Seating.fill_from(edit self, item_count: Size, max_gaps: Size, choices: Choices) -> Bool {
+type Source = ordinary_items | all_items
+
+// Fills the places that it can, and returns false if more than `max_gaps` stay empty.
+fn Seating.fill_from(edit self, source: Source, max_gaps: Size, choices: Choices) -> Bool {
+  @forget_chains()
   var gaps = 0
   for place in 0..@item_in.size {
-    if @item_in[place] is none and not @seat(place, item_count, choices) {
-      gaps += 1
-      if gaps > max_gaps { return false }
-    }
+    if @item_in[place] is not none { continue }
+
+    // The places that a failed search reached lead to no free item, so the next one skips them.
+    if @seat(place, source, choices) { @forget_chains() } else { gaps += 1 }
+    if gaps > max_gaps { return false }
   }
 
   true
@@ -51,22 +64,26 @@ fn Seating.fill_from(edit self, item_count: Size, max_gaps: Size, choices: Choic
 
 // Fills an empty place. It may take another place's item, if that place can take another's, and so
 // on until one takes a free item. This looks for the shortest such chain.
-fn Seating.seat(edit self, empty: Size, item_count: Size, choices: Choices) -> Bool {
-  var asked_by: List<Size?> = List.filled(@item_in.size, none)
-  var queue: List<Size> = [empty], next = 0
-  while next < queue.size {
-    place = queue[next]
+fn Seating.seat(edit self, empty: Size, source: Source, choices: Choices) -> Bool {
+  bag = choices.bag
+  var next = @reached.size
+  @reached.push(empty)
+  while next < @reached.size {
+    place = @reached[next]
     next += 1
-    for item in reverse 0..item_count {
-      holder = @place_of[item]
-      if holder is some(other) and asked_by[other] is not none { continue }
-      if not choices.fits(place, item) { continue }
-      if holder is some(other) {
-        asked_by[other] = place
-        queue.push(other)
-      } else {
-        @pass_along(place, item, asked_by)
-        return true
+    if choices.candidates(place) is some(holders) {
+      for holder in reverse holders {
+        if @ask(place, holder.item, choices) { return true }
+      }
+    } else {
+      for item in reverse 0..bag.first_wild {
+        if @ask(place, item, choices) { return true }
+      }
+    }
+
+    if source is :all_items {
+      for item in reverse bag.first_wild..bag.items.size {
+        if @ask(place, item, choices) { return true }
       }
     }
   }
@@ -74,12 +91,36 @@ fn Seating.seat(edit self, empty: Size, item_count: Size, choices: Choices) -> B
   false
 }
 
+// Has a place ask for an item. Returns true if the item fits and is free, which completes a chain.
+fn Seating.ask(edit self, place: Size, item: Size, choices: Choices) -> Bool {
+  other = @place_of[item] else {
+    if not choices.fits(place, item) { return false }
+    @pass_along(place, item)
+    return true
+  }
+
+  if @asked_by[other] is none and choices.fits(place, item) {
+    @asked_by[other] = place
+    @reached.push(other)
+  }
+
+  false
+}
+
 // Gives a free item to the last place of a chain, and each place's old item to the one before it.
-fn Seating.pass_along(edit self, last: Size, free_item: Size, asked_by: [Size?]) {
+fn Seating.pass_along(edit self, last: Size, free_item: Size) {
   var place = last, item = free_item
   loop {
     @place_of[item] = place
     item = replace(edit @item_in[place], item) else return
-    place = asked_by[place] else panic("a place only joins a chain when it's asked for its item")
+    place = @asked_by[place] else panic("a place only joins a chain when it's asked for its item")
   }
+}
+
+fn Seating.unseat(edit self, place: Size) {
+  if @item_in[place].take() is some(item) { @place_of[item] = none }
+}
+
+fn Seating.forget_chains(edit self) {
+  while @reached.pop() is some(place) { @asked_by[place] = none }
 }

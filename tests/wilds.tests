@@ -53,7 +53,7 @@ test "a pattern can limit its wilds, and a group can refuse them" {
   expect bind(Pattern { ..three, max_wilds: 0 }, "Ah 5c 5d * *") == "none"
 
   pure = Group { ..alike(2, "rank"), allows_wilds: false }
-  expect bind(pattern_of([pure, alike(2, "rank")]), "Ah 5c 5d *") == "5d 5c | *=A Ah"
+  expect bind(pattern_of([pure, alike(2, "rank")]), "Ah 5c 5d *") == "5d 5c | Ah *=A"
 }
 
 test "a wild in a place that asks nothing stood for nothing in particular" {

@@ -1,0 +1,75 @@
+// Runs large bags and awkward patterns, checks their answers, and prints how long each took.
+
+import best_pattern { Attribute, Group, Item, Link, Match, Pattern, Rules }
+import best_pattern { alike, highest, named, numbered, run }
+import ../demo/poker
+
+data Wrong { name: Text }
+
+fn main() { large_bags() }
+
+fn large_bags() {
+  deck =
+    poker.ranks.values.flat_map(rank => poker.suits.values.map(suit => poker.card("{rank}{suit}")))
+  shoe = List.filled_by(100_000, at => deck[at % 52])
+  timed(
+    "poker from 100,000 cards",
+    poker.rules(),
+    shoe,
+    found => found?.key.tie_breaks == [12, 12, 12, 12, 12],
+  )
+
+  // Each product is there once, apart from the lowest.
+  stock = products(List.filled_by(100_000, at => max(at, 1)))
+  timed(
+    "the only pair among 100,000 products",
+    rules_for(100_000, pattern_of([alike(2, "product")])),
+    stock,
+    found => found?.key.tie_breaks == [0, 0],
+  )
+  timed(
+    "the 100 highest of 100,000 products",
+    rules_for(100_000, pattern_of([highest(100, "product")])),
+    stock,
+    found => found?.key.tie_breaks.last() == 99_899,
+  )
+
+  // Only the last recipe has a second ingredient that's in stock.
+  recipes = List.filled_by(2_000, at => Pattern {
+    name: "recipe {at}",
+    rank: -at,
+    groups: [named(1, "product", "{at + 1}"), named(1, "product", "{101_998 - at}")],
+  })
+
+  timed(
+    "2,000 recipes and 100,000 products",
+    Rules([numbered("product", 1, 102_000), numbered("brand", 1, 10)], recipes),
+    stock,
+    found => found?.pattern == "recipe 1999",
+  )
+
+  hoard = products(List.filled(600, 1)) + List.filled(600, Item.wild([]))
+  timed(
+    "1,000 of one ingredient, with wilds",
+    rules_for(2, pattern_of([named(1_000, "product", "1")])),
+    hoard,
+    found => found?.leftovers.size == 200,
+  )
+}
+
+fn pattern_of(groups: [Group]) -> Pattern { Pattern { name: "it", rank: 1, groups: copy groups } }
+
+fn rules_for(product_count: Int, pattern: Pattern) -> Rules {
+  Rules([numbered("product", 1, product_count), numbered("brand", 1, 10)], [pattern])
+}
+
+fn products(numbers: [Int]) -> List<Item> {
+  numbers.map(number => Item.ordinary([("product", "{number}"), ("brand", "1")]))
+}
+
+fn timed(name: Str, rules: Rules, bag: [Item], is_right: fn(Match?) -> Bool) {
+  start = Clock.monotonic()
+  found = rules.best(bag)
+  Log.line("{name}: {Clock.monotonic() - start}")
+  if not is_right(found) { fail Wrong { name } }
+}
