@@ -8,12 +8,21 @@ import ./catalog { Catalog }
 
 pub data Plan {
   pattern: Pattern,
+  layouts: List<Layout> = [],  // For each group.
   places: List<Place> = [],
   cells: List<Cell> = [],
   variables: List<Variable> = [],
   spreads: List<Spread> = [],
   // The cells whose values make up the key, from the most significant to the least.
   key_cells: List<Size> = [],
+}
+
+// A group's cells are `plan.cells[start..end]`.
+pub data Layout {
+  start: Size,
+  end: Size,
+  // The first group that's described just as this one is, and is in the same links.
+  first_twin: Size,
 }
 
 // Room for one item. Its cells are `plan.cells[start..end]`.
@@ -90,8 +99,8 @@ fn check_link(catalog: Catalog, link: Link, group_count: Size) fails Problem {
 
 fn Plan.cells_of(self, group: Int, attribute: Size) -> List<Size> {
   var found = List<Size>()
-  for number, cell in @cells {
-    if @places[cell.place].group == group and cell.attribute == attribute { found.push(number) }
+  for cell in @layouts[group].start..@layouts[group].end {
+    if @cells[cell].attribute == attribute { found.push(cell) }
   }
 
   found
@@ -128,12 +137,27 @@ fn Plan.add_group(edit self, catalog: Catalog, number: Size, group: Group) fails
     if @demand(catalog, number, group, attribute, only) is some(demand) { demands.push(demand) }
   }
 
+  start = @cells.size
   for step in 0..group.size { @add_place(catalog, number, step, demands) }
+  @layouts.push(Layout { start, end: @cells.size, first_twin: first_twin(@pattern, number) })
+
   for name in group.different {
     @add_spread(@cells_of(number, catalog.attribute(name)).map(cell => [cell]))
   }
 
   for name in group.ranked_by { @key_cells += @cells_of(number, catalog.attribute(name)) }
+}
+
+fn first_twin(pattern: Pattern, group: Size) -> Size {
+  links = pattern.distinct + pattern.shared
+  for other in 0..group {
+    if pattern.groups[other] == pattern.groups[group]
+        and links.all(link => link.groups.has(other) == link.groups.has(group)) {
+      return other
+    }
+  }
+
+  group
 }
 
 // Returns none if the attribute doesn't matter to the group.

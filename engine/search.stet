@@ -9,6 +9,7 @@ import ./bag { Bag }
 import ./choices { Choices, Domain }
 import ./plan { Plan }
 import ./seating { Seating }
+import ./twins { twins_of }
 
 pub data Solution { plan: Size, key: Key, binding: Binding }
 
@@ -104,16 +105,22 @@ fn Search.any_binding(edit self) -> Binding? {
   if not @seating.fill(@choices, @max_wilds) { return none }
 
   variable = @next_variable() else return @seated_binding()
-  var high: Int = @choices.domains[variable].high
-  while @choices.next_value(variable, high, @max_wilds) is some(value) {
+  twins = twins_of(@choices, variable)
+  domain = @choices.domains[variable]
+  var found: Binding? = none, high: Int = domain.high
+  while found is none and @choices.next_value(variable, high, @max_wilds) is some(value) {
+    // No higher value works for this variable, so none works for its twins.
+    for twin in twins { @choices.set_domain(twin, Domain { ..domain, high: value }) }
+
     undo = @choices.decide(variable, value)
     found = @any_binding()
     @choices.undo(undo)
-    if found is not none { return found }
     high = value - 1
   }
 
-  none
+  for twin in twins { @choices.set_domain(twin, domain) }
+
+  found
 }
 
 // A variable with only one value left goes first, since deciding it isn't a guess.

@@ -6,7 +6,10 @@ import ../demo/poker
 
 data Wrong { name: Text }
 
-fn main() { large_bags() }
+fn main() {
+  large_bags()
+  near_misses()
+}
 
 fn large_bags() {
   deck =
@@ -56,6 +59,33 @@ fn large_bags() {
     found => found?.leftovers.size == 200,
   )
 }
+
+// These take longest when the bag only just fails, since every way to try has to be ruled out.
+fn near_misses() {
+  timed(
+    "14 distinct pairs, with 13 in the bag",
+    rules_for(50, distinct_pairs(14)),
+    products(up_to(13) + up_to(20)),
+    found => found is none,
+  )
+  timed(
+    "14 different products, with 13 in the bag",
+    rules_for(50, all_different(14)),
+    products(up_to(13) + up_to(13)),
+    found => found is none,
+  )
+}
+
+fn distinct_pairs(count: Size) -> Pattern {
+  link = Link { attribute: "product", groups: List.filled_by(count, group => Int(group)) }
+  Pattern { ..pattern_of(List.filled(count, alike(2, "product"))), distinct: [link] }
+}
+
+fn all_different(count: Size) -> Pattern {
+  pattern_of([Group { ..highest(count, "product"), different: ["product"] }])
+}
+
+fn up_to(last: Size) -> List<Int> { List.filled_by(last, at => at + 1) }
 
 fn pattern_of(groups: [Group]) -> Pattern { Pattern { name: "it", rank: 1, groups: copy groups } }
 
