@@ -19,7 +19,15 @@ pub data Binding {
   wild_count: Size,
 }
 
-type Search { plan: read Plan, bag: read Bag, choices: Choices, seating: Seating, max_wilds: Size }
+type Search {
+  plan: read Plan,
+  bag: read Bag,
+  choices: Choices,
+  seating: Seating,
+  max_wilds: Size,
+  // For each variable, how often every one of its values has failed at once.
+  dead_ends: List<Int>,
+}
 
 // The plans have to be in descending order of rank. Of those that tie, the first wins.
 pub fn best(plans: [Plan], bag: Bag) -> Solution? {
@@ -59,7 +67,14 @@ fn Search.new(plan: Plan, bag: Bag, take seating: Seating) -> Search {
     bag.wild_count()
   }
 
-  Search { plan, bag, choices: Choices(plan, bag), seating, max_wilds }
+  Search {
+    plan,
+    bag,
+    choices: Choices(plan, bag),
+    seating,
+    max_wilds,
+    dead_ends: List.filled(plan.variables.size, 0),
+  }
 }
 
 // Returns a binding with the highest key, and the fewest wilds for that key.
@@ -100,36 +115,47 @@ fn Search.raise_and_hold(edit self, cell: Size, edit binding: Binding) {
 }
 
 // Returns some way to fill the places that agrees with the choices, and leaves those as they were.
-// allow(may-not-terminate): each level decides one more of the pattern's variables
 fn Search.any_binding(edit self) -> Binding? {
-  if not @seating.fill(@choices, @max_wilds) { return none }
+  if @seating.fill(@choices, @max_wilds) { @decide_the_rest() } else { none }
+}
 
+// Does the same, once every place has been seated.
+// allow(may-not-terminate): each level decides one more of the pattern's variables
+fn Search.decide_the_rest(edit self) -> Binding? {
   variable = @next_variable() else return @seated_binding()
   twins = twins_of(@choices, variable)
   domain = @choices.domains[variable]
-  var found: Binding? = none, high: Int = domain.high
+  var found: Binding? = none, high: Int = domain.high, is_dead_end = true
   while found is none and @choices.next_value(variable, high, @max_wilds) is some(value) {
     // No higher value works for this variable, so none works for its twins.
     for twin in twins { @choices.set_domain(twin, Domain { ..domain, high: value }) }
 
     undo = @choices.decide(variable, value)
-    found = @any_binding()
+    if @seating.fill(@choices, @max_wilds) {
+      is_dead_end = false
+      found = @decide_the_rest()
+    }
+
     @choices.undo(undo)
     high = value - 1
   }
 
   for twin in twins { @choices.set_domain(twin, domain) }
+  if is_dead_end { @dead_ends[variable] += 1 }
 
   found
 }
 
-// A variable with only one value left goes first, since deciding it isn't a guess.
+// A variable with only one value left goes first, since deciding it isn't a guess. Next is the one
+// with the most dead ends. Otherwise a last group that can't be made would be tried again for every
+// way to make the groups before it.
 fn Search.next_variable(self) -> Size? {
   var next: Size? = none
   for variable, domain in @choices.domains {
     if domain.is_decided or not @plan.needs_deciding(variable) { continue }
     if domain.low == domain.high { return variable }
-    if next is none { next = variable }
+    if next is some(other) and @dead_ends[other] >= @dead_ends[variable] { continue }
+    next = variable
   }
 
   next

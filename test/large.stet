@@ -62,6 +62,20 @@ fn large_bags() {
 
 // These take longest when the bag only just fails, since every way to try has to be ruled out.
 fn near_misses() {
+  odd = up_to(100).map(number => 2 * number - 1)
+  pairs_and_run = pattern_of(List.filled(5, alike(2, "product")) + [run(3, "product")])
+  timed(
+    "5 pairs and a run, with 100 pairs and no run",
+    rules_for(200, pairs_and_run),
+    products(odd + odd),
+    found => found is none,
+  )
+  timed(
+    "5 pairs and a run, where the run needs the wild",
+    rules_for(200, pairs_and_run),
+    products(odd + odd + [199]) + [Item.wild([])],
+    found => found?.key.tie_breaks[0] == 198,
+  )
   timed(
     "14 distinct pairs, with 13 in the bag",
     rules_for(50, distinct_pairs(14)),
