@@ -9,6 +9,7 @@ import ./bag { Bag }
 import ./choices { Choices, Domain }
 import ./plan { Plan }
 import ./seating { Seating }
+import ./supply { wilds_needed }
 import ./twins { twins_of }
 
 pub data Solution { plan: Size, key: Key, binding: Binding }
@@ -131,19 +132,27 @@ fn Search.decide_the_rest(edit self) -> Binding? {
     for twin in twins { @choices.set_domain(twin, Domain { ..domain, high: value }) }
 
     undo = @choices.decide(variable, value)
-    if @seating.fill(@choices, @max_wilds) {
-      is_dead_end = false
-      found = @decide_the_rest()
-    }
-
+    is_seated = @seating.fill(@choices, @max_wilds)
+    if is_seated { found = @decide_the_rest() }
     @choices.undo(undo)
     high = value - 1
+
+    if is_seated and is_dead_end {
+      is_dead_end = false
+
+      // Counting the supply is slow, so it's only done once the first likely value has failed.
+      if found is none and @is_short_of_values() { break }
+    }
   }
 
   for twin in twins { @choices.set_domain(twin, domain) }
   if is_dead_end { @dead_ends[variable] += 1 }
 
   found
+}
+
+fn Search.is_short_of_values(self) -> Bool {
+  @plan.spreads.any(spread => wilds_needed(@choices, spread) > @max_wilds)
 }
 
 // A variable with only one value left goes first, since deciding it isn't a guess. Next is the one

@@ -76,17 +76,31 @@ fn near_misses() {
     products(odd + odd + [199]) + [Item.wild([])],
     found => found?.key.tie_breaks[0] == 198,
   )
+
+  wild = [Item.wild([])]
   timed(
-    "14 distinct pairs, with 13 in the bag",
-    rules_for(50, distinct_pairs(14)),
-    products(up_to(13) + up_to(20)),
+    "40 distinct pairs, from 38 pairs, 20 singles and a wild",
+    rules_for(100, distinct_pairs(40)),
+    products(up_to(38) + up_to(58)) + wild,
     found => found is none,
   )
   timed(
-    "14 different products, with 13 in the bag",
-    rules_for(50, all_different(14)),
-    products(up_to(13) + up_to(13)),
+    "40 distinct pairs, from 39 pairs, 20 singles and a wild",
+    rules_for(100, distinct_pairs(40)),
+    products(up_to(39) + up_to(59)) + wild,
+    found => found?.key.tie_breaks[0] == 58,
+  )
+  timed(
+    "100 different products, from 98 and a wild",
+    rules_for(200, all_different(100)),
+    products(up_to(98) + up_to(98)) + wild,
     found => found is none,
+  )
+  timed(
+    "100 different products, from 99 and a wild",
+    rules_for(200, all_different(100)),
+    products(up_to(99) + up_to(99)) + wild,
+    found => found?.key.tie_breaks[..2] == [199, 98],
   )
 }
 
