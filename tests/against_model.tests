@@ -9,7 +9,17 @@ data Game { attributes: List<Attribute>, patterns: List<Pattern>, bag: List<Item
 
 test "the answer is a true binding, and none is better" (seed: u64) {
   var rng = random.new(seed)
-  game = draw_game(edit rng)
+  expect_best(draw_game(edit rng))
+}
+
+// The search's shortcuts only come into play when several groups crowd each other.
+test "no shortcut skips the best binding" (seed: u64) {
+  set_time_limit(120s)
+  var rng = random.new(seed)
+  for _ in 0..4 { expect_best(draw_crowded_game(edit rng)) }
+}
+
+fn expect_best(game: Game) {
   model = Model { attributes: game.attributes }
   found = Rules(game.attributes, game.patterns).best(game.bag)
   expect found.map(it => (it.pattern, worth_of(it, game))) == model.best(game.patterns, game.bag)
@@ -83,6 +93,46 @@ fn draw_game(edit rng: Rng) -> Game {
   for _ in 0..1 + rng.below(6 - bag.size) { bag.push(draw_ordinary(edit rng, attributes)) }
   rng.shuffle(edit bag)
   Game { attributes, patterns, bag }
+}
+
+// Has one pattern, of small groups that are often repeated and linked, and a bag that barely fits.
+fn draw_crowded_game(edit rng: Rng) -> Game {
+  attributes: List<Attribute> = [
+    Attribute { ..numbered("number", 1, 3 + rng.below(3)), ends: Ends.all[rng.below(3)] },
+    numbered("color", 1, 2),
+  ]
+
+  menu = [draw_small_group(edit rng), draw_small_group(edit rng)]
+  groups =
+    List.filled_by(if menu[0].size + menu[1].size > 4 { 2 } else { 3 }, _ => menu[rng.below(2)])
+  place_count = groups.sum(group => group.size)
+  distinct = draw_links(edit rng, attributes[..1], groups.size, 2)
+  shared = draw_links(edit rng, attributes[1..], groups.size, 3)
+  patterns: List<Pattern> = [Pattern { name: "p", rank: 0, groups, distinct, shared }]
+  if place_count > 6 { return draw_crowded_game(edit rng) }
+  _ = Rules(attributes, patterns) catch _ { return draw_crowded_game(edit rng) }
+
+  var bag = List.filled_by(place_count + rng.below(2), _ => draw_ordinary(edit rng, attributes))
+  if rng.below(3) == 0 { bag[0] = :wild(draw_limits(edit rng, attributes)) }
+  Game { attributes, patterns, bag }
+}
+
+fn draw_small_group(edit rng: Rng) -> Group {
+  size = 1 + rng.below(3)
+  var group = match rng.below(3) {
+    0 => Group { size, same: ["number"] }
+    1 => Group { size, run: "number" }
+    else => Group { size, different: ["number"] }
+  }
+
+  match rng.below(4) {
+    0 => group.same.push("color")
+    1 => group.different.push("color")
+    else => {}
+  }
+
+  if rng.below(3) == 0 { group.ranked_by.push(["number", "color"][rng.below(2)]) }
+  group
 }
 
 fn draw_pattern(edit rng: Rng, attributes: [Attribute], name: Str) -> Pattern {

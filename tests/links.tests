@@ -63,3 +63,10 @@ test "sharing carries through a chain of links" {
   expect bind(chain, "Ah Kh Qs Js") == "none"
   expect bind(chain, "Ah Kh Qs Js 2s 3s") == "Qs | Js | 3s | 2s"
 }
+
+test "groups that look the same aren't interchangeable if only one is linked" {
+  suited = Group { ..alike(2, "rank"), same: ["rank", "suit"] }
+  pairs = pattern_of([suited, suited, named(1, "rank", "K")])
+  linked = Pattern { ..pairs, shared: [Link { attribute: "suit", groups: [1, 2] }] }
+  expect bind(linked, "Ah Ah 2c 2c Kh") == "2c 2c | Ah Ah | Kh"
+}
