@@ -2,7 +2,7 @@
 
 pub module
 
-part items, patterns, answers, problems
+part items, patterns, answers, problems, proofs/shuffling
 
 import ./engine/bag { Bag }
 import ./engine/catalog { Catalog, Profile }
@@ -30,17 +30,25 @@ pub fn Rules.new(attributes: [Attribute], patterns: [Pattern]) -> Rules fails Ba
 
 // Returns the best pattern in the bag, or none if it contains none of them.
 pub fn Rules.best(self, bag: [Item]) -> Match? fails BadItem {
-  profiles = @profiles(bag)
-
   // The search only sees the items in sorted order, so their order in the bag can't affect it.
-  sorted = profiles.sorted()
-  solution = try search.best(@plans, Bag(sorted, @catalog.attributes.size))
+  claim if succeeds { result?.key == @solve(@profiles(bag).sorted())?.key }
+
+  profiles = @profiles(bag)
+  solution = try @solve(profiles.sorted())
   @describe(solution, bag, sorted_positions(profiles))
 }
 
+fn Rules.solve(self, sorted: [Profile]) -> Solution? {
+  search.best(@plans, Bag(sorted, @catalog.attributes.size))
+}
+
 fn Rules.profiles(self, bag: [Item]) -> List<Profile> fails BadItem {
+  claim if succeeds { identical(result, bag.map(item => @profile_of(item))) }
+
   var profiles = List<Profile>()
   for position, item in bag {
+    invariant identical(profiles, bag[..position].map(earlier => @profile_of(earlier)))
+
     profile = @catalog.profile(item) catch problem { fail BadItem { position, problem } }
     profiles.push(profile)
   }
@@ -57,6 +65,8 @@ fn sorted_positions(profiles: [Profile]) -> List<Size> {
 
 // Puts a solution in the user's terms.
 fn Rules.describe(self, solution: Solution, bag: [Item], positions: [Size]) -> Match {
+  claim result.key == solution.key
+
   plan = @plans[solution.plan]
   var groups = List.filled(plan.pattern.groups.size, List<Member>())
   var is_used = List.filled(positions.size, false)

@@ -1,0 +1,53 @@
+part of best_pattern
+
+// Shuffling a bag never changes whether it has a pattern, or its key, which includes its rank.
+pub proof fn shuffling_keeps_the_key(rules: Rules, bag: [Item], shuffled: [Item]) {
+  require is_permutation(bag, shuffled)
+
+  claim if rules.best(bag) returns first and rules.best(shuffled) returns second {
+    first?.key == second?.key
+  }
+
+  permutation_map(bag, shuffled, item => rules.profile_of(item))
+  sorting_forgets_order(
+    bag.map(item => rules.profile_of(item)),
+    shuffled.map(item => rules.profile_of(item)),
+  )
+}
+
+spec fn Rules.profile_of(self, item: Item) -> Profile {
+  if @catalog.profile(item) returns profile {
+    profile
+  } else {
+    Profile { is_wild: false, values: [] }
+  }
+}
+
+proof fn sorting_forgets_order(a: [Profile], b: [Profile]) {
+  require is_permutation(a, b)
+  claim identical(a.sorted(), b.sorted())
+
+  spec first = a.sorted()
+  spec second = b.sorted()
+  prove is_permutation(first, a)
+  prove is_permutation(first, second)
+  prove first.sorted((p, q) => p < q)
+  sorted_never_descends(b)
+  prove every i in 1..second.size {
+    second[i - 1] < second[i] or identical(second[i - 1], second[i])
+  } by {
+    only_equal_profiles_tie(second[i - 1], second[i])
+  }
+
+  permutation_sorted(first, second, (p, q) => p < q)
+}
+
+proof fn only_equal_profiles_tie(a: Profile, b: Profile) {
+  require not b < a
+  claim a < b or identical(a, b)
+}
+
+proof fn sorted_never_descends(profiles: [Profile]) {
+  spec sorted = profiles.sorted()
+  claim every i in 1..sorted.size { not sorted[i] < sorted[i - 1] }
+}
