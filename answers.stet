@@ -31,3 +31,9 @@ pub data Member {
   // attribute that matters in its place, in the order that the attributes were declared.
   stood_for: List<(Text, Text)>?,
 }
+
+// How many times an item of the bag is in a place or among the leftovers.
+pub spec fn Match.uses_of(self, item: Int) -> Int {
+  @groups.sum(group => group.count(member => member.item == item))
+    + @leftovers.count(other => other == item)
+}

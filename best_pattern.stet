@@ -6,7 +6,7 @@ part items, patterns, answers, problems, proofs/shuffling
 
 import ./engine/bag { Bag }
 import ./engine/catalog { Catalog, Profile }
-import ./engine/plan { Plan }
+import ./engine/plan { Place, Plan }
 import ./engine/search { Binding, Solution }
 
 // Attributes and patterns that have been checked. Make them once, and use them for many bags.
@@ -30,6 +30,13 @@ pub fn Rules.new(attributes: [Attribute], patterns: [Pattern]) -> Rules fails Ba
 
 // Returns the best pattern in the bag, or none if it contains none of them.
 pub fn Rules.best(self, bag: [Item]) -> Match? fails BadItem {
+  // Each item is used exactly once, and there are no others.
+  claim if succeeds and result is some(found) {
+    every item: Int {
+      found.uses_of(item) == if 0 <= item < bag.size { 1 } else { 0 }
+    }
+  }
+
   // The search only sees the items in sorted order, so their order in the bag can't affect it.
   claim if succeeds { result?.key == @solve(@profiles(bag).sorted())?.key }
 
@@ -56,54 +63,94 @@ fn Rules.profiles(self, bag: [Item]) -> List<Profile> fails BadItem {
   profiles
 }
 
-// Returns where each item of `profiles.sorted()` came from.
-fn sorted_positions(profiles: [Profile]) -> List<Size> {
-  var positions = List.filled_by(profiles.size, position => Size(position))
-  positions.sort_with((a, b) => profiles[a] < profiles[b])
+// Returns where each item of `items.sorted()` came from.
+fn sorted_positions<T: Ordered>(items: [T]) -> List<Size> {
+  claim result.size == items.size and result.all_distinct(position => position)
+
+  var positions = List.filled_by(items.size, position => Size(position))
+  positions.sort_with((a, b) => items[a] < items[b])
   positions
 }
 
 // Puts a solution in the user's terms.
 fn Rules.describe(self, solution: Solution, bag: [Item], positions: [Size]) -> Match {
+  proved require positions.size == bag.size and positions.all_distinct(position => position)
+
   claim result.key == solution.key
+  claim every item: Int {
+    result.uses_of(item) == if 0 <= item < bag.size { 1 } else { 0 }
+  }
 
   plan = @plans[solution.plan]
+  binding = solution.binding
+  items = binding.items.map(item => positions[item])
+  order = listing_order(plan, binding, items.map(item => bag[item] is :wild(_)))
   var groups = List.filled(plan.pattern.groups.size, List<Member>())
-  var is_used = List.filled(positions.size, false)
-  for number in listing_order(plan, solution.binding, item => bag[positions[item]] is :wild(_)) {
-    place = plan.places[number]
-    item = positions[solution.binding.items[number]]
-    var member = Member { item, stood_for: none }
-    if bag[item] is :wild(_) {
-      member.stood_for = List.filled_by(place.end - place.start, offset => {
-        cell = place.start + offset
-        @catalog.names(plan.cells[cell].attribute, solution.binding.values[cell])
-      })
+  var is_used = List.filled(bag.size, false)
+  for at, number in order {
+    invariant is_used.size == bag.size
+    invariant every later in at..order.size {
+      if order[later] < items.size and items[order[later]] < bag.size {
+        not is_used[items[order[later]]]
+      }
     }
 
+    invariant every item: Int {
+      groups.sum(group => group.count(member => member.item == item))
+        == if 0 <= item < bag.size and is_used[item] { 1 } else { 0 }
+    }
+
+    place = plan.places[number]
+    item = items[number]
+    var member = Member { item, stood_for: none }
+    if bag[item] is :wild(_) { member.stood_for = @values_in(place, plan, binding) }
     groups[place.group].push(member)
     is_used[item] = true
   }
 
-  var leftovers = List<Size>()
-  for item, used in is_used {
-    if not used { leftovers.push(item) }
+  Match { pattern: plan.pattern.name, groups, leftovers: unused(is_used), key: solution.key }
+}
+
+fn Rules.values_in(self, place: Place, plan: Plan, binding: Binding) -> List<(Text, Text)> {
+  var pairs = List<(Text, Text)>()
+  for cell in place.start..place.end {
+    pairs.push(@catalog.names(plan.cells[cell].attribute, binding.values[cell]))
   }
 
-  Match { pattern: plan.pattern.name, groups, leftovers, key: solution.key }
+  pairs
+}
+
+fn unused(is_used: [Bool]) -> List<Size> {
+  claim every item: Int {
+    result.count(other => other == item)
+      == if 0 <= item < is_used.size and not is_used[item] { 1 } else { 0 }
+  }
+
+  var items = List<Size>()
+  for at, used in is_used {
+    invariant every item: Int {
+      items.count(other => other == item)
+        == if 0 <= item < at and not is_used[item] { 1 } else { 0 }
+    }
+
+    if not used { items.push(at) }
+  }
+
+  items
 }
 
 // Returns the places in the order to list them. Where a group's items could swap places, the search
 // leaves them in no useful order, so this puts the ordinary ones first, from the highest down.
-fn listing_order(plan: Plan, binding: Binding, is_wild: fn(Size) -> Bool) -> List<Size> {
-  var keys = List<(Size, Bool, Int, Size)>(), tier = 0
+fn listing_order(plan: Plan, binding: Binding, has_wild: [Bool]) -> List<Size> {
+  claim result.all_distinct(place => place)
+
+  var keys = List<(Int, Bool, Int)>(), tier = 0
   for number, item in binding.items {
     if number > 0 and not can_swap_with_previous(plan, binding, number) { tier += 1 }
-    keys.push((tier, is_wild(item), -item, number))
+    keys.push((tier, has_wild[number], -item))
   }
 
-  keys.sort()
-  keys.map(key => key.3)
+  sorted_positions(keys)
 }
 
 fn can_swap_with_previous(plan: Plan, binding: Binding, number: Size) -> Bool {

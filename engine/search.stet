@@ -14,11 +14,12 @@ import ./twins { twins_of }
 
 pub data Solution { plan: Size, key: Key, binding: Binding }
 
-pub data Binding {
-  items: List<Size>,   // For each place.
-  values: List<Size>,  // For each cell.
+pub type Binding {
+  pub readonly items: List<Size>,   // For each place.
+  pub readonly values: List<Size>,  // For each cell.
   wild_count: Size,
 }
+  claim @items.all_distinct(item => item)
 
 type Search {
   plan: read Plan,

@@ -12,6 +12,10 @@ pub type Seating {
   reached: List<Size> = [],
   asked_by: List<Size?>,
 }
+  // A seated item knows its place, so it can't be in two.
+  claim every place, seated in @item_in {
+    if seated is some(item) { item < @place_of.size and @place_of[item] == place }
+  }
 
 pub fn Seating.new(item_count: Size) -> Seating {
   Seating { item_in: [], place_of: List.filled(item_count, none), asked_by: [] }
@@ -28,6 +32,8 @@ pub fn Seating.reset(edit self, place_count: Size) {
 
 // Returns the item in each place. It's only for use after `fill` has succeeded.
 pub fn Seating.items(self) -> List<Size> {
+  claim result.all_distinct(item => item)
+
   @item_in.map(item => item else panic("every place has been filled"))
 }
 
@@ -109,8 +115,16 @@ fn Seating.ask(edit self, place: Size, item: Size, choices: Choices) -> Bool {
 
 // Gives a free item to the last place of a chain, and each place's old item to the one before it.
 fn Seating.pass_along(edit self, last: Size, free_item: Size) {
+  proved require @place_of.get(free_item) is some(holder) and holder is none
+
   var place = last, item = free_item
   loop {
+    invariant every at, seated in @item_in {
+      if seated is some(other) {
+        other != item and other < @place_of.size and @place_of[other] == at
+      }
+    }
+
     @place_of[item] = place
     item = replace(edit @item_in[place], item) else return
     place = @asked_by[place] else panic("a place only joins a chain when it's asked for its item")
