@@ -4,6 +4,7 @@ pub module
 
 part items, patterns, answers, problems, proofs/shuffling
 
+import ./engine/audit
 import ./engine/bag { Bag }
 import ./engine/catalog { Catalog, Profile }
 import ./engine/plan { Place, Plan }
@@ -37,12 +38,19 @@ pub fn Rules.best(self, bag: [Item]) -> Match? fails BadItem {
     }
   }
 
+  claim if succeeds and result is some(found) { found.reports_just_the_wilds(bag) }
+
   // The search only sees the items in sorted order, so their order in the bag can't affect it.
   claim if succeeds { result?.key == @solve(@profiles(bag).sorted())?.key }
 
   profiles = @profiles(bag)
   solution = try @solve(profiles.sorted())
-  @describe(solution, bag, sorted_positions(profiles))
+  found = @describe(solution, bag, sorted_positions(profiles))
+  if not audit.passes(found, @plans[solution.plan].pattern, bag) {
+    panic("the search broke a rule")
+  }
+
+  found
 }
 
 fn Rules.solve(self, sorted: [Profile]) -> Solution? {
@@ -77,6 +85,7 @@ fn Rules.describe(self, solution: Solution, bag: [Item], positions: [Size]) -> M
   proved require positions.size == bag.size and positions.all_distinct(position => position)
 
   claim result.key == solution.key
+  claim result.reports_just_the_wilds(bag)
   claim every item: Int {
     result.uses_of(item) == if 0 <= item < bag.size { 1 } else { 0 }
   }
