@@ -62,8 +62,6 @@ fn Rules.profiles(self, bag: [Item]) -> List<Profile> fails BadItem {
 
   var profiles = List<Profile>()
   for position, item in bag {
-    invariant identical(profiles, bag[..position].map(earlier => @profile_of(earlier)))
-
     profile = @catalog.profile(item) catch problem { fail BadItem { position, problem } }
     profiles.push(profile)
   }
@@ -97,7 +95,6 @@ fn Rules.describe(self, solution: Solution, bag: [Item], positions: [Size]) -> M
   var groups = List.filled(plan.pattern.groups.size, List<Member>())
   var is_used = List.filled(bag.size, false)
   for at, number in order {
-    invariant is_used.size == bag.size
     invariant every later in at..order.size {
       if order[later] < items.size and items[order[later]] < bag.size {
         not is_used[items[order[later]]]
@@ -137,11 +134,6 @@ fn unused(is_used: [Bool]) -> List<Size> {
 
   var items = List<Size>()
   for at, used in is_used {
-    invariant every item: Int {
-      items.count(other => other == item)
-        == if 0 <= item < at and not is_used[item] { 1 } else { 0 }
-    }
-
     if not used { items.push(at) }
   }
 

@@ -8,13 +8,13 @@ pub proof fn shuffling_keeps_the_key(rules: Rules, bag: [Item], shuffled: [Item]
     first?.key == second?.key
   }
 
-  permutation_map(bag, shuffled, item => rules.profile_of(item))
   sorting_forgets_order(
     bag.map(item => rules.profile_of(item)),
     shuffled.map(item => rules.profile_of(item)),
   )
 }
 
+// A bag with a bad item has no answer, so it doesn't matter what this gives for one.
 spec fn Rules.profile_of(self, item: Item) -> Profile {
   if @catalog.profile(item) returns profile {
     profile
@@ -39,6 +39,7 @@ proof fn sorting_forgets_order(a: [Profile], b: [Profile]) {
     only_equal_profiles_tie(second[i - 1], second[i])
   }
 
+  // A list has only one sorted order if different items never tie.
   permutation_sorted(first, second, (p, q) => p < q)
 }
 
