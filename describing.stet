@@ -1,0 +1,102 @@
+// Turns the search's solution, which is in numbers and sorted order, into a Match.
+
+part of best_pattern
+
+// Returns where each item of `items.sorted()` came from.
+fn sorted_positions<T: Ordered>(items: [T]) -> List<Size> {
+  claim result.size == items.size and result.all_distinct(position => position)
+
+  var positions = List.filled_by(items.size, position => Size(position))
+  positions.sort_with((a, b) => items[a] < items[b])
+  positions
+}
+
+// `positions` says where each of the search's items is in the bag.
+fn Rules.describe(self, solution: Solution, bag: [Item], positions: [Size]) -> Match {
+  proved require positions.size == bag.size and positions.all_distinct(position => position)
+
+  claim result.key == solution.key
+  claim result.reports_just_the_wilds(bag)
+  claim every item: Int {
+    result.uses_of(item) == if 0 <= item < bag.size { 1 } else { 0 }
+  }
+
+  plan = @plans[solution.plan]
+  binding = solution.binding
+  items = binding.items.map(item => positions[item])
+  order = listing_order(plan, binding, items.map(item => bag[item] is :wild(_)))
+  var groups = List.filled(plan.pattern.groups.size, List<Member>())
+  var is_used = List.filled(bag.size, false)
+  for at, number in order {
+    invariant every later in at..order.size {
+      if order[later] < items.size and items[order[later]] < bag.size {
+        not is_used[items[order[later]]]
+      }
+    }
+
+    invariant every item: Int {
+      groups.sum(group => group.count(member => member.item == item))
+        == if 0 <= item < bag.size and is_used[item] { 1 } else { 0 }
+    }
+
+    place = plan.places[number]
+    item = items[number]
+    var member = Member { item, stood_for: none }
+    if bag[item] is :wild(_) { member.stood_for = @values_in(place, plan, binding) }
+    groups[place.group].push(member)
+    is_used[item] = true
+  }
+
+  Match { pattern: plan.pattern.name, groups, leftovers: unused(is_used), key: solution.key }
+}
+
+fn Rules.values_in(self, place: Place, plan: Plan, binding: Binding) -> List<(Text, Text)> {
+  var pairs = List<(Text, Text)>()
+  for cell in place.start..place.end {
+    pairs.push(@catalog.names(plan.cells[cell].attribute, binding.values[cell]))
+  }
+
+  pairs
+}
+
+fn unused(is_used: [Bool]) -> List<Size> {
+  claim every item: Int {
+    result.count(other => other == item)
+      == if 0 <= item < is_used.size and not is_used[item] { 1 } else { 0 }
+  }
+
+  var items = List<Size>()
+  for at, used in is_used {
+    if not used { items.push(at) }
+  }
+
+  items
+}
+
+// Returns the places in the order to list them. Where a group's items could swap places, the search
+// leaves them in no useful order, so this puts the ordinary ones first, from the highest down.
+fn listing_order(plan: Plan, binding: Binding, has_wild: [Bool]) -> List<Size> {
+  claim result.all_distinct(place => place)
+
+  var keys = List<(Int, Bool, Int)>(), tier = 0
+  for number, item in binding.items {
+    if number > 0 and not can_swap_with_previous(plan, binding, number) { tier += 1 }
+    keys.push((tier, has_wild[number], -item))
+  }
+
+  sorted_positions(keys)
+}
+
+fn can_swap_with_previous(plan: Plan, binding: Binding, number: Size) -> Bool {
+  place = plan.places[number]
+  if plan.places[number - 1].group != place.group { return false }
+
+  width = place.end - place.start
+  for cell in place.start..place.end {
+    if plan.cells[cell].sets_order and binding.values[cell] != binding.values[cell - width] {
+      return false
+    }
+  }
+
+  true
+}
