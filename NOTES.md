@@ -14,3 +14,14 @@ SPEC.md is a brief, so these were decided here. The owner may want them otherwis
 5. I'm never given a pattern that my items don't form.
 6. I'm never given less than my bag is worth: no other way of using it has a higher rank, or the same rank and a higher key.
 7. My wilds aren't spent where ordinary items would do as well.
+
+## Other rules
+- Where a wild could stand for several values without changing the key, it's reported with one of them. Which one isn't promised, and nor is which of several equally good ordinary items is used.
+- A wild in a place that asks about no attribute is reported with an empty list of values.
+- A run is ranked by the value that it ends on, so with wrapping K-A-2 is the lowest run of three. It never has a value twice.
+- A run is listed from its end back to its start, and another ranked group from its highest item down. Apart from that, a group's wilds come last. Leftovers are in the bag's order.
+- If one key's values are the start of another's, the shorter is lower, so a pair with a kicker beats the same pair without one.
+- An item in a linked group has to have the link's attribute. Two items that both lack an attribute are neither alike nor different in it.
+- A pattern with no groups matches any bag, even an empty one, so it can serve as a fallback.
+- One bad item fails the whole call, even if no pattern would have used it.
+- Not every impossible pattern is refused. One such as three distinct groups over two values just never matches.

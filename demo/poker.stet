@@ -1,4 +1,4 @@
-// The rules of poker, for the best five of any number of cards.
+// The rules of poker, for the best five of five or more cards.
 
 import best_pattern { Attribute, Group, Item, Link, Pattern, Rules, alike, highest, run }
 

@@ -1,5 +1,5 @@
 // Ranks every five-card hand from a deck with one joker, and compares the totals with the published
-// ones. It takes about a minute.
+// ones. It takes about half a minute.
 
 import best_pattern { Item, Key }
 import ../demo/poker
