@@ -31,18 +31,3 @@ pub data Member {
   // attribute that matters in its place, in the order that the attributes were declared.
   stood_for: List<(Text, Text)>?,
 }
-
-// How many times an item of the bag is in a place or among the leftovers.
-pub spec fn Match.uses_of(self, item: Int) -> Int {
-  @groups.sum(group => group.count(member => member.item == item))
-    + @leftovers.count(other => other == item)
-}
-
-// Whether every wild in a place says what it stood for, and no ordinary item stood for anything.
-pub spec fn Match.reports_just_the_wilds(self, bag: [Item]) -> Bool {
-  every group in @groups {
-    every member in group {
-      member.item < bag.size and (member.stood_for is not none) == (bag[member.item] is :wild(_))
-    }
-  }
-}

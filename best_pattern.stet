@@ -2,7 +2,7 @@
 
 pub module
 
-part items, patterns, answers, problems, describing, proofs/shuffling
+part items, patterns, answers, promises, problems, describing, proofs/shuffling
 
 import ./engine/audit
 import ./engine/bag { Bag }
@@ -18,9 +18,14 @@ pub type Rules {
 }
 
 pub fn Rules.new(attributes: [Attribute], patterns: [Pattern]) -> Rules fails BadRules {
+  // The claims on `best` are about the very patterns that were given here.
+  claim if succeeds { is_permutation(result.patterns(), patterns) }
+
   catalog = Catalog(copy attributes) catch problem { fail BadRules { pattern: none, problem } }
   var plans = List<Plan>()
-  for pattern in patterns {
+  for at, pattern in patterns {
+    invariant identical(plans.map(plan => plan.pattern), patterns[..at])
+
     plan = Plan(catalog, pattern) catch problem { fail BadRules { pattern: pattern.name, problem } }
     plans.push(plan)
   }
@@ -28,6 +33,8 @@ pub fn Rules.new(attributes: [Attribute], patterns: [Pattern]) -> Rules fails Ba
   plans.sort_with((a, b) => a.pattern.rank > b.pattern.rank)
   Rules { catalog, plans }
 }
+
+pub spec fn Rules.patterns(self) -> [Pattern] { @plans.map(plan => plan.pattern) }
 
 // Returns the best pattern in the bag, or none if it contains none of them.
 pub fn Rules.best(self, bag: [Item]) -> Match? fails BadItem {
@@ -39,6 +46,14 @@ pub fn Rules.best(self, bag: [Item]) -> Match? fails BadItem {
   }
 
   claim if succeeds and result is some(found) { found.reports_just_the_wilds(bag) }
+
+  // These hold because each answer is audited. Several patterns may have the same name.
+  claim if succeeds and result is some(found) { found.keeps_wilds_within_limits(bag) }
+  claim if succeeds and result is some(found) {
+    any pattern in @patterns() {
+      found.pattern == pattern.name and found.keeps_groups_distinct(pattern, bag)
+    }
+  }
 
   // The search only sees the items in sorted order, so their order in the bag can't affect it.
   claim if succeeds { result?.key == @solve(@profiles(bag).sorted())?.key }

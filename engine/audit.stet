@@ -4,13 +4,22 @@
 import ../best_pattern { Item, Link, Match, Member, Pattern }
 
 pub fn passes(found: Match, pattern: Pattern, bag: [Item]) -> Bool {
-  found.groups.all(group => group.all(member => stays_within_limits(member, bag[member.item])))
+  claim if result {
+    found.pattern == pattern.name
+      and found.keeps_wilds_within_limits(bag)
+      and found.keeps_groups_distinct(pattern, bag)
+  }
+
+  found.pattern == pattern.name
+    and found.groups.all(group => group.all(member => stays_within_limits(member, bag)))
     and pattern.distinct.all(link => keeps_apart(found, link, bag))
 }
 
 // Whether a wild only stood for what it's allowed to.
-fn stays_within_limits(member: Member, item: Item) -> Bool {
-  :wild(limits) = item else return true
+fn stays_within_limits(member: Member, bag: [Item]) -> Bool {
+  claim result == member.is_within_limits(bag)
+
+  :wild(limits) = bag[member.item] else return true
   pairs = member.stood_for else return false
   pairs.all(
     ((attribute, value)) => limits.all(
@@ -21,10 +30,28 @@ fn stays_within_limits(member: Member, item: Item) -> Bool {
 
 // Whether every item of the link's groups has its attribute, and no value is in two of them.
 fn keeps_apart(found: Match, link: Link, bag: [Item]) -> Bool {
-  var owners = Map<Text, Int>()
-  for group in link.groups {
-    for member in found.groups[group] {
-      value = value_of(member, bag[member.item], link.attribute) else return false
+  claim if result { found.keeps_apart(link, bag) }
+
+  var owners = Map<Str, Int>()
+  for done, group in link.groups {
+    invariant every number in link.groups[..done] {
+      0 <= number < found.groups.size and every member in found.groups[number] {
+        member.value(link.attribute, bag) is some(value) and owners.get(value) == number
+      }
+    }
+
+    for at, member in found.groups[group] {
+      invariant every number in link.groups[..done] {
+        0 <= number < found.groups.size and every member in found.groups[number] {
+          member.value(link.attribute, bag) is some(value) and owners.get(value) == number
+        }
+      }
+
+      invariant every earlier in found.groups[group][..at] {
+        earlier.value(link.attribute, bag) is some(value) and owners.get(value) == group
+      }
+
+      value = value_of(member, link.attribute, bag) else return false
       if owners.get_or_insert(value, group) != group { return false }
     }
   }
@@ -32,11 +59,15 @@ fn keeps_apart(found: Match, link: Link, bag: [Item]) -> Bool {
   true
 }
 
-fn value_of(member: Member, item: Item, attribute: Str) -> Text? {
-  pairs = match item {
-    :ordinary(own) => own
-    :wild(_) => try member.stood_for
-  }
+fn value_of(member: Member, attribute: Str, bag: [Item]) -> Str? {
+  claim result == member.value(attribute, bag)
 
-  (try pairs.first_where(((name, _)) => name == attribute)).1
+  match bag[member.item] {
+    :ordinary(own) => look_up(attribute, own)
+    :wild(_) => if member.stood_for is some(pairs) { look_up(attribute, pairs) } else { none }
+  }
+}
+
+fn look_up(attribute: Str, pairs: [(Text, Text)]) -> Str? {
+  pairs[try pairs.find_where(((name, _)) => name == attribute)].1
 }

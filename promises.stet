@@ -1,0 +1,78 @@
+// What an answer promises, in terms of what the user wrote and what they get back. These are the
+// words of the claims on `Rules.best`, and none of them calls the package's code.
+
+part of best_pattern
+
+// How many times an item of the bag is in a place or among the leftovers.
+pub spec fn Match.uses_of(self, item: Int) -> Int {
+  @groups.sum(group => group.count(member => member.item == item))
+    + @leftovers.count(other => other == item)
+}
+
+// Whether every wild in a place says what it stood for, and no ordinary item stood for anything.
+pub spec fn Match.reports_just_the_wilds(self, bag: [Item]) -> Bool {
+  every group in @groups {
+    every member in group {
+      member.item < bag.size and (member.stood_for is not none) == (bag[member.item] is :wild(_))
+    }
+  }
+}
+
+// An ordinary item's own value, or the one that a wild is reported with.
+pub spec fn Member.value(self, attribute: Str, bag: [Item]) -> Text? {
+  match try bag.get(@item) {
+    :ordinary(pairs) => paired_with(attribute, pairs)
+    :wild(_) => paired_with(attribute, try @stood_for)
+  }
+}
+
+internal spec fn paired_with(attribute: Str, pairs: [(Text, Text)]) -> Text? {
+  pairs[try pairs.find_where(pair => pair.0 == attribute)].1
+}
+
+// Whether groups that are declared distinct never share a value.
+pub spec fn Match.keeps_groups_distinct(self, pattern: Pattern, bag: [Item]) -> Bool {
+  every link in pattern.distinct { @keeps_apart(link, bag) }
+}
+
+internal spec fn Match.keeps_apart(self, link: Link, bag: [Item]) -> Bool {
+  (every number in link.groups {
+    0 <= number < @groups.size and all_have(@groups[number], link.attribute, bag)
+  })
+    and every first in link.groups {
+      every second in link.groups {
+        first == second or share_no_value(@groups[first], @groups[second], link.attribute, bag)
+      }
+    }
+}
+
+internal spec fn all_have(members: [Member], attribute: Str, bag: [Item]) -> Bool {
+  every member in members { member.value(attribute, bag) is not none }
+}
+
+internal spec fn share_no_value(
+  these: [Member],
+  those: [Member],
+  attribute: Str,
+  bag: [Item],
+) -> Bool {
+  every this in these {
+    every that in those { this.value(attribute, bag) != that.value(attribute, bag) }
+  }
+}
+
+// Whether no wild is reported with a value that its own limits rule out.
+pub spec fn Match.keeps_wilds_within_limits(self, bag: [Item]) -> Bool {
+  every group in @groups {
+    every member in group { member.is_within_limits(bag) }
+  }
+}
+
+internal spec fn Member.is_within_limits(self, bag: [Item]) -> Bool {
+  item = bag.get(@item) else return false
+  :wild(limits) = item else return true
+  pairs = @stood_for else return false
+  every pair in pairs {
+    every limit in limits { limit.0 != pair.0 or limit.1.has(pair.1) }
+  }
+}
