@@ -18,7 +18,8 @@ pub type Rules {
 }
 
 pub fn Rules.new(attributes: [Attribute], patterns: [Pattern]) -> Rules fails BadRules {
-  // The claims on `best` are about the very patterns that were given here.
+  // The claims on `best` are about the very attributes and patterns that were given here.
+  claim if succeeds { identical(result.attributes(), attributes) }
   claim if succeeds { is_permutation(result.patterns(), patterns) }
 
   catalog = Catalog(copy attributes) catch problem { fail BadRules { pattern: none, problem } }
@@ -34,10 +35,15 @@ pub fn Rules.new(attributes: [Attribute], patterns: [Pattern]) -> Rules fails Ba
   Rules { catalog, plans }
 }
 
+pub spec fn Rules.attributes(self) -> [Attribute] { @catalog.attributes }
+
 pub spec fn Rules.patterns(self) -> [Pattern] { @plans.map(plan => plan.pattern) }
 
 // Returns the best pattern in the bag, or none if it contains none of them.
 pub fn Rules.best(self, bag: [Item]) -> Match? fails BadItem {
+  // A bag is refused if it has a bad item, and for no other reason.
+  claim succeeds == every item in bag { item.is_valid(@attributes()) }
+
   // Each item is used exactly once, and there are no others.
   claim if succeeds and result is some(found) {
     every item: Int {
@@ -73,6 +79,7 @@ fn Rules.solve(self, sorted: [Profile]) -> Solution? {
 }
 
 fn Rules.profiles(self, bag: [Item]) -> List<Profile> fails BadItem {
+  claim succeeds == every item in bag { item.is_valid(@attributes()) }
   claim if succeeds { identical(result, bag.map(item => @profile_of(item))) }
 
   var profiles = List<Profile>()

@@ -3,6 +3,32 @@
 
 part of best_pattern
 
+// Where a value comes in its attribute's list, or none if either of them wasn't declared.
+pub spec fn height_of(attribute: Str, value: Str, attributes: [Attribute]) -> Int? {
+  number = try attributes.find_where(declared => declared.name == attribute)
+  attributes[number].values.find_where(declared => declared == value)
+}
+
+// Whether the item gives each attribute at most once, and uses only names that were declared.
+pub spec fn Item.is_valid(self, attributes: [Attribute]) -> Bool {
+  match self {
+    :ordinary(pairs) => are_valid_values(pairs, attributes)
+    :wild(limits) => are_valid_limits(limits, attributes)
+  }
+}
+
+internal spec fn are_valid_values(pairs: [(Text, Text)], attributes: [Attribute]) -> Bool {
+  pairs.all_distinct(pair => pair.0)
+    and every pair in pairs { height_of(pair.0, pair.1, attributes) is not none }
+}
+
+internal spec fn are_valid_limits(limits: [(Text, List<Text>)], attributes: [Attribute]) -> Bool {
+  limits.all_distinct(limit => limit.0) and every limit in limits {
+    limit.1.size > 0
+      and every value in limit.1 { height_of(limit.0, value, attributes) is not none }
+  }
+}
+
 // How many times an item of the bag is in a place or among the leftovers.
 pub spec fn Match.uses_of(self, item: Int) -> Int {
   @groups.sum(group => group.count(member => member.item == item))

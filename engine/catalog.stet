@@ -1,6 +1,7 @@
 // Turns the names of attributes and values into numbers, which are all that the search works with.
 
 import ../best_pattern { Attribute, Item, Problem }
+import ../best_pattern { are_valid_limits, are_valid_values }
 
 // An attribute's number is its position in the list. So is a value's, so higher values have higher
 // numbers.
@@ -8,6 +9,19 @@ pub type Catalog {
   pub readonly attributes: List<Attribute>,
   attribute_numbers: Map<Text, Size>,
   value_numbers: List<Map<Text, Size>>,
+}
+  // Looking a name up gives what searching the lists would.
+  claim every name: Text {
+    @attribute_numbers.get(name) == @attributes.find_where(declared => declared.name == name)
+  }
+  claim @value_numbers.size == @attributes.size and every number, attribute in @attributes {
+    is_numbering_of(attribute.values, @value_numbers[number])
+  }
+
+spec fn is_numbering_of(values: [Text], numbers: Map<Text, Size>) -> Bool {
+  every value: Text {
+    numbers.get(value) == values.find_where(declared => declared == value)
+  }
 }
 
 // An item in numbers. It has a list for each attribute, of the values that it may have there, in
@@ -18,8 +32,15 @@ pub data Profile { is_wild: Bool, values: List<List<Size>> }
 Profile is Ordered
 
 pub fn Catalog.new(take attributes: List<Attribute>) -> Catalog fails Problem {
+  claim if succeeds { identical(result.attributes, old attributes) }
+
   var attribute_numbers = Map<Text, Size>()
   for number, attribute in attributes {
+    invariant every name: Text {
+      attribute_numbers.get(name)
+        == attributes[..number].find_where(declared => declared.name == name)
+    }
+
     if attribute_numbers.has(attribute.name) { fail :repeated_attribute(attribute.name) }
     attribute_numbers[attribute.name] = number
   }
@@ -29,10 +50,14 @@ pub fn Catalog.new(take attributes: List<Attribute>) -> Catalog fails Problem {
 }
 
 fn number_values(attribute: Attribute) -> Map<Text, Size> fails Problem {
+  claim if succeeds { is_numbering_of(attribute.values, result) }
+
   if attribute.values.is_empty() { fail :no_values(attribute.name) }
 
   var numbers = Map<Text, Size>()
   for number, value in attribute.values {
+    invariant is_numbering_of(attribute.values[..number], numbers)
+
     if numbers.has(value) { fail :repeated_value(attribute.name, value) }
     numbers[value] = number
   }
@@ -51,8 +76,15 @@ fn Catalog.value(self, attribute: Size, name: Str) -> Size fails Problem {
 // Returns a list for each attribute, which has its listed values in ascending order, or is empty
 // if the attribute isn't mentioned.
 pub fn Catalog.limits(self, limits: [(Text, List<Text>)]) -> List<List<Size>> fails Problem {
+  claim succeeds == are_valid_limits(limits, @attributes)
+
   var values = List.filled(@attributes.size, List<Size>())
-  for (name, listed) in limits {
+  for at, (name, listed) in limits {
+    invariant are_valid_limits(limits[..at], @attributes)
+    invariant values.size == @attributes.size and every number, given in values {
+      (given.size > 0) == any limit in limits[..at] { @attribute_numbers.get(limit.0) == number }
+    }
+
     attribute = @attribute(name)
     if not values[attribute].is_empty() { fail :repeated_attribute(name) }
     if listed.is_empty() { fail :no_values(name) }
@@ -63,6 +95,8 @@ pub fn Catalog.limits(self, limits: [(Text, List<Text>)]) -> List<List<Size>> fa
 }
 
 pub fn Catalog.profile(self, item: Item) -> Profile fails Problem {
+  claim succeeds == item.is_valid(@attributes)
+
   match item {
     :ordinary(pairs) => Profile { is_wild: false, values: @values(pairs) }
     :wild(limits) => Profile { is_wild: true, values: @limits(limits) }
@@ -70,8 +104,15 @@ pub fn Catalog.profile(self, item: Item) -> Profile fails Problem {
 }
 
 fn Catalog.values(self, pairs: [(Text, Text)]) -> List<List<Size>> fails Problem {
+  claim succeeds == are_valid_values(pairs, @attributes)
+
   var values = List.filled(@attributes.size, List<Size>())
-  for (name, value) in pairs {
+  for at, (name, value) in pairs {
+    invariant are_valid_values(pairs[..at], @attributes)
+    invariant values.size == @attributes.size and every number, given in values {
+      (given.size > 0) == any pair in pairs[..at] { @attribute_numbers.get(pair.0) == number }
+    }
+
     attribute = @attribute(name)
     if not values[attribute].is_empty() { fail :repeated_attribute(name) }
     values[attribute].push(@value(attribute, value))

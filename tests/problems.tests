@@ -77,3 +77,16 @@ test "a bad item is refused with its position, even if no pattern would use it" 
     problem: :unknown_value("face", "7"),
   }
 }
+
+test "a refusal says which item, or which value, is at fault" {
+  bag = [Item.wild([]), Item.wild([("face", ["2", "9"])])]
+  message = "{BadItem { position: 1, problem: :unknown_value("face", "9") }}"
+  expect message == "in the item at position 1, '9' isn't a value of 'face'"
+  expect Rules([numbered("face", 1, 6)], []).best(bag) fails BadItem {
+    position: 1,
+    problem: :unknown_value("face", "9"),
+  }
+
+  expect "{BadRules { pattern: none, problem: :repeated_value("face", "1") }}"
+    == "'face' has the value '1' twice"
+}
