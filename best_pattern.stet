@@ -4,7 +4,7 @@ pub module
 
 part items, patterns, answers, promises, problems, describing, proofs/shuffling
 
-import ./engine/audit
+import ./engine/audit { Checklist }
 import ./engine/bag { Bag }
 import ./engine/catalog { Catalog, Profile }
 import ./engine/plan { Place, Plan }
@@ -15,7 +15,10 @@ pub type Rules {
   catalog: Catalog,
   // From the highest rank to the lowest.
   plans: List<Plan>,
+  checklists: List<Checklist>,  // For each plan.
 }
+  claim @checklists.size == @plans.size
+    and every number, plan in @plans { identical(@checklists[number].pattern, plan.pattern) }
 
 pub fn Rules.new(attributes: [Attribute], patterns: [Pattern]) -> Rules fails BadRules {
   // The claims on `best` are about the very attributes and patterns that were given here.
@@ -32,7 +35,8 @@ pub fn Rules.new(attributes: [Attribute], patterns: [Pattern]) -> Rules fails Ba
   }
 
   plans.sort_with((a, b) => a.pattern.rank > b.pattern.rank)
-  Rules { catalog, plans }
+  checklists = plans.map(plan => Checklist(plan.pattern))
+  Rules { catalog, plans, checklists }
 }
 
 pub spec fn Rules.attributes(self) -> [Attribute] { @catalog.attributes }
@@ -57,7 +61,7 @@ pub fn Rules.best(self, bag: [Item]) -> Match? fails BadItem {
   claim if succeeds and result is some(found) { found.keeps_wilds_within_limits(bag) }
   claim if succeeds and result is some(found) {
     any pattern in @patterns() {
-      found.pattern == pattern.name and found.keeps_groups_distinct(pattern, bag)
+      found.forms(pattern, @attributes(), bag) and found.keeps_groups_distinct(pattern, bag)
     }
   }
 
@@ -67,7 +71,7 @@ pub fn Rules.best(self, bag: [Item]) -> Match? fails BadItem {
   profiles = @profiles(bag)
   solution = try @solve(profiles.sorted())
   found = @describe(solution, bag, sorted_positions(profiles))
-  if not audit.passes(found, @plans[solution.plan].pattern, bag) {
+  if not @checklists[solution.plan].passes(found, @catalog, bag) {
     panic("the search broke a rule")
   }
 

@@ -102,3 +102,95 @@ internal spec fn Member.is_within_limits(self, bag: [Item]) -> Bool {
     every limit in limits { limit.0 != pair.0 or limit.1.has(pair.1) }
   }
 }
+
+// Whether the members fill the pattern's groups, with each wild taken as what it's reported to be.
+pub spec fn Match.forms(self, pattern: Pattern, attributes: [Attribute], bag: [Item]) -> Bool {
+  @pattern == pattern.name
+    and @groups.size == pattern.groups.size
+    and (every number, group in pattern.groups { fills(@groups[number], group, attributes, bag) })
+    and (every link in pattern.shared { @has_one_value(link, bag) })
+    and (pattern.allows_leftovers or @leftovers.size == 0)
+    and if pattern.max_wilds is some(limit) { @wild_count() <= limit } else { true }
+}
+
+internal spec fn fills(
+  members: [Member],
+  group: Group,
+  attributes: [Attribute],
+  bag: [Item],
+) -> Bool {
+  members.size == group.size
+    and (group.allows_wilds or every member in members { member.stood_for is none })
+    and (every name in group.same { are_alike(members, members, name, bag) })
+    and (every name in group.different { all_differ(members, name, bag) })
+    and (every limit in group.only { are_among(members, limit.0, limit.1, bag) })
+    and if group.run is some(name) { is_run(members, name, attributes, bag) } else { true }
+}
+
+internal spec fn are_alike(these: [Member], those: [Member], attribute: Str, bag: [Item]) -> Bool {
+  all_have(these, attribute, bag) and every this in these {
+    every that in those { this.value(attribute, bag) == that.value(attribute, bag) }
+  }
+}
+
+internal spec fn all_differ(members: [Member], attribute: Str, bag: [Item]) -> Bool {
+  all_have(members, attribute, bag) and members.all_distinct(member => member.value(attribute, bag))
+}
+
+internal spec fn are_among(members: [Member], attribute: Str, listed: [Text], bag: [Item]) -> Bool {
+  every member in members {
+    member.value(attribute, bag) is some(value) and listed.has(value)
+  }
+}
+
+// A run is listed from its end, so each member is one step below the one before it. It's no longer
+// than its attribute's list, so it can't come round to a value again.
+internal spec fn is_run(
+  members: [Member],
+  name: Str,
+  attributes: [Attribute],
+  bag: [Item],
+) -> Bool {
+  number = attributes.find_where(declared => declared.name == name) else return false
+  attribute = attributes[number]
+  members.size <= attribute.values.size
+    and (every member in members { member.height(name, attributes, bag) is not none })
+    and every at in 1..members.size { is_step(members, at, attribute, attributes, bag) }
+}
+
+// Whether the member at `at` comes just before the one that's listed ahead of it.
+internal spec fn is_step(
+  members: [Member],
+  at: Int,
+  attribute: Attribute,
+  attributes: [Attribute],
+  bag: [Item],
+) -> Bool {
+  if not 1 <= at < members.size { return false }
+
+  later = members[at - 1].height(attribute.name, attributes, bag) else return false
+  earlier = members[at].height(attribute.name, attributes, bag) else return false
+  may_turn = match attribute.ends {
+    :stop => false
+    :highest_may_start => at == members.size - 1
+    :wrap => true
+  }
+
+  later == earlier + 1 or (may_turn and earlier == attribute.values.size - 1 and later == 0)
+}
+
+pub spec fn Member.height(self, attribute: Str, attributes: [Attribute], bag: [Item]) -> Int? {
+  height_of(attribute, try @value(attribute, bag), attributes)
+}
+
+internal spec fn Match.has_one_value(self, link: Link, bag: [Item]) -> Bool {
+  (every number in link.groups { 0 <= number < @groups.size }) and every first in link.groups {
+    every second in link.groups {
+      are_alike(@groups[first], @groups[second], link.attribute, bag)
+    }
+  }
+}
+
+pub spec fn Match.wild_count(self) -> Int {
+  @groups.sum(group => group.count(member => member.stood_for is not none))
+}

@@ -1,18 +1,145 @@
-// A last look at an answer before it's returned. It reads only what the user wrote and what they'll
-// get back, so it shares no mistake with the numbering or the search.
+// A last look at an answer before it's returned. It's proved to pass only answers that keep the
+// promises in promises.stet, so a mistake in the plan or the search can't reach the user.
 
-import ../best_pattern { Item, Link, Match, Member, Pattern }
+import ../best_pattern { Group, Item, Link, Match, Member, Pattern }
+import ../best_pattern { all_differ, are_alike, are_among, fills, is_run, is_step }
+import ./catalog { Catalog }
 
-pub fn passes(found: Match, pattern: Pattern, bag: [Item]) -> Bool {
+// What an answer that names this pattern is checked against.
+pub type Checklist {
+  pub readonly pattern: Pattern,
+  // For each group, its `only` lists as sets, since one may have thousands of values.
+  only_sets: List<List<Set<Text>>>,
+}
+  claim @only_sets.size == @pattern.groups.size
+    and every number, group in @pattern.groups { are_sets_of(group, @only_sets[number]) }
+
+spec fn are_sets_of(group: Group, sets: [Set<Text>]) -> Bool {
+  sets.size == group.only.size and every at, limit in group.only {
+    every value: Text { sets[at].has(value) == limit.1.has(value) }
+  }
+}
+
+pub fn Checklist.new(pattern: Pattern) -> Checklist {
+  claim identical(result.pattern, pattern)
+
+  only_sets = pattern.groups.map(group => group.only.map(((_, listed)) => Set.of(listed)))
+  Checklist { pattern, only_sets }
+}
+
+pub fn Checklist.passes(self, found: Match, catalog: Catalog, bag: [Item]) -> Bool {
   claim if result {
-    found.pattern == pattern.name
+    found.forms(@pattern, catalog.attributes, bag)
+      and found.keeps_groups_distinct(@pattern, bag)
       and found.keeps_wilds_within_limits(bag)
-      and found.keeps_groups_distinct(pattern, bag)
   }
 
-  found.pattern == pattern.name
+  @is_formed_by(found, catalog, bag)
+    and @pattern.distinct.all(link => keeps_apart(found, link, bag))
     and found.groups.all(group => group.all(member => stays_within_limits(member, bag)))
-    and pattern.distinct.all(link => keeps_apart(found, link, bag))
+}
+
+fn Checklist.is_formed_by(self, found: Match, catalog: Catalog, bag: [Item]) -> Bool {
+  claim if result { found.forms(@pattern, catalog.attributes, bag) }
+
+  if found.pattern != @pattern.name or found.groups.size != @pattern.groups.size { return false }
+  if not @pattern.allows_leftovers and not found.leftovers.is_empty() { return false }
+  if @pattern.max_wilds is some(limit) and count_wilds(found) > limit { return false }
+  for number, group in @pattern.groups {
+    if not is_filled(group, @only_sets[number], found.groups[number], catalog, bag) { return false }
+  }
+
+  @pattern.shared.all(link => shares_a_value(found, link, bag))
+}
+
+fn count_wilds(found: Match) -> Int {
+  found.groups.sum(group => group.count(member => member.stood_for is not none))
+}
+
+fn is_filled(
+  group: Group,
+  only_sets: [Set<Text>],
+  members: [Member],
+  catalog: Catalog,
+  bag: [Item],
+) -> Bool {
+  proved require are_sets_of(group, only_sets)
+  claim if result {
+    members.size > 0 and fills(members, group, catalog.attributes, bag)
+  }
+
+  if members.is_empty() or members.size != group.size { return false }
+  if not group.allows_wilds and members.any(member => member.stood_for is not none) { return false }
+  if group.run is some(name) and not are_consecutive(members, name, catalog, bag) { return false }
+  for at, (name, _) in group.only {
+    if not members.all(
+      member => value_of(member, name, bag) is some(value) and only_sets[at].has(value)
+    ) {
+      return false
+    }
+  }
+
+  group.same.all(name => are_like(members[0], members, name, bag))
+    and group.different.all(name => are_different(members, name, bag))
+}
+
+// Whether the sample has the attribute, and every member has the same value of it.
+fn are_like(sample: Member, members: [Member], attribute: Str, bag: [Item]) -> Bool {
+  claim if result {
+    sample.value(attribute, bag) is not none
+      and every member in members { member.value(attribute, bag) == sample.value(attribute, bag) }
+  }
+
+  value = value_of(sample, attribute, bag) else return false
+  members.all(member => value_of(member, attribute, bag) == value)
+}
+
+// This compares every two members, which is still less work than finding them was.
+fn are_different(members: [Member], attribute: Str, bag: [Item]) -> Bool {
+  claim if result { all_differ(members, attribute, bag) }
+
+  for at, member in members {
+    invariant all_differ(members[..at], attribute, bag)
+
+    value = value_of(member, attribute, bag) else return false
+    if members[..at].any(earlier => value_of(earlier, attribute, bag) == value) { return false }
+  }
+
+  true
+}
+
+fn are_consecutive(members: [Member], name: Str, catalog: Catalog, bag: [Item]) -> Bool {
+  claim if result { is_run(members, name, catalog.attributes, bag) }
+
+  attribute = catalog.declared(name) else return false
+  if members.size > attribute.values.size { return false }
+
+  var expected: Int = height_in(members[0], name, catalog, bag) else return false
+  for at in 1..members.size {
+    invariant members[at - 1].height(name, catalog.attributes, bag) == expected
+    invariant every done in 1..at { is_step(members, done, attribute, catalog.attributes, bag) }
+
+    if expected > 0 {
+      expected -= 1
+    } else if attribute.ends is :wrap
+        or (attribute.ends is :highest_may_start and at == members.size - 1) {
+      expected = attribute.values.size - 1
+    } else {
+      return false
+    }
+
+    if height_in(members[at], name, catalog, bag) != expected { return false }
+  }
+
+  true
+}
+
+fn shares_a_value(found: Match, link: Link, bag: [Item]) -> Bool {
+  claim if result { found.has_one_value(link, bag) }
+
+  first = link.groups.first() else return true
+  sample = found.groups[first][0]
+  link.groups.all(number => are_like(sample, found.groups[number], link.attribute, bag))
 }
 
 // Whether a wild only stood for what it's allowed to.
@@ -57,6 +184,12 @@ fn keeps_apart(found: Match, link: Link, bag: [Item]) -> Bool {
   }
 
   true
+}
+
+fn height_in(member: Member, attribute: Str, catalog: Catalog, bag: [Item]) -> Size? {
+  claim result == member.height(attribute, catalog.attributes, bag)
+
+  catalog.height(attribute, try value_of(member, attribute, bag))
 }
 
 fn value_of(member: Member, attribute: Str, bag: [Item]) -> Str? {

@@ -1,7 +1,7 @@
 // Turns the names of attributes and values into numbers, which are all that the search works with.
 
 import ../best_pattern { Attribute, Item, Problem }
-import ../best_pattern { are_valid_limits, are_valid_values }
+import ../best_pattern { are_valid_limits, are_valid_values, height_of }
 
 // An attribute's number is its position in the list. So is a value's, so higher values have higher
 // numbers.
@@ -71,6 +71,16 @@ pub fn Catalog.attribute(self, name: Str) -> Size fails Problem {
 
 fn Catalog.value(self, attribute: Size, name: Str) -> Size fails Problem {
   @value_numbers[attribute].get(name) else fail :unknown_value(@attributes[attribute].name, name)
+}
+
+pub fn Catalog.declared(self, name: Str) -> read Attribute? {
+  @attributes[try @attribute_numbers.get(name)]
+}
+
+pub fn Catalog.height(self, attribute: Str, value: Str) -> Size? {
+  claim result == height_of(attribute, value, @attributes)
+
+  @value_numbers[try @attribute_numbers.get(attribute)].get(value)
 }
 
 // Returns a list for each attribute, which has its listed values in ascending order, or is empty
