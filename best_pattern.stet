@@ -61,7 +61,9 @@ pub fn Rules.best(self, bag: [Item]) -> Match? fails BadItem {
   claim if succeeds and result is some(found) { found.keeps_wilds_within_limits(bag) }
   claim if succeeds and result is some(found) {
     any pattern in @patterns() {
-      found.forms(pattern, @attributes(), bag) and found.keeps_groups_distinct(pattern, bag)
+      found.forms(pattern, @attributes(), bag)
+        and found.keeps_groups_distinct(pattern, bag)
+        and found.explains_every_wild(pattern, @attributes())
     }
   }
 

@@ -103,6 +103,40 @@ internal spec fn Member.is_within_limits(self, bag: [Item]) -> Bool {
   }
 }
 
+// Whether each wild has a declared value for every attribute that matters in its place, in the
+// order that the attributes were declared, and has no other.
+pub spec fn Match.explains_every_wild(self, pattern: Pattern, attributes: [Attribute]) -> Bool {
+  @groups.size == pattern.groups.size and every number, members in @groups {
+    every member in members {
+      if member.stood_for is some(pairs) {
+        explains(pairs, pattern, number, attributes)
+      } else {
+        true
+      }
+    }
+  }
+}
+
+internal spec fn explains(
+  pairs: [(Text, Text)],
+  pattern: Pattern,
+  number: Int,
+  attributes: [Attribute],
+) -> Bool {
+  wanted = attributes.filter(attribute => pattern.asks_about(number, attribute.name))
+  pairs.map(pair => pair.0) == wanted.map(attribute => attribute.name)
+    and every pair in pairs { height_of(pair.0, pair.1, attributes) is not none }
+}
+
+// Whether an attribute matters to the group with this number.
+internal spec fn Pattern.asks_about(self, number: Int, attribute: Str) -> Bool {
+  group = @groups.get(number) else return false
+  (group.run is some(name) and name == attribute)
+    or (any name in group.same + group.different + group.ranked_by { name == attribute })
+    or (any limit in group.only { limit.0 == attribute })
+    or any link in @distinct + @shared { link.attribute == attribute and link.groups.has(number) }
+}
+
 // Whether the members fill the pattern's groups, with each wild taken as what it's reported to be.
 pub spec fn Match.forms(self, pattern: Pattern, attributes: [Attribute], bag: [Item]) -> Bool {
   @pattern == pattern.name

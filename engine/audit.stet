@@ -2,7 +2,9 @@
 // promises in promises.stet, so a mistake in the plan or the search can't reach the user.
 
 import ../best_pattern { Group, Item, Link, Match, Member, Pattern }
-import ../best_pattern { all_differ, are_alike, are_among, fills, is_run, is_step }
+import ../best_pattern {
+  all_differ, are_alike, are_among, explains, fills, height_of, is_run, is_step,
+}
 import ./catalog { Catalog }
 
 // What an answer that names this pattern is checked against.
@@ -32,11 +34,13 @@ pub fn Checklist.passes(self, found: Match, catalog: Catalog, bag: [Item]) -> Bo
     found.forms(@pattern, catalog.attributes, bag)
       and found.keeps_groups_distinct(@pattern, bag)
       and found.keeps_wilds_within_limits(bag)
+      and found.explains_every_wild(@pattern, catalog.attributes)
   }
 
   @is_formed_by(found, catalog, bag)
     and @pattern.distinct.all(link => keeps_apart(found, link, bag))
     and found.groups.all(group => group.all(member => stays_within_limits(member, bag)))
+    and explains_wilds(found, @pattern, catalog)
 }
 
 fn Checklist.is_formed_by(self, found: Match, catalog: Catalog, bag: [Item]) -> Bool {
@@ -140,6 +144,58 @@ fn shares_a_value(found: Match, link: Link, bag: [Item]) -> Bool {
   first = link.groups.first() else return true
   sample = found.groups[first][0]
   link.groups.all(number => are_like(sample, found.groups[number], link.attribute, bag))
+}
+
+fn explains_wilds(found: Match, pattern: Pattern, catalog: Catalog) -> Bool {
+  proved require found.groups.size == pattern.groups.size
+  claim if result { found.explains_every_wild(pattern, catalog.attributes) }
+
+  for number, members in found.groups {
+    for member in members {
+      if member.stood_for is some(pairs) and not is_complete(pairs, pattern, number, catalog) {
+        return false
+      }
+    }
+  }
+
+  true
+}
+
+// Whether a wild in this group has just the values that it should be reported with.
+fn is_complete(pairs: [(Text, Text)], pattern: Pattern, number: Size, catalog: Catalog) -> Bool {
+  claim if result { explains(pairs, pattern, number, catalog.attributes) }
+
+  var next: Size = 0
+  for at, attribute in catalog.attributes {
+    invariant next <= pairs.size
+      and pairs[..next].map(pair => pair.0)
+        == catalog.attributes[..at]
+          .filter(it => pattern.asks_about(number, it.name))
+          .map(it => it.name)
+    invariant every pair in pairs[..next] {
+      height_of(pair.0, pair.1, catalog.attributes) is not none
+    }
+
+    if not matters(attribute.name, pattern, number) { continue }
+    (name, value) = pairs.get(next) else return false
+    if name != attribute.name or catalog.height(name, value) is none { return false }
+    next += 1
+  }
+
+  next == pairs.size
+}
+
+fn matters(attribute: Str, pattern: Pattern, number: Size) -> Bool {
+  claim result == pattern.asks_about(number, attribute)
+
+  group = pattern.groups[number]
+  group.run == attribute
+    or group.same.has(attribute)
+    or group.different.has(attribute)
+    or group.ranked_by.has(attribute)
+    or group.only.any(((name, _)) => name == attribute)
+    or pattern.distinct.any(link => link.attribute == attribute and link.groups.has(number))
+    or pattern.shared.any(link => link.attribute == attribute and link.groups.has(number))
 }
 
 // Whether a wild only stood for what it's allowed to.

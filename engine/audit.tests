@@ -113,3 +113,33 @@ test "an answer keeps its pattern's limits on wilds and leftovers" {
     Match { ..found, leftovers: [2] },
   )
 }
+
+fn accepts_joker(pattern: Pattern, pairs: [(Text, Text)]) -> Bool {
+  accepts(pattern, answer([[Member { item: 7, stood_for: copy pairs }]]))
+}
+
+test "a wild has a value for each attribute that matters in its place, and for no other" {
+  lone = Link { attribute: "face", groups: [0] }
+  single = pattern_of([Group { size: 1 }])
+  pattern = each(
+    pattern_of([Group { size: 1, same: ["face"] }]),
+    pattern_of([Group { size: 1, different: ["face"] }]),
+    pattern_of([Group { size: 1, run: "face" }]),
+    pattern_of([named(1, "face", "2")]),
+    Pattern { ..single, distinct: [lone] },
+    Pattern { ..single, shared: [lone] },
+  )
+
+  expect accepts_joker(pattern, [("face", "2")])
+  expect not accepts_joker(pattern, []) and not accepts_joker(pattern, [("color", "2")])
+  expect not accepts_joker(pattern, [("face", "9")])
+  expect not accepts_joker(pattern, [("face", "2"), ("color", "1")])
+  expect not accepts_joker(pattern, [("face", "2"), ("face", "3")])
+  expect accepts_joker(single, []) and not accepts_joker(single, [("face", "2")])
+}
+
+test "a wild's values are in the order that their attributes were declared" {
+  pattern = pattern_of([Group { size: 1, same: ["color", "face"] }])
+  expect accepts_joker(pattern, [("face", "2"), ("color", "1")])
+  expect not accepts_joker(pattern, [("color", "1"), ("face", "2")])
+}
