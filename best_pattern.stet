@@ -64,6 +64,7 @@ pub fn Rules.best(self, bag: [Item]) -> Match? fails BadItem {
       found.forms(pattern, @attributes(), bag)
         and found.keeps_groups_distinct(pattern, bag)
         and found.explains_every_wild(pattern, @attributes())
+        and found.earns_its_key(pattern, @attributes(), bag)
     }
   }
 

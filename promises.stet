@@ -228,3 +228,39 @@ internal spec fn Match.has_one_value(self, link: Link, bag: [Item]) -> Bool {
 pub spec fn Match.wild_count(self) -> Int {
   @groups.sum(group => group.count(member => member.stood_for is not none))
 }
+
+// Whether the key is the pattern's rank, and then the ranked values of the members that are shown.
+pub spec fn Match.earns_its_key(
+  self,
+  pattern: Pattern,
+  attributes: [Attribute],
+  bag: [Item],
+) -> Bool {
+  @groups.size == pattern.groups.size
+    and @key.rank == pattern.rank
+    and @key.tie_breaks == @heights_before(@groups.size, pattern, attributes, bag)
+}
+
+// The ranked values of the first `count` groups.
+internal spec fn Match.heights_before(
+  self,
+  count: Int,
+  pattern: Pattern,
+  attributes: [Attribute],
+  bag: [Item],
+) -> [Int] {
+  if not 0 < count <= min(@groups.size, pattern.groups.size) { return [] }
+
+  @heights_before(count - 1, pattern, attributes, bag)
+    + heights(@groups[count - 1], pattern.groups[count - 1].ranked_by, attributes, bag)
+}
+
+// A missing value counts as -1, which no key can hold.
+internal spec fn heights(
+  members: [Member],
+  ranked_by: [Text],
+  attributes: [Attribute],
+  bag: [Item],
+) -> [Int] {
+  ranked_by.flat_map(name => members.map(member => member.height(name, attributes, bag) else -1))
+}

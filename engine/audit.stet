@@ -3,7 +3,7 @@
 
 import ../best_pattern { Group, Item, Link, Match, Member, Pattern }
 import ../best_pattern {
-  all_differ, are_alike, are_among, explains, fills, height_of, is_run, is_step,
+  all_differ, are_alike, are_among, explains, fills, height_of, heights, is_run, is_step,
 }
 import ./catalog { Catalog }
 
@@ -35,12 +35,14 @@ pub fn Checklist.passes(self, found: Match, catalog: Catalog, bag: [Item]) -> Bo
       and found.keeps_groups_distinct(@pattern, bag)
       and found.keeps_wilds_within_limits(bag)
       and found.explains_every_wild(@pattern, catalog.attributes)
+      and found.earns_its_key(@pattern, catalog.attributes, bag)
   }
 
   @is_formed_by(found, catalog, bag)
     and @pattern.distinct.all(link => keeps_apart(found, link, bag))
     and found.groups.all(group => group.all(member => stays_within_limits(member, bag)))
     and explains_wilds(found, @pattern, catalog)
+    and has_right_key(found, @pattern, catalog, bag)
 }
 
 fn Checklist.is_formed_by(self, found: Match, catalog: Catalog, bag: [Item]) -> Bool {
@@ -240,6 +242,35 @@ fn keeps_apart(found: Match, link: Link, bag: [Item]) -> Bool {
   }
 
   true
+}
+
+fn has_right_key(found: Match, pattern: Pattern, catalog: Catalog, bag: [Item]) -> Bool {
+  proved require found.groups.size == pattern.groups.size
+  claim if result { found.earns_its_key(pattern, catalog.attributes, bag) }
+
+  var shown = List<Size>()
+  shown.reserve(found.key.tie_breaks.size)
+  for number, group in pattern.groups {
+    invariant shown == found.heights_before(number, pattern, catalog.attributes, bag)
+
+    members = found.groups[number]
+    spec before_group = shown
+    for done, name in group.ranked_by {
+      invariant shown
+        == before_group + heights(members, group.ranked_by[..done], catalog.attributes, bag)
+
+      spec before_name = shown
+      for at, member in members {
+        invariant shown
+          == before_name + members[..at].map(it => it.height(name, catalog.attributes, bag) else -1)
+
+        height = height_in(member, name, catalog, bag) else return false
+        shown.push(height)
+      }
+    }
+  }
+
+  found.key.rank == pattern.rank and found.key.tie_breaks == shown
 }
 
 fn height_in(member: Member, attribute: Str, catalog: Catalog, bag: [Item]) -> Size? {

@@ -1,7 +1,7 @@
 // The audit is proved to pass only answers that keep the promises. These wrong answers show that
 // the promises themselves say enough.
 
-import ../best_pattern { Attribute, Ends, Key, alike, named, numbered, run }
+import ../best_pattern { Attribute, Ends, Key, named, numbered }
 
 const bag: List<Item> = [
   :ordinary([("face", "1")]),
@@ -12,6 +12,8 @@ const bag: List<Item> = [
   :ordinary([("face", "3")]),
   :ordinary([("face", "4")]),
   :wild([]),
+  :ordinary([("face", "3"), ("color", "1")]),
+  :ordinary([("face", "4"), ("color", "2")]),
 ]
 
 const one = ordinary(0)
@@ -142,4 +144,32 @@ test "a wild's values are in the order that their attributes were declared" {
   pattern = pattern_of([Group { size: 1, same: ["color", "face"] }])
   expect accepts_joker(pattern, [("face", "2"), ("color", "1")])
   expect not accepts_joker(pattern, [("color", "1"), ("face", "2")])
+}
+
+test "the key is the pattern's rank, and then the values of the members as they're listed" {
+  top = Group { size: 2, ranked_by: ["face", "color"] }
+  pattern = pattern_of([top, Group { size: 1 }, Group { size: 1, ranked_by: ["face"] }])
+  found = answer([[ordinary(9), ordinary(8)], [one], [wild_as("2")]])
+  key = Key { rank: 1, tie_breaks: [3, 2, 1, 0, 1] }
+  expect accepts(pattern, Match { ..found, key })
+  expect not accepts(pattern, Match { ..found, key: Key { ..key, rank: 2 } })
+
+  wrong: List<List<Size>> = [
+    [],
+    [3, 2, 1, 0],
+    [3, 2, 1, 0, 1, 0],
+    [3, 2, 1, 0, 0],
+    [3, 1, 2, 0, 1],
+    [1, 3, 2, 1, 0],
+  ]
+  for tie_breaks in wrong {
+    expect not accepts(pattern, Match { ..found, key: Key { rank: 1, tie_breaks } })
+  }
+
+  // Neither of these has a color to be ranked by.
+  colorless = answer([[four, three], [one], [wild_as("2")]])
+  expect not accepts(pattern, Match {
+    ..colorless,
+    key: each(key, Key { rank: 1, tie_breaks: [3, 2, 1] }),
+  })
 }
