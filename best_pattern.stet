@@ -13,10 +13,10 @@ import ./engine/search { Binding, Solution }
 // Attributes and patterns that have been checked. Make them once, and use them for many bags.
 pub type Rules {
   catalog: Catalog,
-  // From the highest rank to the lowest.
   plans: List<Plan>,
   checklists: List<Checklist>,  // For each plan.
 }
+  claim search.is_ranked(@plans)
   claim @checklists.size == @plans.size
     and every number, plan in @plans { identical(@checklists[number].pattern, plan.pattern) }
 
@@ -55,6 +55,7 @@ pub fn Rules.best(self, bag: [Item]) -> Match? fails BadItem {
     }
   }
 
+  claim if succeeds and result is some(found) { found.leftovers.sorted((a, b) => a < b) }
   claim if succeeds and result is some(found) { found.reports_just_the_wilds(bag) }
 
   // These hold because each answer is audited. Several patterns may have the same name.

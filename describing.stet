@@ -16,6 +16,7 @@ fn Rules.describe(self, solution: Solution, bag: [Item], positions: [Size]) -> M
   proved require positions.size == bag.size and positions.all_distinct(position => position)
 
   claim result.key == solution.key
+  claim result.leftovers.sorted((a, b) => a < b)
   claim result.reports_just_the_wilds(bag)
   claim every item: Int {
     result.uses_of(item) == if 0 <= item < bag.size { 1 } else { 0 }
@@ -60,6 +61,7 @@ fn Rules.values_in(self, place: Place, plan: Plan, binding: Binding) -> List<(Te
 }
 
 fn unused(is_used: [Bool]) -> List<Size> {
+  claim result.sorted((a, b) => a < b)
   claim every item: Int {
     result.count(other => other == item)
       == if 0 <= item < is_used.size and not is_used[item] { 1 } else { 0 }

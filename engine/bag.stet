@@ -9,6 +9,13 @@ pub type Bag {
   // For each attribute, the ordinary items that have it, in ascending order of value.
   indexes: List<List<Holder>>,
 }
+  claim every holders in @indexes { is_ascending(holders) }
+
+spec fn is_ascending(holders: [Holder]) -> Bool {
+  every later in 0..holders.size {
+    every earlier in 0..later { holders[earlier].value <= holders[later].value }
+  }
+}
 
 pub data Holder { value: Size, item: Size }
 
@@ -19,6 +26,8 @@ pub fn Bag.new(items: [Profile], attribute_count: Size) -> Bag {
 }
 
 fn index(items: [Profile], attribute: Size) -> List<Holder> {
+  claim is_ascending(result)
+
   var holders = List<Holder>()
   holders.reserve(items.size)
   for item, profile in items {
@@ -35,6 +44,10 @@ pub fn Bag.is_wild(self, item: Size) -> Bool { item >= @first_wild }
 
 // Returns the ordinary items whose value is from `low` to `high`, in ascending order of value.
 pub fn Bag.holders(self, attribute: Size, low: Int, high: Int) -> [Holder] {
+  require attribute < @indexes.size
+  claim every holder in result { low <= holder.value <= high }
+  claim every holder in @indexes[attribute] { result.has(holder) == (low <= holder.value <= high) }
+
   if low > high { return [] }
 
   all = @indexes[attribute]
@@ -43,6 +56,10 @@ pub fn Bag.holders(self, attribute: Size, low: Int, high: Int) -> [Holder] {
 
 // For a hand of cards, counting is quicker than a binary search.
 fn count_below(holders: [Holder], value: Int) -> Size {
+  proved require is_ascending(holders)
+  claim result <= holders.size
+    and every at, holder in holders { (at < result) == (holder.value < value) }
+
   if holders.size <= 16 {
     holders.count(holder => holder.value < value)
   } else {

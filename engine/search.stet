@@ -31,8 +31,14 @@ type Search {
   dead_ends: List<Int>,
 }
 
-// The plans have to be in descending order of rank. Of those that tie, the first wins.
+pub spec fn is_ranked(plans: [Plan]) -> Bool {
+  every at in 1..plans.size { plans[at - 1].pattern.rank >= plans[at].pattern.rank }
+}
+
+// This stops at the first plan whose rank is too low to win. Of those that tie, the first wins.
 pub fn best(plans: [Plan], bag: Bag) -> Solution? {
+  proved require is_ranked(plans)
+
   var leader: Solution? = none, seating = Seating(bag.items.size)
   for number, plan in plans {
     rank = plan.pattern.rank
