@@ -2,7 +2,7 @@
 
 pub module
 
-part items, patterns, answers, promises, problems, describing, proofs/shuffling
+part items, patterns, answers, promises, problems, describing, proofs/harm, proofs/shuffling
 
 import ./engine/audit { Checklist }
 import ./engine/bag { Bag }
@@ -53,6 +53,10 @@ pub fn Rules.best(self, bag: [Item]) -> Match? fails BadItem {
     every item: Int {
       found.uses_of(item) == if 0 <= item < bag.size { 1 } else { 0 }
     }
+  }
+
+  claim if succeeds and result is some(found) {
+    found.member_count() + found.leftovers.size == bag.size
   }
 
   claim if succeeds and result is some(found) { found.leftovers.sorted((a, b) => a < b) }

@@ -17,6 +17,7 @@ fn Rules.describe(self, solution: Solution, bag: [Item], positions: [Size]) -> M
 
   claim result.key == solution.key
   claim result.leftovers.sorted((a, b) => a < b)
+  claim result.member_count() + result.leftovers.size == bag.size
   claim result.reports_just_the_wilds(bag)
   claim every item: Int {
     result.uses_of(item) == if 0 <= item < bag.size { 1 } else { 0 }
@@ -40,6 +41,8 @@ fn Rules.describe(self, solution: Solution, bag: [Item], positions: [Size]) -> M
         == if 0 <= item < bag.size and is_used[item] { 1 } else { 0 }
     }
 
+    invariant groups.sum(group => group.size) == is_used.count(used => used)
+
     place = plan.places[number]
     item = items[number]
     var member = Member { item, stood_for: none }
@@ -61,6 +64,7 @@ fn Rules.values_in(self, place: Place, plan: Plan, binding: Binding) -> List<(Te
 }
 
 fn unused(is_used: [Bool]) -> List<Size> {
+  claim result.size + is_used.count(used => used) == is_used.size
   claim result.sorted((a, b) => a < b)
   claim every item: Int {
     result.count(other => other == item)

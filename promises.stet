@@ -35,6 +35,8 @@ pub spec fn Match.uses_of(self, item: Int) -> Int {
     + @leftovers.count(other => other == item)
 }
 
+pub spec fn Match.member_count(self) -> Int { @groups.sum(group => group.size) }
+
 // Whether every wild in a place says what it stood for, and no ordinary item stood for anything.
 pub spec fn Match.reports_just_the_wilds(self, bag: [Item]) -> Bool {
   every group in @groups {
@@ -153,7 +155,7 @@ internal spec fn fills(
   attributes: [Attribute],
   bag: [Item],
 ) -> Bool {
-  members.size == group.size
+  1 <= members.size == group.size
     and (group.allows_wilds or every member in members { member.stood_for is none })
     and (every name in group.same { are_alike(members, members, name, bag) })
     and (every name in group.different { all_differ(members, name, bag) })

@@ -70,9 +70,7 @@ fn is_filled(
   bag: [Item],
 ) -> Bool {
   proved require are_sets_of(group, only_sets)
-  claim if result {
-    members.size > 0 and fills(members, group, catalog.attributes, bag)
-  }
+  claim if result { fills(members, group, catalog.attributes, bag) }
 
   if members.is_empty() or members.size != group.size { return false }
   if not group.allows_wilds and members.any(member => member.stood_for is not none) { return false }
