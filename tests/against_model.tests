@@ -1,11 +1,10 @@
-// Compares the package with the model, on random rules and bags. They're drawn from few values, so
-// that groups often compete for the same items.
+// Compares the package with the models, on random rules and bags.
 
-import best_pattern { Attribute, Ends, Group, Item, Link, Match, Pattern, Rules, numbered }
-import random { Rng }
+import best_pattern { Item, Match, Rules }
+import random
+import ./games { Game, draw_crowded_game, draw_game }
+import ./group_model
 import ./model { Face, Model, Worth }
-
-data Game { attributes: List<Attribute>, patterns: List<Pattern>, bag: List<Item> }
 
 test "the answer is a true binding, and none is better" (seed: u64) {
   var rng = random.new(seed)
@@ -22,7 +21,11 @@ test "no shortcut skips the best binding" (seed: u64) {
 fn expect_best(game: Game) {
   model = Model { attributes: game.attributes }
   found = Rules(game.attributes, game.patterns).best(game.bag)
-  expect found.map(it => (it.pattern, worth_of(it, game))) == model.best(game.patterns, game.bag)
+  best = model.best(game.patterns, game.bag)
+  expect found.map(it => (it.pattern, worth_of(it, game))) == best
+
+  // Larger games rely on the quicker model, so it's checked here.
+  expect group_model.best(game, Int.max_value()) == best
 }
 
 test "shuffling changes nothing but the positions" (seed: u64) {
@@ -70,152 +73,6 @@ fn faces_in(found: Match, bag: [Item]) -> List<List<Face>> {
       :wild(_) => Map.of_pairs(member.stood_for else panic("a wild wasn't reported"))
     }
   }))
-}
-
-fn draw_game(edit rng: Rng) -> Game {
-  attributes: List<Attribute> = [
-    Attribute { ..numbered("number", 1, 3 + rng.below(3)), ends: Ends.all[rng.below(3)] },
-    numbered("color", 1, 2),
-  ]
-
-  var patterns = List<Pattern>()
-  while patterns.size < 2 {
-    pattern = draw_pattern(edit rng, attributes, "p{patterns.size}")
-
-    // A pattern that contradicts itself is refused, which problems.tests covers.
-    _ = Rules(attributes, [pattern]) catch _ { continue }
-    patterns.push(pattern)
-  }
-
-  // The model's work multiplies with each wild.
-  var bag = List<Item>()
-  for _ in 0..rng.below(3) { bag.push(:wild(draw_limits(edit rng, attributes))) }
-  for _ in 0..1 + rng.below(6 - bag.size) { bag.push(draw_ordinary(edit rng, attributes)) }
-  rng.shuffle(edit bag)
-  Game { attributes, patterns, bag }
-}
-
-// Has one pattern, of small groups that are often repeated and linked, and a bag that barely fits.
-fn draw_crowded_game(edit rng: Rng) -> Game {
-  attributes: List<Attribute> = [
-    Attribute { ..numbered("number", 1, 3 + rng.below(3)), ends: Ends.all[rng.below(3)] },
-    numbered("color", 1, 2),
-  ]
-
-  menu = [draw_small_group(edit rng), draw_small_group(edit rng)]
-  groups =
-    List.filled_by(if menu[0].size + menu[1].size > 4 { 2 } else { 3 }, _ => menu[rng.below(2)])
-  place_count = groups.sum(group => group.size)
-  distinct = draw_links(edit rng, attributes[..1], groups.size, 2)
-  shared = draw_links(edit rng, attributes[1..], groups.size, 3)
-  patterns: List<Pattern> = [Pattern { name: "p", rank: 0, groups, distinct, shared }]
-  if place_count > 6 { return draw_crowded_game(edit rng) }
-  _ = Rules(attributes, patterns) catch _ { return draw_crowded_game(edit rng) }
-
-  var bag = List.filled_by(place_count + rng.below(2), _ => draw_ordinary(edit rng, attributes))
-  if rng.below(3) == 0 { bag[0] = :wild(draw_limits(edit rng, attributes)) }
-  Game { attributes, patterns, bag }
-}
-
-fn draw_small_group(edit rng: Rng) -> Group {
-  size = 1 + rng.below(3)
-  var group = match rng.below(3) {
-    0 => Group { size, same: ["number"] }
-    1 => Group { size, run: "number" }
-    else => Group { size, different: ["number"] }
-  }
-
-  match rng.below(4) {
-    0 => group.same.push("color")
-    1 => group.different.push("color")
-    else => {}
-  }
-
-  if rng.below(3) == 0 { group.ranked_by.push(["number", "color"][rng.below(2)]) }
-  group
-}
-
-fn draw_pattern(edit rng: Rng, attributes: [Attribute], name: Str) -> Pattern {
-  var groups = List<Group>(), room = 2 + rng.below(4)
-  while room > 0 {
-    // Repeated groups are common in real rules.
-    group = if groups.last() is some(last) and last.size <= room and rng.below(2) == 0 {
-      copy last
-    } else {
-      draw_group(edit rng, attributes, 1 + rng.below(min(room, 4)))
-    }
-
-    room -= group.size
-    groups.push(group)
-  }
-
-  distinct = draw_links(edit rng, attributes, groups.size, 3)
-  shared = draw_links(edit rng, attributes, groups.size, 8)
-  Pattern {
-    name,
-    rank: rng.below(2),
-    groups,
-    distinct,
-    shared,
-    allows_leftovers: rng.below(8) > 0,
-    max_wilds: if rng.below(5) == 0 { Size(rng.below(2)) } else { none },
-  }
-}
-
-fn draw_group(edit rng: Rng, attributes: [Attribute], size: Int) -> Group {
-  var group = Group {
-    size,
-    only: draw_limits(edit rng, attributes),
-    allows_wilds: rng.below(8) > 0,
-  }
-
-  for attribute in attributes {
-    match rng.below(6) {
-      0 | 1 => group.same.push(attribute.name)
-      2 => group.different.push(attribute.name)
-      3 => group.run = attribute.name
-      else => {}
-    }
-
-    if rng.below(2) == 0 { group.ranked_by.push(attribute.name) }
-  }
-
-  rng.shuffle(edit group.ranked_by)
-  group
-}
-
-// Each attribute gets a link with a chance of one in `odds`, and may then get more.
-fn draw_links(edit rng: Rng, attributes: [Attribute], group_count: Int, odds: Int) -> List<Link> {
-  var links = List<Link>()
-  for attribute in attributes {
-    while rng.below(odds) == 0 {
-      groups = List.filled_by(group_count, group => Int(group)).filter(_ => rng.below(4) > 0)
-      links.push(Link { attribute: attribute.name, groups })
-    }
-  }
-
-  links
-}
-
-fn draw_limits(edit rng: Rng, attributes: [Attribute]) -> List<(Text, List<Text>)> {
-  var limits = List<(Text, List<Text>)>()
-  for attribute in attributes {
-    values = attribute.values.filter(_ => rng.below(3) > 0)
-    if rng.below(4) == 0 and not values.is_empty() { limits.push((attribute.name, values)) }
-  }
-
-  limits
-}
-
-fn draw_ordinary(edit rng: Rng, attributes: [Attribute]) -> Item {
-  var pairs = List<(Text, Text)>()
-  for attribute in attributes {
-    if rng.below(12) > 0 {
-      pairs.push((attribute.name, attribute.values[rng.below(attribute.values.size)]))
-    }
-  }
-
-  :ordinary(pairs)
 }
 
 test "the random games are neither too easy nor too hard" {

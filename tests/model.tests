@@ -111,7 +111,7 @@ pub fn Model.worth(
   Worth { key: Key { rank: pattern.rank, tie_breaks }, minus_wilds: -wild_count }
 }
 
-fn Model.is_group(self, group: Group, faces: [Face]) -> Bool {
+pub fn Model.is_group(self, group: Group, faces: [Face]) -> Bool {
   faces.size == group.size
     and group.same.all(name => @numbers(faces, name) is some(values) and Set.of(values).size == 1)
     and group.different.all(
@@ -144,7 +144,7 @@ fn Model.is_run(self, faces: [Face], name: Str) -> Bool {
 }
 
 // Returns how high each face's value is, or none if one of them lacks the attribute.
-fn Model.numbers(self, faces: [Face], name: Str) -> List<Size>? {
+pub fn Model.numbers(self, faces: [Face], name: Str) -> List<Size>? {
   var numbers = List<Size>()
   for face in faces {
     numbers.push(try @attribute(name).values.find(try face.get(name)))
