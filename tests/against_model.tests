@@ -1,6 +1,6 @@
 // Compares the package with the models, on random rules and bags.
 
-import best_pattern { Item, Match, Rules }
+import best_pattern { Group, Item, Match, Member, Rules }
 import random
 import ./games { Game, draw_crowded_game, draw_game }
 import ./group_model
@@ -42,7 +42,7 @@ test "shuffling changes nothing but the positions" (seed: u64) {
 }
 
 // Checks a match by the model's rules, and returns what the model says it's worth.
-fn worth_of(found: Match, game: Game) -> Worth {
+pub fn worth_of(found: Match, game: Game) -> Worth {
   model = Model { attributes: game.attributes }
   pattern = game.patterns.first_where(it => it.name == found.pattern) else panic("no such pattern")
   members = found.groups.flat_map(group => group)
@@ -50,6 +50,7 @@ fn worth_of(found: Match, game: Game) -> Worth {
     == List.filled_by(game.bag.size, at => Size(at))
 
   for number, group in found.groups {
+    expect_listing_order(group, pattern.groups[number], game)
     for member in group {
       item = game.bag[member.item]
       expect (member.stood_for is not none) == (item is :wild(_))
@@ -66,13 +67,31 @@ fn worth_of(found: Match, game: Game) -> Worth {
   worth
 }
 
+// Apart from a run, a group is listed from its highest item down, and then with its wilds last.
+fn expect_listing_order(members: [Member], group: Group, game: Game) {
+  if group.run is not none { return }
+
+  model = Model { attributes: game.attributes }
+  standings = members.map(member => {
+    heights = group.ranked_by.flat_map(name => {
+      model.numbers([face_of(member, game.bag)], name) else panic("no value to rank by")
+    })
+
+    (heights, member.stood_for is none)
+  })
+
+  expect standings.reversed().is_sorted()
+}
+
 fn faces_in(found: Match, bag: [Item]) -> List<List<Face>> {
-  found.groups.map(group => group.map(member => {
-    match bag[member.item] {
-      :ordinary(pairs) => Map.of_pairs(pairs)
-      :wild(_) => Map.of_pairs(member.stood_for else panic("a wild wasn't reported"))
-    }
-  }))
+  found.groups.map(group => group.map(member => face_of(member, bag)))
+}
+
+fn face_of(member: Member, bag: [Item]) -> Face {
+  match bag[member.item] {
+    :ordinary(pairs) => Map.of_pairs(pairs)
+    :wild(_) => Map.of_pairs(member.stood_for else panic("a wild wasn't reported"))
+  }
 }
 
 test "the random games are neither too easy nor too hard" {

@@ -151,3 +151,80 @@ fn draw_ordinary(edit rng: Rng, attributes: [Attribute]) -> Item {
 
   :ordinary(pairs)
 }
+
+// Has three attributes, up to four wilds, and a bag that's large enough for the index to need a
+// binary search. There are many numbers, so a large bag doesn't simply have the best of everything.
+pub fn draw_large_bag_game(edit rng: Rng) -> Game {
+  attributes = draw_three_attributes(edit rng, 6 + rng.below(25))
+  patterns: List<Pattern> = [
+    Pattern { ..draw_pattern(edit rng, attributes, "p"), allows_leftovers: true },
+  ]
+  _ = Rules(attributes, patterns) catch _ { return draw_large_bag_game(edit rng) }
+
+  var bag = List.filled_by(20 + rng.below(15), _ => draw_ordinary(edit rng, attributes))
+  for _ in 0..rng.below(5) { bag.push(:wild(draw_limits(edit rng, attributes))) }
+  rng.shuffle(edit bag)
+  Game { attributes, patterns, bag }
+}
+
+// Has one pattern of four to seven groups, which are often repeated and linked. The bag is made for
+// it and then disturbed, so that it only just has the pattern, or only just lacks it.
+pub fn draw_many_groups_game(edit rng: Rng) -> Game {
+  attributes = draw_three_attributes(edit rng, 4 + rng.below(9))
+  menu = List.filled_by(1 + rng.below(3), _ => draw_menu_group(edit rng, attributes))
+  groups = List.filled_by(4 + rng.below(4), _ => menu[rng.below(menu.size)])
+  distinct = draw_links(edit rng, attributes[..1], groups.size, 2)
+    + draw_links(edit rng, attributes[2..], groups.size, 12)
+  shared = draw_links(edit rng, attributes[1..], groups.size, 8)
+  max_wilds: Size? = if rng.below(5) == 0 { Size(rng.below(3)) } else { none }
+  patterns: List<Pattern> = [Pattern { name: "p", rank: 0, groups, distinct, shared, max_wilds }]
+  _ = Rules(attributes, patterns) catch _ { return draw_many_groups_game(edit rng) }
+
+  var bag = List<Item>()
+  for group in groups { bag += draw_items_for(edit rng, group, attributes) }
+  for _ in 0..rng.below(3) { bag.push(draw_ordinary(edit rng, attributes)) }
+  for _ in 0..rng.below(5) {
+    at = rng.below(bag.size)
+    bag[at] = :wild(draw_limits(edit rng, attributes))
+  }
+
+  rng.shuffle(edit bag)
+  Game { attributes, patterns, bag }
+}
+
+fn draw_three_attributes(edit rng: Rng, number_count: Int) -> List<Attribute> {
+  [
+    Attribute { ..numbered("number", 1, number_count), ends: Ends.all[rng.below(3)] },
+    numbered("color", 1, 2),
+    Attribute { ..numbered("shape", 1, 3), ends: Ends.all[rng.below(3)] },
+  ]
+}
+
+fn draw_menu_group(edit rng: Rng, attributes: [Attribute]) -> Group {
+  if rng.below(4) > 0 { return draw_small_group(edit rng) }
+
+  size = 1 + rng.below(3)
+  draw_group(edit rng, attributes, size)
+}
+
+// Returns items that are likely to fill the group, if its limits and links are ignored.
+fn draw_items_for(edit rng: Rng, group: Group, attributes: [Attribute]) -> List<Item> {
+  starts = attributes.map(attribute => rng.below(attribute.values.size))
+  List.filled_by(group.size, step => {
+    var pairs = List<(Text, Text)>()
+    for at, attribute in attributes {
+      name = attribute.name
+      height = if group.same.has(name) {
+        starts[at]
+      } else if group.run == name or group.different.has(name) {
+        starts[at] + step
+      } else {
+        0
+      }
+
+      pairs.push((name, attribute.values[height % attribute.values.size]))
+    }
+
+    Item.ordinary(pairs)
+  })
+}
