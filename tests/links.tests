@@ -70,3 +70,17 @@ test "groups that look the same aren't interchangeable if only one is linked" {
   linked = Pattern { ..pairs, shared: [Link { attribute: "suit", groups: [1, 2] }] }
   expect bind(linked, "Ah Ah 2c 2c Kh") == "2c 2c | Ah Ah | Kh"
 }
+
+// The search tries the king and the ace in pairs first. When that fails it counts its supply, which
+// mustn't make it give up while there's a wild for each pair.
+test "distinct pairs can each need a wild, after a wrong first guess" {
+  count = each(1..=5)
+  pairs = List.filled(count, alike(2, "rank"))
+  link = Link { attribute: "rank", groups: List.filled_by(count, group => Int(group)) }
+  pattern = Pattern { ..pattern_of(pairs + [run(2, "rank")]), distinct: [link] }
+  singles = ["T", "8", "6", "4", "2"].first_items(count)
+  cards = "A K {singles.join(" ")}"
+  expect bind(pattern, cards + " *".repeat(count))
+    == "{singles.map(rank => "{rank} *={rank}").join(" | ")} | A K"
+  expect bind(pattern, cards + " *".repeat(count - 1)) == "none"
+}
