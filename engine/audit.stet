@@ -103,8 +103,6 @@ fn are_different(members: [Member], attribute: Str, bag: [Item]) -> Bool {
   claim if result { all_differ(members, attribute, bag) }
 
   for at, member in members {
-    invariant all_differ(members[..at], attribute, bag)
-
     value = value_of(member, attribute, bag) else return false
     if members[..at].any(earlier => value_of(earlier, attribute, bag) == value) { return false }
   }
@@ -217,13 +215,8 @@ fn keeps_apart(found: Match, link: Link, bag: [Item]) -> Bool {
 
   var owners = Map<Str, Int>()
   for done, group in link.groups {
-    invariant every number in link.groups[..done] {
-      0 <= number < found.groups.size and every member in found.groups[number] {
-        member.value(link.attribute, bag) is some(value) and owners.get(value) == number
-      }
-    }
-
     for at, member in found.groups[group] {
+      // Each value that's been seen is owned by the group that it was seen in, so by no other.
       invariant every number in link.groups[..done] {
         0 <= number < found.groups.size and every member in found.groups[number] {
           member.value(link.attribute, bag) is some(value) and owners.get(value) == number

@@ -36,11 +36,6 @@ pub fn Catalog.new(take attributes: List<Attribute>) -> Catalog fails Problem {
 
   var attribute_numbers = Map<Text, Size>()
   for number, attribute in attributes {
-    invariant every name: Text {
-      attribute_numbers.get(name)
-        == attributes[..number].find_where(declared => declared.name == name)
-    }
-
     if attribute_numbers.has(attribute.name) { fail :repeated_attribute(attribute.name) }
     attribute_numbers[attribute.name] = number
   }
@@ -56,8 +51,6 @@ fn number_values(attribute: Attribute) -> Map<Text, Size> fails Problem {
 
   var numbers = Map<Text, Size>()
   for number, value in attribute.values {
-    invariant is_numbering_of(attribute.values[..number], numbers)
-
     if numbers.has(value) { fail :repeated_value(attribute.name, value) }
     numbers[value] = number
   }

@@ -44,20 +44,6 @@ proof fn ingredients_are_items(
 ) {
   require found.forms(pattern, attributes, bag), found.keeps_wilds_within_limits(bag)
   claim has_each_ingredient(bag, pattern)
-
-  prove every number, group in pattern.groups {
-    every limit in group.only { holds_one_of(bag, limit.0, limit.1) }
-  } by {
-    member_is_an_item(found.groups[number][0], limit.0, limit.1, bag)
-  }
-}
-
-proof fn member_is_an_item(member: Member, attribute: Str, listed: [Text], bag: [Item]) {
-  require member.is_within_limits(bag),
-    member.value(attribute, bag) is some(value) and listed.has(value)
-  claim holds_one_of(bag, attribute, listed)
-
-  prove member.value(attribute, bag) is some(value) and bag[member.item].can_be(attribute, value)
 }
 
 spec fn has_each_ingredient(bag: [Item], pattern: Pattern) -> Bool {

@@ -29,7 +29,6 @@ proof fn sorting_forgets_order(a: [Profile], b: [Profile]) {
 
   spec first = a.sorted()
   spec second = b.sorted()
-  prove is_permutation(first, a)
   prove is_permutation(first, second)
   prove first.sorted((p, q) => p < q)
   sorted_never_descends(b)
