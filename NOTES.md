@@ -8,10 +8,10 @@ SPEC.md is a brief, so these were decided here. The owner may want them otherwis
 
 ## Rules that must always hold
 1. No item fills two places, and none goes missing: each is in the pattern once, or is left over.
-2. Every wild in the pattern is reported with what it stood for, and that's something it's allowed to be. An ordinary item is only ever itself.
+2. Every wild in the pattern is reported with what it stood for, in each attribute that matters in its place, and that's something it's allowed to be. An ordinary item is only ever itself.
 3. Shuffling my bag never changes its rank or its key.
 4. Groups declared distinct never share a value.
-5. I'm never given a pattern that my items don't form.
+5. I'm never given a pattern that my items don't form, or a key that isn't theirs.
 6. I'm never given less than my bag is worth: no other way of using it has a higher rank, or the same rank and a higher key.
 7. My wilds aren't spent where ordinary items would do as well.
 

@@ -93,16 +93,28 @@ On one core, the best five of seven cards takes about 10 µs, and a mahjong hand
 The search is exact and has no time limit, and its worst case is exponential in the size of a *pattern*. Random patterns of 14 to 20 places took a few milliseconds on average, but the worst of 6,000 took 6 s. If strangers can write patterns, limit their size and the time that a call gets.
 
 ## What's proved, checked and tested
-**Proved,** for every call that returns an answer:
-- No item fills two places. Each item in the bag is in exactly one place or is left over.
+The claims are on `Rules.best`, and promises.stet defines their terms. Each is about calls that return, and none says that a bag which has a pattern gets an answer.
+
+**Proved:**
+- No item fills two places. Each item in the bag is in exactly one place or is left over, and the leftovers are in the bag's order.
 - Shuffling a bag never changes its rank or its key, or whether it has a pattern.
 - Every wild in a place is reported as standing in, and no ordinary item is. Which values it's reported with is covered below.
+- A bag is refused exactly when one of its items has an undeclared name, gives an attribute twice, or is a wild that's limited to no values. The position and the problem that it's refused with are only tested.
 
-**Checked on every call,** which panics rather than return an answer that breaks one of these:
+**Checked on every call,** which panics rather than return an answer that breaks one of these. It's proved that no answer skips the check, and that the check passes none that breaks them. The search itself isn't proved to keep them.
+- The answer names one of the patterns that you gave, and its items form that pattern, with the wilds as reported. That covers the groups' sizes, `same`, `different`, `run` and `only`, the `shared` links, and the limits on wilds and leftovers.
 - Groups declared distinct don't share a value.
-- A wild only stands for values within its limits.
+- A wild has one declared value for each attribute that matters in its place, and no others. Each is within the wild's limits.
+- The key is the pattern's rank, and then the ranked values of the members that are shown.
+
+It's proved to follow that no bag is awarded a pattern with more places than it has items, or with an ingredient that none of its items is or could stand for (proofs/harm.stet). The check takes about 5% of a poker hand's time.
 
 **Only tested:**
-- That the items form the pattern, with the wilds as reported; that no better answer exists; that no wild is wasted; and that a call ends without a panic. Thousands of small random games are compared with a model that tries every binding.
-- Large bags and near misses (test/large.stet).
-- All 2,869,685 five-card poker hands from a deck with a joker, against the published totals (slow/poker_census.stet).
+- That a pattern is found if there is one, that no better answer exists, that no wild is wasted, and that a call ends without a panic.
+  - Thousands of small random games are compared with a model that tries every binding.
+  - Larger ones, with three attributes and up to four wilds, are compared with a quicker model. Some have up to 38 items, and some up to seven crowded groups. A game that's too slow for that model is skipped.
+  - Games of those sizes, slow or not, are also compared with changed copies of themselves, such as one with an item added.
+  - Still larger bags and near misses have answers that were worked out by hand (test/large.stet).
+  - All 2,869,685 five-card poker hands from a deck with a joker are counted against the published totals (slow/poker_census.stet).
+- The order of the members in a group that isn't a run, and which of two patterns wins a tie.
+- Which rules `Rules(…)` accepts and refuses.

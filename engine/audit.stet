@@ -1,5 +1,5 @@
 // A last look at an answer before it's returned. It's proved to pass only answers that keep the
-// promises in promises.stet, so a mistake in the plan or the search can't reach the user.
+// promises in promises.stet. It can't tell whether the search missed a better one.
 
 import ../best_pattern { Group, Item, Link, Match, Member, Pattern }
 import ../best_pattern {
