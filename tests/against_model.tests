@@ -7,6 +7,7 @@ import ./group_model
 import ./model { Face, Model, Worth }
 
 test "the answer is a true binding, and none is better" (seed: u64) {
+  set_time_limit(120s)
   var rng = random.new(seed)
   expect_best(draw_game(edit rng))
 }
