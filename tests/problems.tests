@@ -44,6 +44,25 @@ test "a group that can't all differ is refused" {
     == "the same items have to be alike in 'face' and to differ in it"
 }
 
+test "one item is both alike and different, so a group of one is no contradiction" {
+  linked = [Link { attribute: "face", groups: [0, 1] }]
+  pair = Group { size: 2 }
+  pattern = each(
+    Pattern {
+      name: "p",
+      rank: 1,
+      groups: [Group { size: 1, same: ["face"], different: ["face"] }],
+    },
+    Pattern { name: "p", rank: 1, groups: [Group { size: 1, same: ["face"], run: "face" }] },
+    Pattern { name: "p", rank: 1, groups: [pair, Group { size: 1, run: "face" }], shared: linked },
+    Pattern { name: "p", rank: 1, groups: [Group { size: 1, run: "face" }, pair], shared: linked },
+  )
+
+  expect refusal(pattern) == "accepted"
+  bag = List.filled(3, Item.ordinary([("face", "4")]))
+  expect Rules([numbered("face", 1, 6)], [pattern]).best(bag)?.pattern == "p"
+}
+
 test "a link has to name real groups, once each" {
   pair = Pattern { name: "p", rank: 1, groups: [Group { size: 1 }, Group { size: 1 }] }
   expect refusal(Pattern { ..pair, distinct: [Link { attribute: "face", groups: [1, 2] }] })
