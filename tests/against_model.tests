@@ -2,7 +2,7 @@
 
 import best_pattern { Group, Item, Match, Member, Rules }
 import random
-import ./games { Game, draw_crowded_game, draw_game }
+import ./games { Game, draw_crowded_game, draw_game, draw_odd_game }
 import ./group_model
 import ./model { Face, Model, Worth }
 
@@ -27,6 +27,24 @@ fn expect_best(game: Game) {
 
   // Larger games rely on the quicker model, so it's checked here.
   expect group_model.best(game, Int.max_value()) == best
+}
+
+test "a pattern is refused only if no bag could form it, and is otherwise found" (seed: u64) {
+  set_time_limit(120s)
+  var rng = random.new(seed)
+  for _ in 0..10 {
+    game = draw_odd_game(edit rng)
+    rules = Rules(game.attributes, game.patterns) catch _ {
+      // Enough jokers can do whatever any bag can.
+      jokers = List.filled(game.patterns[0].groups.sum(group => group.size), Item.wild([]))
+      expect group_model.best(Game { ..game, bag: jokers }, Int.max_value()) is none
+      continue
+    }
+
+    found = rules.best(game.bag)
+    expect found.map(it => (it.pattern, worth_of(it, game)))
+      == group_model.best(game, Int.max_value())
+  }
 }
 
 test "shuffling changes nothing but the positions" (seed: u64) {

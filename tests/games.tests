@@ -228,3 +228,40 @@ fn draw_items_for(edit rng: Rng, group: Group, attributes: [Attribute]) -> List<
     Item.ordinary(pairs)
   })
 }
+
+// Has one pattern, which may contradict itself. Its attributes may have only one or two values, and
+// it may say anything of each, even twice.
+pub fn draw_odd_game(edit rng: Rng) -> Game {
+  attributes: List<Attribute> = [
+    Attribute { ..numbered("number", 1, 1 + rng.below(4)), ends: Ends.all[rng.below(3)] },
+    Attribute { ..numbered("color", 1, 1 + rng.below(2)), ends: Ends.all[rng.below(3)] },
+  ]
+
+  groups = List.filled_by(rng.below(4), _ => draw_odd_group(edit rng, attributes))
+  distinct = draw_links(edit rng, attributes, groups.size, 5)
+  shared = draw_links(edit rng, attributes, groups.size, 5)
+  var bag = List.filled_by(rng.below(7), _ => draw_ordinary(edit rng, attributes))
+  for _ in 0..rng.below(4) { bag.push(:wild(draw_odd_limits(edit rng, attributes))) }
+  Game { attributes, patterns: [Pattern { name: "p", rank: 0, groups, distinct, shared }], bag }
+}
+
+fn draw_odd_group(edit rng: Rng, attributes: [Attribute]) -> Group {
+  var group = Group { size: [1, 1, 2, 3][rng.below(4)] }
+  group.only = draw_odd_limits(edit rng, attributes)
+  for _ in 0..rng.below(5) {
+    name = attributes[rng.below(attributes.size)].name
+    match rng.below(4) {
+      0 => group.same.push(name)
+      1 => group.different.push(name)
+      2 => group.run = name
+      else => group.ranked_by.push(name)
+    }
+  }
+
+  group
+}
+
+// Each list is out of order, and has a value twice.
+fn draw_odd_limits(edit rng: Rng, attributes: [Attribute]) -> List<(Text, List<Text>)> {
+  draw_limits(edit rng, attributes).map(((name, values)) => (name, values.reversed() + values[..1]))
+}
