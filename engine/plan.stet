@@ -174,19 +174,21 @@ fn Plan.demand(
   is_run = group.run == name
   is_alike = group.same.has(name) or is_linked(@pattern.shared, number, name)
   must_differ = is_run or group.different.has(name)
-  if is_alike and must_differ { fail :alike_and_different(name) }
+
+  // One item has no other to differ from.
+  if is_alike and must_differ and group.size > 1 { fail :alike_and_different(name) }
   if must_differ and group.size > declared.values.size { fail :too_few_values(name) }
 
   var demand = Demand { attribute, only, is_run, is_ranked: group.ranked_by.has(name) }
-  if is_run {
-    demand.variable = @add_variable(declared, lowest_end(declared.ends, group.size))
-  } else if is_alike {
+  if is_alike {
     first = first_to_share(@pattern.shared, number, name)
     demand.variable = if first == number {
       @add_variable(declared)
     } else {
       @cells[@cells_of(first, attribute)[0]].variable
     }
+  } else if is_run {
+    demand.variable = @add_variable(declared, lowest_end(declared.ends, group.size))
   }
 
   matters = is_alike

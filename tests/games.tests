@@ -156,9 +156,14 @@ fn draw_ordinary(edit rng: Rng, attributes: [Attribute]) -> Item {
 // binary search. There are many numbers, so a large bag doesn't simply have the best of everything.
 pub fn draw_large_bag_game(edit rng: Rng) -> Game {
   attributes = draw_three_attributes(edit rng, 6 + rng.below(25))
-  patterns: List<Pattern> = [
-    Pattern { ..draw_pattern(edit rng, attributes, "p"), allows_leftovers: true },
-  ]
+  var pattern = Pattern { ..draw_pattern(edit rng, attributes, "p"), allows_leftovers: true }
+
+  // With so many items to choose from, a wild is mostly spent on reaching a higher number.
+  if rng.below(2) == 0 {
+    for edit group in pattern.groups { group.ranked_by.push_unique("number") }
+  }
+
+  patterns: List<Pattern> = [pattern]
   _ = Rules(attributes, patterns) catch _ { return draw_large_bag_game(edit rng) }
 
   var bag = List.filled_by(20 + rng.below(15), _ => draw_ordinary(edit rng, attributes))
