@@ -1,0 +1,46 @@
+// A small pattern has to be answered quickly, however many values there are to choose from. A
+// search that tries every combination of them takes hours over these, and runs into the time limit.
+
+import best_pattern { Attribute, Group, Item, Link, Match, Pattern, Rules, alike, numbered, run }
+import ./cards { pattern_of }
+
+const pair = alike(2, "product")
+
+fn best_of(product_count: Int, pattern: Pattern, bag: [Item]) -> Match? {
+  Rules([numbered("product", 1, product_count)], [pattern]).best(bag)
+}
+
+fn products(numbers: [Int]) -> List<Item> {
+  numbers.map(number => Item.ordinary([("product", "{number}")]))
+}
+
+fn jokers(count: Size) -> List<Item> { List.filled(count, Item.wild([])) }
+
+test "a small cart with wilds is answered from a catalog of 100,000 products" {
+  pairs = pattern_of([pair, pair, pair])
+  cart = products([1, 2, 3, 4])
+  expect best_of(100_000, pairs, cart + jokers(2)) is none
+  expect best_of(100_000, pairs, cart + jokers(3))?.key.tie_breaks == [3, 3, 2, 2, 1, 1]
+}
+
+test "so is one whose wilds are good for half of the catalog" {
+  odd = Item.wild([("product", List.filled_by(50_000, at => "{2 * at + 1}"))])
+  link = Link { attribute: "product", groups: [0, 1, 2] }
+  pairs = Pattern { ..pattern_of([pair, pair, pair]), distinct: [link] }
+  expect best_of(100_000, pairs, products([2, 4, 6]) + List.filled(3, odd)) is none
+  expect best_of(100_000, pairs, products([2, 4, 7]) + List.filled(5, odd))?.key.tie_breaks
+    == [99_998, 99_998, 99_996, 99_996, 6, 6]
+}
+
+test "so is a group that takes only a few products, from far apart" {
+  few = Group { size: 4, different: ["product"], only: [("product", ["1", "50000", "100000"])] }
+  expect best_of(100_000, pattern_of([few]), jokers(4)) is none
+}
+
+test "runs are looked for among thousands of items that aren't next to each other" {
+  runs = pattern_of(List.filled(3, run(2, "product")))
+  spaced = products(List.filled_by(3_000, at => 3 * at + 1))
+  expect best_of(9_000, runs, spaced + jokers(2)) is none
+  expect best_of(9_000, runs, spaced + jokers(3))?.key.tie_breaks
+    == [8_998, 8_997, 8_995, 8_994, 8_992, 8_991]
+}
