@@ -270,3 +270,24 @@ fn draw_odd_group(edit rng: Rng, attributes: [Attribute]) -> Group {
 fn draw_odd_limits(edit rng: Rng, attributes: [Attribute]) -> List<(Text, List<Text>)> {
   draw_limits(edit rng, attributes).map(((name, values)) => (name, values.reversed() + values[..1]))
 }
+
+// Has up to nine places, and a bag with several wilds that barely fills them.
+pub fn draw_wild_game(edit rng: Rng) -> Game {
+  attributes = draw_three_attributes(edit rng, 3 + rng.below(8))
+  var pattern = Pattern { ..draw_pattern(edit rng, attributes, "p"), allows_leftovers: true }
+  if rng.below(3) > 0 {
+    menu = [draw_small_group(edit rng), draw_small_group(edit rng)]
+    groups = List.filled_by(3 + rng.below(2), _ => menu[rng.below(2)])
+    distinct = draw_links(edit rng, attributes[..1], groups.size, 3)
+    pattern = Pattern { name: "p", rank: 0, groups, distinct }
+  }
+
+  place_count = pattern.groups.sum(group => group.size)
+  if place_count > 9 { return draw_wild_game(edit rng) }
+  _ = Rules(attributes, [pattern]) catch _ { return draw_wild_game(edit rng) }
+
+  var bag = List.filled_by(1 + rng.below(4), _ => Item.wild(draw_limits(edit rng, attributes)))
+  size = place_count + rng.below(3)
+  while bag.size < size { bag.push(draw_ordinary(edit rng, attributes)) }
+  Game { attributes, patterns: [pattern], bag }
+}

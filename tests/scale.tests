@@ -2,7 +2,12 @@
 // search that tries every combination of them takes hours over these, and runs into the time limit.
 
 import best_pattern { Attribute, Group, Item, Link, Match, Pattern, Rules, alike, numbered, run }
+import random
+import ./against_model { worth_of }
 import ./cards { pattern_of }
+import ./games { Game, draw_wild_game }
+import ./group_model
+import ./model { Worth }
 
 const pair = alike(2, "product")
 
@@ -43,4 +48,57 @@ test "runs are looked for among thousands of items that aren't next to each othe
   expect best_of(9_000, runs, spaced + jokers(2)) is none
   expect best_of(9_000, runs, spaced + jokers(3))?.key.tie_breaks
     == [8_998, 8_997, 8_995, 8_994, 8_992, 8_991]
+}
+
+// Nine places can't reach the middle of 18 new numbers, so what's put there changes nothing.
+test "thousands of numbers that make no difference don't change or hold up an answer" (seed: u64) {
+  var rng = random.new(seed)
+  game = draw_wild_game(edit rng)
+  is_stocked = rng.below(2) == 0
+  narrow = widened(game, 18, is_stocked)
+  expected = best_worth(narrow)
+  expect_model_agrees(narrow, expected)
+
+  middle = game.attributes[0].values.size + 9
+  var worth = best_worth(widened(game, 3_018, is_stocked))
+  if edit worth is some(wide) {
+    wide.key.tie_breaks =
+      wide.key.tie_breaks.map(at => if at < middle { at } else { Size(at - 3_000) })
+  }
+
+  expect worth == expected
+}
+
+// A game that's too slow for the model is only compared with its wider copy.
+fn expect_model_agrees(game: Game, worth: Worth?) {
+  best = group_model.best(game, 300_000) catch _ { return }
+  expect best.map(((_, it)) => it) == worth
+}
+
+fn best_worth(game: Game) -> Worth? {
+  Rules(game.attributes, game.patterns).best(game.bag).map(it => worth_of(it, game))
+}
+
+// Adds higher numbers, which are allowed wherever the highest one was. If they're stocked, the bag
+// gets an item with each.
+fn widened(take game: Game, count: Size, is_stocked: Bool) -> Game {
+  top = game.attributes[0].values.size
+  added = numbered("number", top + 1, top + count).values
+  game.attributes[0].values += added
+  for edit group in game.patterns[0].groups { widen(edit group.only, "{top}", added) }
+  for edit item in game.bag {
+    if edit item is :wild(limits) { widen(edit limits, "{top}", added) }
+  }
+
+  if is_stocked {
+    game.bag += added.map(number => Item.ordinary([("number", number), ("color", "1")]))
+  }
+
+  game
+}
+
+fn widen(edit limits: List<(Text, List<Text>)>, top: Str, added: [Text]) {
+  for edit limit in limits {
+    if limit.0 == "number" and limit.1.has(top) { limit.1.extend(added) }
+  }
 }
