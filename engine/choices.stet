@@ -1,7 +1,7 @@
 // What the search has settled so far, and which items that leaves for each place.
 
 import ./bag { Bag, Holder }
-import ./plan { Cell, Membership, Plan }
+import ./plan { Cell, Membership, Plan, up_to }
 
 // The values that a variable may still take.
 pub data Domain { low: Size, high: Size, is_decided: Bool = false }
@@ -52,18 +52,8 @@ pub fn Choices.candidates(self, number: Size) -> [Holder]? {
   place = @plan.places[number]
   var shortest: [Holder]? = none
   for cell in @plan.cells[place.start..place.end] {
-    domain = @domains[cell.variable]
-    low = cell.value_at(domain.low)
-    high = cell.value_at(domain.high)
-
-    // A cell of a run may have values at both ends of its attribute.
-    is_split = domain.low < cell.offset <= domain.high
-    holders = if is_split {
-      @bag.holders(cell.attribute, 0, cell.value_count)
-    } else {
-      @bag.holders(cell.attribute, low, high)
-    }
-
+    (low, high) = @range_of(cell)
+    holders = @bag.holders(cell.attribute, low, high)
     if shortest is some(other) and other.size <= holders.size { continue }
     shortest = holders
   }
@@ -71,8 +61,17 @@ pub fn Choices.candidates(self, number: Size) -> [Holder]? {
   shortest
 }
 
-// Returns the highest value up to `high` that's worth trying for the variable. It passes over those
-// that too few items in the bag have, which is much quicker than failing to seat them.
+// Returns bounds on the values that the cell may still have.
+fn Choices.range_of(self, cell: Cell) -> (Size, Size) {
+  domain = @domains[cell.variable]
+
+  // A cell of a run may have values at both ends of its attribute.
+  if domain.low < cell.offset <= domain.high { return (0, cell.value_count) }
+  (cell.value_at(domain.low), cell.value_at(domain.high))
+}
+
+// Returns the variable's highest value up to `high` that enough items in the bag have. Passing over
+// the others is much quicker than failing to seat them.
 pub fn Choices.next_value(self, variable: Size, high: Int, max_wilds: Size) -> Size? {
   low = @domains[variable].low
   if high < low { return none }
@@ -81,13 +80,12 @@ pub fn Choices.next_value(self, variable: Size, high: Int, max_wilds: Size) -> S
   needed = cells.size - max_wilds
   if needed <= 0 { return high }
 
-  last = @plan.cells[cells[cells.size - 1]]
-  if last.offset > 0 {
+  if @plan.is_run(variable) {
     for value in reverse low..=high {
       if cells.count(cell => @is_held(@plan.cells[cell], value)) >= needed { return value }
     }
   } else {
-    holders = @bag.holders(last.attribute, low, high)
+    holders = @bag.holders(@plan.cells[cells[0]].attribute, low, high)
     for at in reverse needed - 1..holders.size {
       if holders[at - (needed - 1)].value == holders[at].value { return holders[at].value }
     }
@@ -114,13 +112,24 @@ pub fn Choices.fits(self, number: Size, item: Size) -> Bool {
 // takes the highest that it can.
 pub fn Choices.value_in(self, cell: Cell, item: Size) -> Size? {
   values = @bag.items[item].values[cell.attribute]
-  if not @bag.is_wild(item) or not values.is_empty() {
-    return values.last_where(value => @admits(cell, value))
-  }
+  if not @bag.is_wild(item) { return values.last_where(value => @admits(cell, value)) }
+  if not values.is_empty() { return @highest_admitted(cell, values) }
+  if not cell.only.is_empty() { return @highest_admitted(cell, cell.only) }
 
   domain = @domains[cell.variable]
   for variable_value in reverse domain.low..=domain.high {
     value = cell.value_at(variable_value)
+    if @admits(cell, value) { return value }
+  }
+
+  none
+}
+
+// The list may have thousands of values, so this only looks at those that are in range.
+fn Choices.highest_admitted(self, cell: Cell, listed: [Size]) -> Size? {
+  (low, high) = @range_of(cell)
+  for value in reverse up_to(listed, high) {
+    if value < low { break }
     if @admits(cell, value) { return value }
   }
 

@@ -63,7 +63,18 @@ pub fn Cell.value_at(self, variable_value: Size) -> Size {
 }
 
 pub fn Cell.allows(self, value: Size) -> Bool {
-  @only.is_empty() or @only.get(@only.partition_point(listed => listed < value)) == value
+  @only.is_empty() or up_to(@only, value).last() == value
+}
+
+// Returns the start of an ascending list, as far as `high`.
+pub fn up_to(values: [Size], high: Size) -> [Size] {
+  values[..values.partition_point(value => value <= high)]
+}
+
+// Whether the variable's cells have different values.
+pub fn Plan.is_run(self, variable: Size) -> Bool {
+  cells = @variables[variable].cells
+  @cells[cells[cells.size - 1]].offset > 0
 }
 
 // Whether the search has to try the variable's values in turn. If it doesn't, the variable affects

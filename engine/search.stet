@@ -9,6 +9,7 @@ import ./bag { Bag }
 import ./choices { Choices, Domain }
 import ./plan { Plan }
 import ./seating { Seating }
+import ./shortlist { Shortlist }
 import ./supply { wilds_needed }
 import ./twins { twins_of }
 
@@ -27,6 +28,7 @@ type Search {
   choices: Choices,
   seating: Seating,
   max_wilds: Size,
+  shortlists: List<Shortlist>,  // For each variable.
   // For each variable, how often every one of its values has failed at once.
   dead_ends: List<Int>,
 }
@@ -81,6 +83,7 @@ fn Search.new(plan: Plan, bag: Bag, take seating: Seating) -> Search {
     choices: Choices(plan, bag),
     seating,
     max_wilds,
+    shortlists: List.filled_by(plan.variables.size, at => Shortlist(at, plan.variables[at].high)),
     dead_ends: List.filled(plan.variables.size, 0),
   }
 }
@@ -134,7 +137,7 @@ fn Search.decide_the_rest(edit self) -> Binding? {
   twins = twins_of(@choices, variable)
   domain = @choices.domains[variable]
   var found: Binding? = none, high: Int = domain.high, is_dead_end = true
-  while found is none and @choices.next_value(variable, high, @max_wilds) is some(value) {
+  while found is none and @shortlists[variable].highest(high, @choices, @max_wilds) is some(value) {
     // No higher value works for this variable, so none works for its twins.
     for twin in twins { @choices.set_domain(twin, Domain { ..domain, high: value }) }
 

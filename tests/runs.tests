@@ -1,4 +1,4 @@
-import best_pattern { Attribute, Ends, Group, Key, Rules, alike, run }
+import best_pattern { Attribute, Ends, Group, Key, Rules, alike, named, run }
 import ./cards { bind, hand, pattern_of, ranks, show, suits }
 
 fn rules_for_run(size: Int, ends: Ends) -> Rules {
@@ -50,4 +50,9 @@ test "a run keeps within its limits" {
 
 test "a run doesn't take an item that another group needs" {
   expect bind(pattern_of([run(3, "rank"), alike(2, "rank")]), "7 7 6 5 4") == "6 5 4 | 7 7"
+}
+
+test "one item that another group needs can rule out as many runs as a run has steps" {
+  pattern = pattern_of([run(3, "rank"), named(1, "rank", "Q")])
+  expect bind(pattern, "A K Q J T 9 8 7") == "J T 9 | Q"
 }

@@ -1,0 +1,140 @@
+// Picks out the values that are worth trying for a variable, so that a catalog of 100,000 products
+// takes no more guesses than its few different kinds of value do.
+//
+// Two values look alike if the variable's places could be filled in the same way at both. The rest
+// of the pattern can only get in the way of so many of them. So once a few high values with some
+// look have been listed, a binding that used a lower one could move up to one of those, with no
+// more wilds and no loss of key. The lower ones are left out.
+
+import ./bag { Bag }
+import ./choices { Choices }
+import ./plan { Plan, up_to }
+
+// It's made from the highest value down, and only as far as the search asks.
+pub type Shortlist {
+  variable: Size,
+  values: List<Size> = [],  // In descending order.
+  next: Int,                // The highest value that hasn't been looked at.
+  // How many of the values have each look. It's empty until there are enough for that to matter.
+  counts: Map<List<Offer>, Int> = Map(),
+}
+
+// What the bag has for a cell at one value. A variable's look is one of these for each of its
+// steps.
+data Offer {
+  // The wilds whose limits list the value.
+  wilds: List<Size>,
+  // Each kind of ordinary item that has it, and how many of that kind could be used. A kind is an
+  // item's values of the other attributes that matter, with -1 for one that it lacks.
+  holders: List<(List<Int>, Int)>,
+}
+
+pub fn Shortlist.new(variable: Size, highest: Size) -> Shortlist {
+  Shortlist { variable, next: highest }
+}
+
+// Returns the highest value up to `high` that's listed and is in the variable's domain. `max_wilds`
+// mustn't rise from one call to the next.
+pub fn Shortlist.highest(edit self, high: Int, choices: Choices, max_wilds: Size) -> Size? {
+  low = choices.domains[@variable].low
+  if high < low { return none }
+
+  while @next >= low and (@values.last() else Int.max_value()) > high {
+    if choices.next_value(@variable, @next, max_wilds) is some(value) {
+      @consider(value, choices)
+    } else {
+      @next = low - 1
+    }
+  }
+
+  value = try @values.get(@values.partition_point(listed => listed > high))
+  if value >= low { value } else { none }
+}
+
+fn Shortlist.consider(edit self, value: Size, choices: Choices) {
+  @next = value - 1
+  plan = choices.plan
+  cells = plan.variables[@variable].cells
+  if not cells.all(cell => plan.cells[cell].allows(plan.cells[cell].value_at(value))) { return }
+
+  quota = quota_of(@variable, plan)
+  if @values.size >= quota {
+    if @counts.is_empty() {
+      for listed in @values { @counts.increment(look_at(listed, @variable, choices)) }
+    }
+
+    edit count = @counts.get_or_insert(look_at(value, @variable, choices), 0)
+    if count == quota {
+      @next -= blanks_below(value, @variable, choices)
+      return
+    }
+
+    count += 1
+  }
+
+  @values.push(value)
+}
+
+// Returns a cell for each value that the variable gives out: all of a run's, or else just the
+// first.
+fn steps_of(variable: Size, plan: Plan) -> [Size] {
+  cells = plan.variables[variable].cells
+  if plan.is_run(variable) { cells[..] } else { cells[..1] }
+}
+
+// How many values it takes to be sure that one is clear of all the other places. Each of those has
+// one value, which is in as many runs as a run has steps.
+fn quota_of(variable: Size, plan: Plan) -> Int {
+  other_places = plan.places.size - plan.variables[variable].cells.size
+  other_places * steps_of(variable, plan).size + 1
+}
+
+fn look_at(value: Size, variable: Size, choices: Choices) -> List<Offer> {
+  plan = choices.plan
+  cells = plan.variables[variable].cells
+  var others = List<Size>()
+  for number in cells {
+    place = plan.places[plan.cells[number].place]
+    for cell in plan.cells[place.start..place.end] {
+      if cell.variable != variable { others.push_unique(cell.attribute) }
+    }
+  }
+
+  steps = steps_of(variable, plan)
+  steps.map(step => {
+    cell = plan.cells[step]
+    offer(choices.bag, cell.attribute, cell.value_at(value), others, cells.size / steps.size)
+  })
+}
+
+fn offer(bag: Bag, attribute: Size, value: Size, others: [Size], most_used: Int) -> Offer {
+  var wilds = List<Size>()
+  for wild in bag.first_wild..bag.items.size {
+    if up_to(bag.items[wild].values[attribute], value).last() == value { wilds.push(wild) }
+  }
+
+  kinds = bag.holders(attribute, value, value)
+    .map(holder => others.map(other => Int(bag.items[holder.item].values[other].first() else -1)))
+    .sorted()
+  holders = kinds.chunks_by(kind => kind).map(alike => (alike[0], min(alike.size, most_used)))
+  Offer { wilds, holders }
+}
+
+// If no item has or lists any of the cells' values, returns how many of the next values down that's
+// true of as well. They all look like this one.
+fn blanks_below(value: Size, variable: Size, choices: Choices) -> Size {
+  bag = choices.bag
+  var count: Int = value
+  for step in steps_of(variable, choices.plan) {
+    cell = choices.plan.cells[step]
+    own = cell.value_at(value)
+    var mentioned: Int = bag.holders(cell.attribute, 0, own).last()?.value else -1
+    for wild in bag.items[bag.first_wild..] {
+      mentioned = max(mentioned, up_to(wild.values[cell.attribute], own).last() else -1)
+    }
+
+    count = min(count, own - mentioned - 1)
+  }
+
+  max(count, 0)
+}
