@@ -50,6 +50,27 @@ test "runs are looked for among thousands of items that aren't next to each othe
     == [8_998, 8_997, 8_995, 8_994, 8_992, 8_991]
 }
 
+// Each product has a price of its own, so no two look alike.
+fn best_priced(pattern: Pattern, numbers: [Int], joker_count: Size) -> Match? {
+  bag = numbers.map(number => {
+    Item.ordinary([("product", "{number}"), ("price", "{1 + number * 7 % 1_001}")])
+  })
+
+  Rules([numbered("product", 1, 1_000), numbered("price", 1, 1_001)], [pattern])
+    .best(bag + jokers(joker_count))
+}
+
+test "a thousand single items and two wilds don't make three pairs, however they're ranked" {
+  by_price = Group { ..pair, ranked_by: ["price"] }
+  stock = List.filled_by(1_000, at => at + 1)
+  expect best_priced(pattern_of(List.filled(3, by_price)), stock, 2) is none
+}
+
+test "a bag that's one pair short of 40 is found to be, though they needn't be distinct" {
+  stock = List.filled_by(80, at => at + 1) + List.filled_by(39, at => 2 * at + 1)
+  expect best_priced(pattern_of(List.filled(40, pair)), stock, 0) is none
+}
+
 // Nine places can't reach the middle of 18 new numbers, so what's put there changes nothing.
 test "thousands of numbers that make no difference don't change or hold up an answer" (seed: u64) {
   var rng = random.new(seed)
