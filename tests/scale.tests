@@ -71,6 +71,31 @@ test "a bag that's one pair short of 40 is found to be, though they needn't be d
   expect best_priced(pattern_of(List.filled(40, pair)), stock, 0) is none
 }
 
+// The bag is made from the answer. It has all but a few of the groups, among many single items, and
+// each group that it lacks can be made from a single item and wilds.
+test "groups of alike items are found with just enough wilds, and not with one fewer" (seed: u64) {
+  var rng = random.new(seed)
+  size = 2 + rng.below(2)
+  lacking = 1 + rng.below(3)
+  whole = rng.below(20)
+  var numbers = List.filled_by(1_000, at => at + 1)
+  rng.shuffle(edit numbers)
+  var stock = copy numbers[..whole + lacking + rng.below(300)]
+  for number in numbers[..whole] { stock.grow_by(size - 1, number) }
+
+  rankings: List<List<Text>> = [[], ["product"], ["price"]]
+  group = Group { size, same: ["product"], ranked_by: rankings[rng.below(3)] }
+  var pattern = pattern_of(List.filled(whole + lacking, group))
+  if rng.below(3) == 0 {
+    every_group = List.filled_by(whole + lacking, at => Int(at))
+    pattern.distinct.push(Link { attribute: "product", groups: every_group })
+  }
+
+  needed = lacking * (size - 1)
+  expect best_priced(pattern, stock, needed - 1) is none
+  expect best_priced(pattern, stock, needed) is not none
+}
+
 // Nine places can't reach the middle of 18 new numbers, so what's put there changes nothing.
 test "thousands of numbers that make no difference don't change or hold up an answer" (seed: u64) {
   var rng = random.new(seed)
