@@ -10,7 +10,7 @@ import ./choices { Choices, Domain }
 import ./plan { Plan }
 import ./seating { Seating }
 import ./shortlist { Shortlist }
-import ./supply { wilds_needed }
+import ./supply
 import ./twins { twins_of }
 
 pub data Solution { plan: Size, key: Key, binding: Binding }
@@ -83,7 +83,7 @@ fn Search.new(plan: Plan, bag: Bag, take seating: Seating) -> Search {
     choices: Choices(plan, bag),
     seating,
     max_wilds,
-    shortlists: List.filled_by(plan.variables.size, at => Shortlist(at, plan.variables[at].high)),
+    shortlists: List.filled_by(plan.variables.size, at => Shortlist(at, plan)),
     dead_ends: List.filled(plan.variables.size, 0),
   }
 }
@@ -117,12 +117,25 @@ fn Search.raise_and_hold(edit self, cell: Size, edit binding: Binding) {
   while binding.values[cell] < high {
     reached = binding.values[cell]
     low = reached + if should_halve { (high - reached).ceil_div(2) } else { 1 }
-    @choices.set_domain(variable, Domain { low, high })
+    @confine(cell, low, high)
     if @any_binding() is some(better) { binding = better } else { high = low - 1 }
     should_halve = not should_halve
   }
 
-  @choices.set_domain(variable, Domain { low: high, high })
+  @confine(cell, high, high)
+}
+
+fn Search.confine(edit self, number: Size, low: Size, high: Size) {
+  plan = @plan
+  cell = plan.cells[number]
+  @choices.set_domain(cell.variable, Domain { low, high })
+  if plan.needs_deciding(cell.variable) { return }
+
+  // This changes which items fit the cell's place, and so which values look alike there.
+  place = plan.places[cell.place]
+  for other in plan.cells[place.start..place.end] {
+    @shortlists[other.variable] = Shortlist(other.variable, plan)
+  }
 }
 
 // Returns some way to fill the places that agrees with the choices, and leaves those as they were.
@@ -151,7 +164,7 @@ fn Search.decide_the_rest(edit self) -> Binding? {
       is_dead_end = false
 
       // Counting the supply is slow, so it's only done once the first likely value has failed.
-      if found is none and @is_short_of_values() { break }
+      if found is none and supply.falls_short(@choices, @max_wilds) { break }
     }
   }
 
@@ -159,10 +172,6 @@ fn Search.decide_the_rest(edit self) -> Binding? {
   if is_dead_end { @dead_ends[variable] += 1 }
 
   found
-}
-
-fn Search.is_short_of_values(self) -> Bool {
-  @plan.spreads.any(spread => wilds_needed(@choices, spread) > @max_wilds)
 }
 
 // A variable with only one value left goes first, since deciding it isn't a guess. Next is the one

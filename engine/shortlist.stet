@@ -10,7 +10,8 @@ import ./bag { Bag }
 import ./choices { Choices }
 import ./plan { Plan, up_to }
 
-// It's made from the highest value down, and only as far as the search asks.
+// It's made from the highest value down, and only as far as the search asks. It has to be started
+// again when a cell of the variable's places that needs no deciding gets a new domain.
 pub type Shortlist {
   variable: Size,
   values: List<Size> = [],  // In descending order.
@@ -24,13 +25,12 @@ pub type Shortlist {
 data Offer {
   // The wilds whose limits list the value.
   wilds: List<Size>,
-  // Each kind of ordinary item that has it, and how many of that kind could be used. A kind is an
-  // item's values of the other attributes that matter, with -1 for one that it lacks.
+  // Each kind of ordinary item that has it, and how many of that kind could be used.
   holders: List<(List<Int>, Int)>,
 }
 
-pub fn Shortlist.new(variable: Size, highest: Size) -> Shortlist {
-  Shortlist { variable, next: highest }
+pub fn Shortlist.new(variable: Size, plan: Plan) -> Shortlist {
+  Shortlist { variable, next: plan.variables[variable].high }
 }
 
 // Returns the highest value up to `high` that's listed and is in the variable's domain. `max_wilds`
@@ -90,34 +90,51 @@ fn quota_of(variable: Size, plan: Plan) -> Int {
 }
 
 fn look_at(value: Size, variable: Size, choices: Choices) -> List<Offer> {
+  cells = choices.plan.variables[variable].cells
+  if choices.plan.is_run(variable) {
+    cells.map(cell => offer(value, [cell], choices))
+  } else {
+    [offer(value, cells, choices)]
+  }
+}
+
+// The cells all get the same value from their variable.
+fn offer(variable_value: Size, cells: [Size], choices: Choices) -> Offer {
+  bag = choices.bag
+  first = choices.plan.cells[cells[0]]
+  value = first.value_at(variable_value)
+  var wilds = List<Size>()
+  for wild in bag.first_wild..bag.items.size {
+    if up_to(bag.items[wild].values[first.attribute], value).last() == value { wilds.push(wild) }
+  }
+
+  kinds = bag.holders(first.attribute, value, value)
+    .map(holder => kind_of(holder.item, cells, choices))
+    .sorted()
+  holders = kinds.chunks_by(kind => kind).map(alike => (alike[0], min(alike.size, cells.size)))
+  Offer { wilds, holders }
+}
+
+// Returns what an item brings to the other cells of these cells' places. Its value only matters
+// where other places depend on that. Elsewhere, such as in a price, it just fits or doesn't.
+fn kind_of(item: Size, cells: [Size], choices: Choices) -> List<Int> {
   plan = choices.plan
-  cells = plan.variables[variable].cells
-  var others = List<Size>()
-  for number in cells {
-    place = plan.places[plan.cells[number].place]
-    for cell in plan.cells[place.start..place.end] {
-      if cell.variable != variable { others.push_unique(cell.attribute) }
+  var kind = List<Int>()
+  for own in cells {
+    place = plan.places[plan.cells[own].place]
+    for number in place.start..place.end {
+      if number == own { continue }
+
+      cell = plan.cells[number]
+      if plan.needs_deciding(cell.variable) {
+        kind.push(choices.bag.items[item].values[cell.attribute].first() else -1)
+      } else {
+        kind.push(if choices.value_in(cell, item) is none { -1 } else { 0 })
+      }
     }
   }
 
-  steps = steps_of(variable, plan)
-  steps.map(step => {
-    cell = plan.cells[step]
-    offer(choices.bag, cell.attribute, cell.value_at(value), others, cells.size / steps.size)
-  })
-}
-
-fn offer(bag: Bag, attribute: Size, value: Size, others: [Size], most_used: Int) -> Offer {
-  var wilds = List<Size>()
-  for wild in bag.first_wild..bag.items.size {
-    if up_to(bag.items[wild].values[attribute], value).last() == value { wilds.push(wild) }
-  }
-
-  kinds = bag.holders(attribute, value, value)
-    .map(holder => others.map(other => Int(bag.items[holder.item].values[other].first() else -1)))
-    .sorted()
-  holders = kinds.chunks_by(kind => kind).map(alike => (alike[0], min(alike.size, most_used)))
-  Offer { wilds, holders }
+  kind
 }
 
 // If no item has or lists any of the cells' values, returns how many of the next values down that's

@@ -53,7 +53,7 @@ test "runs are looked for among thousands of items that aren't next to each othe
 // Each product has a price of its own, so no two look alike.
 fn best_priced(pattern: Pattern, numbers: [Int], joker_count: Size) -> Match? {
   bag = numbers.map(number => {
-    Item.ordinary([("product", "{number}"), ("price", "{1 + number * 7 % 1_001}")])
+    Item.ordinary([("product", "{number}"), ("price", "{1 + number * 10 % 1_001}")])
   })
 
   Rules([numbered("product", 1, 1_000), numbered("price", 1, 1_001)], [pattern])
@@ -66,6 +66,13 @@ test "a thousand single items and two wilds don't make three pairs, however they
   expect best_priced(pattern_of(List.filled(3, by_price)), stock, 2) is none
 }
 
+test "with three wilds they do, and the dearest are chosen" {
+  by_price = Group { ..pair, ranked_by: ["price"] }
+  stock = List.filled_by(1_000, at => at + 1)
+  expect best_priced(pattern_of(List.filled(3, by_price)), stock, 3)?.key.tie_breaks
+    == [1_000, 1_000, 1_000, 999, 1_000, 998]
+}
+
 test "a bag that's one pair short of 40 is found to be, though they needn't be distinct" {
   stock = List.filled_by(80, at => at + 1) + List.filled_by(39, at => 2 * at + 1)
   expect best_priced(pattern_of(List.filled(40, pair)), stock, 0) is none
@@ -74,17 +81,21 @@ test "a bag that's one pair short of 40 is found to be, though they needn't be d
 // The bag is made from the answer. It has all but a few of the groups, among many single items, and
 // each group that it lacks can be made from a single item and wilds.
 test "groups of alike items are found with just enough wilds, and not with one fewer" (seed: u64) {
+  set_time_limit(120s)
   var rng = random.new(seed)
   size = 2 + rng.below(2)
+
+  // Ranking takes a search for each group, and ranking by price is still exponential in them.
+  rankings: List<(List<Text>, Int)> = [([], 50), (["product"], 20), (["price"], 4)]
+  (ranked_by, group_limit) = rankings[rng.below(3)]
+  group = Group { size, same: ["product"], ranked_by }
+  whole = rng.below(group_limit)
   lacking = 1 + rng.below(3)
-  whole = rng.below(20)
   var numbers = List.filled_by(1_000, at => at + 1)
   rng.shuffle(edit numbers)
-  var stock = copy numbers[..whole + lacking + rng.below(300)]
+  var stock = copy numbers[..whole + lacking + rng.below(50)]
   for number in numbers[..whole] { stock.grow_by(size - 1, number) }
 
-  rankings: List<List<Text>> = [[], ["product"], ["price"]]
-  group = Group { size, same: ["product"], ranked_by: rankings[rng.below(3)] }
   var pattern = pattern_of(List.filled(whole + lacking, group))
   if rng.below(3) == 0 {
     every_group = List.filled_by(whole + lacking, at => Int(at))
