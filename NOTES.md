@@ -5,6 +5,7 @@ SPEC.md is a brief, so these were decided here. The owner may want them otherwis
 - **What does "the same value" mean for a group that has several, such as a run?** The strictest reading is used: no value of that attribute appears in two of the groups, so distinct runs don't overlap at all.
 - **May a wild stand for an item that's already in the bag?** Yes, so five of a kind is possible. A group that shouldn't allow it asks for different values.
 - **What did a wild stand for, in an attribute that its place doesn't care about?** Nothing is made up. A joker among three kings is reported as a king, with no suit.
+- **May a call take as long as it needs?** Yes, since the answer has to be the best one. README.md lists the patterns that can take minutes. The alternative is a limit on the work, past which `best` fails, and then every caller has that failure to handle.
 
 ## Rules that must always hold
 1. No item fills two places, and none goes missing: each is in the pattern once, or is left over.
@@ -24,4 +25,5 @@ SPEC.md is a brief, so these were decided here. The owner may want them otherwis
 - An item in a linked group has to have the link's attribute. Two items that both lack an attribute are neither alike nor different in it.
 - A pattern with no groups matches any bag, even an empty one, so it can serve as a fallback.
 - One bad item fails the whole call, even if no pattern would have used it.
+- One item is both alike and different, so a group of one may be asked to be both, or to be a run and share its value with other groups.
 - Not every impossible pattern is refused. One such as three distinct groups over two values just never matches.

@@ -88,9 +88,14 @@ The answer has the highest key that the bag can make, and the fewest wilds for t
 `Rules(…)` fails with `BadRules` for an undeclared name or a plain contradiction, and `best` fails with `BadItem` for an item with an undeclared attribute or value. Both say where the problem is.
 
 ## Speed
-On one core, the best five of seven cards takes about 10 µs, and a mahjong hand from 0.1 ms with no jokers to 3 ms with four. A bag of 100,000 items takes about 50 ms, or 4 s to pick its 1,000 highest. `Rules` takes memory for each place in each pattern.
+On one core, the best five of seven cards takes about 10 µs, and a mahjong hand from 0.1 ms with no jokers to 3 ms with four. A bag of 100,000 items takes about 50 ms, or 4 s to pick its 1,000 highest. A cart of 15 items with a few wilds usually takes milliseconds, even if the catalog has 100,000 products.
 
-The search is exact and has no time limit, and its worst case is exponential in the size of a *pattern*. Random patterns of 14 to 20 places took a few milliseconds on average, but the worst of 6,000 took 6 s. If strangers can write patterns, limit their size and the time that a call gets.
+The search is exact and has no time limit, so these can be slow:
+- **Many groups.** The worst case is exponential in the size of a *pattern*. Random patterns of 14 to 20 places took a few milliseconds on average, but the worst of 6,000 took 6 s. Eighteen triples of one product each, ranked by price, took 7 s.
+- **Several groups that each tie two attributes together,** such as one product in different brands, when a bag of hundreds of items has wilds and only just makes or misses the pattern. Among random patterns of up to 12 places, with 300 items, 1 in 100 took over 5 s.
+- **A very large group.** The time grows at least with the square of its size, so 10,000 of one ingredient take about a second, and 100,000 take minutes.
+
+`Rules` takes memory for each place in each pattern, and each place has its own copy of its group's `only` lists. If strangers can write patterns, limit their size and the time that a call gets.
 
 ## What's proved, checked and tested
 The claims are on `Rules.best`, and promises.stet defines their terms. Each is about calls that return, and none says that a bag which has a pattern gets an answer.
@@ -114,7 +119,8 @@ It's proved to follow that no bag is awarded a pattern with more places than it 
   - Thousands of small random games are compared with a model that tries every binding.
   - Larger ones, with three attributes and up to four wilds, are compared with a quicker model. Some have up to 38 items, and some up to seven crowded groups. A game that's too slow for that model is skipped.
   - Games of those sizes, slow or not, are also compared with changed copies of themselves, such as one with an item added.
+  - Small patterns are tried against thousands of values, and up to 52 groups against bags that only just fit, within a time limit (tests/scale.tests).
   - Still larger bags and near misses have answers that were worked out by hand (test/large.stet).
   - All 2,869,685 five-card poker hands from a deck with a joker are counted against the published totals (slow/poker_census.stet).
 - The order of the members in a group that isn't a run, and which of two patterns wins a tie.
-- Which rules `Rules(…)` accepts and refuses.
+- Which rules `Rules(…)` accepts and refuses. Each random pattern that it refuses as a contradiction is given to a model, to see that no bag could form it.
