@@ -1,11 +1,7 @@
 # Notes
 
 ## Open questions
-SPEC.md is a brief, so these were decided here. The owner may want them otherwise.
-- **What does "the same value" mean for a group that has several, such as a run?** The strictest reading is used: no value of that attribute appears in two of the groups, so distinct runs don't overlap at all.
-- **May a wild stand for an item that's already in the bag?** Yes, so five of a kind is possible. A group that shouldn't allow it asks for different values.
-- **What did a wild stand for, in an attribute that its place doesn't care about?** Nothing is made up. A joker among three kings is reported as a king, with no suit.
-- **May a call take as long as it needs?** Yes, since the answer has to be the best one. README.md lists the patterns that can take minutes. The alternative is a limit on the work, past which `best` fails, and then every caller has that failure to handle.
+- **May `Problem` get new cases?** A program that matches on all of its cases would stop compiling, and today's programs have to work unchanged. So points that are out of range, and a negative limit on uses, are refused as an `unknown_value` of `points`, `table` or `max_uses`. Cases of their own would give clearer messages.
 
 ## Rules that must always hold
 1. No item fills two places, and none goes missing: each is in the pattern once, or is left over.
@@ -13,10 +9,22 @@ SPEC.md is a brief, so these were decided here. The owner may want them otherwis
 3. Shuffling my bag never changes its rank or its key.
 4. Groups declared distinct never share a value.
 5. I'm never given a pattern that my items don't form, or a key that isn't theirs.
-6. I'm never given less than my bag is worth: no other way of using it has a higher rank, or the same rank and a higher key.
+6. My best pattern is never less than my bag is worth: no other way of using it has a higher rank, or the same rank and a higher key.
 7. My wilds aren't spent where ordinary items would do as well.
+8. In a split, no item is in two matches, and none goes missing.
+9. Each match in a split really forms its pattern by itself, keeping rules 2, 4 and 5, and scores just what its members earn. No pattern is used more often than it may be.
+10. No other way of splitting my bag has a higher total, or the same total with fewer wilds, or the same of both with fewer matches.
+11. Shuffling my bag never changes a split's total, or its matches' names, scores and keys.
+12. Points, tables and limits on uses never change a bag's single best pattern.
 
 ## Other rules
+- Distinct groups overlap in no value, so two distinct runs have none in common.
+- A wild may stand for an item that's in the bag, so five of a kind is possible. A group that shouldn't allow it asks for different values.
+- No value is made up for an attribute that doesn't matter. A joker among three kings is reported as a king, with no suit. In a split, the attribute of a pattern's table matters to each of its wilds, even if the table is empty.
+- A call has no limit on its work, and that goes for a split too.
+- A wild can't lack an attribute, so it loses points if every value that it may stand for does.
+- A match that would score 0 is left out of a split, since the split has fewer matches without it.
+- A match in a split has the highest key that its own items make, with each wild at the value that it scored for.
 - Where a wild could stand for several values without changing the key, it's reported with one of them. Which one isn't promised, and nor is which of several equally good ordinary items is used.
 - A wild in a place that asks about no attribute is reported with an empty list of values.
 - A run is ranked by the value that it ends on, so with wrapping K-A-2 is the lowest run of three. It never has a value twice.
