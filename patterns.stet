@@ -16,7 +16,18 @@ pub data Pattern {
   allows_leftovers: Bool = true,
   // The most wilds that it may use, if there's a limit.
   max_wilds: Size? = none,
+
+  // The rest only matter in a split. A match scores the pattern's own points, which may be
+  // negative, and those that its members get from the table.
+  points: Int = 0,
+  table: PointTable? = none,
+  // The most times that it may be used in one split, if there's a limit.
+  max_uses: Int? = none,
 }
+
+// Has (value, points) pairs. A value that isn't listed is worth 0, and so is an ordinary item that
+// lacks the attribute.
+pub data PointTable { attribute: Text, points: List<(Text, Int)> }
 
 // Relates some of a pattern's groups, which are given by their positions in it, counting from 0.
 pub data Link { attribute: Text, groups: List<Int> }

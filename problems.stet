@@ -7,11 +7,14 @@ pub data BadRules { pattern: Text?, problem: Problem }
 
 pub data BadItem { position: Size, problem: Problem }
 
+// A new case would break the programs that match on all of these.
 pub type Problem =
   | unknown_attribute(Text)
   | repeated_attribute(Text)
   | no_values(Text)
-  | unknown_value(Text, Text)  // The attribute, and then the value.
+  // The attribute, and then the value. For a number that's out of range, it has the name of the
+  // pattern's field, and then the number.
+  | unknown_value(Text, Text)
   | repeated_value(Text, Text)
   | size_below_one(Int)
   | too_few_values(Text)

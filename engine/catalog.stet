@@ -62,7 +62,7 @@ pub fn Catalog.attribute(self, name: Str) -> Size fails Problem {
   @attribute_numbers.get(name) else fail :unknown_attribute(name)
 }
 
-fn Catalog.value(self, attribute: Size, name: Str) -> Size fails Problem {
+pub fn Catalog.value(self, attribute: Size, name: Str) -> Size fails Problem {
   @value_numbers[attribute].get(name) else fail :unknown_value(@attributes[attribute].name, name)
 }
 

@@ -5,9 +5,11 @@
 
 import ../best_pattern { Attribute, Ends, Group, Link, Pattern, Problem }
 import ./catalog { Catalog }
+import ./scoring { Table }
 
 pub data Plan {
   pattern: Pattern,
+  table: Table?,
   layouts: List<Layout> = [],  // For each group.
   places: List<Place> = [],
   cells: List<Cell> = [],
@@ -86,8 +88,9 @@ pub fn Plan.needs_deciding(self, variable: Size) -> Bool {
 
 pub fn Plan.new(catalog: Catalog, pattern: Pattern) -> Plan fails Problem {
   for link in pattern.distinct + pattern.shared { check_link(catalog, link, pattern.groups.size) }
+  scoring.check_points_and_uses(pattern)
 
-  var plan = Plan { pattern }
+  var plan = Plan { pattern, table: pattern.table.map(table => Table(catalog, table)) }
   for number, group in pattern.groups { plan.add_group(catalog, number, group) }
   for link in pattern.distinct {
     attribute = catalog.attribute(link.attribute)

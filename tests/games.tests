@@ -1,7 +1,7 @@
 // Draws random rules and bags. They have few values, so that groups often compete for the same
 // items.
 
-import best_pattern { Attribute, Ends, Group, Item, Link, Pattern, Rules, numbered }
+import best_pattern { Attribute, Ends, Group, Item, Link, Pattern, PointTable, Rules, numbered }
 import random { Rng }
 
 pub data Game { attributes: List<Attribute>, patterns: List<Pattern>, bag: List<Item> }
@@ -290,4 +290,23 @@ pub fn draw_wild_game(edit rng: Rng) -> Game {
   size = place_count + rng.below(3)
   while bag.size < size { bag.push(draw_ordinary(edit rng, attributes)) }
   Game { attributes, patterns: [pattern], bag }
+}
+
+// Gives the patterns points, tables and limits on uses. The points are mostly small, so that splits
+// often tie, and are sometimes close to the largest that are allowed.
+pub fn with_scores(take game: Game, edit rng: Rng) -> Game {
+  unit = [1, 1, 1, 124_999_999][rng.below(4)]
+  for edit pattern in game.patterns {
+    pattern.points = unit * (rng.below(10) - 2) + rng.below(2)
+    if rng.below(4) == 0 { pattern.max_uses = rng.below(3) }
+    if rng.below(3) == 0 { continue }
+
+    attribute = game.attributes[rng.below(game.attributes.size)]
+    listed = attribute.values.filter(_ => rng.below(5) > 0)
+    var points = listed.map(value => (value, unit * (rng.below(7) - 2) + rng.below(2)))
+    rng.shuffle(edit points)
+    pattern.table = PointTable { attribute: attribute.name, points }
+  }
+
+  game
 }
