@@ -1,0 +1,77 @@
+// Chooses how many of each column to take, for the highest worth. That's an integer program, and
+// this is branch and bound: where the simplex wants 2½ of something, it tries "at most 2" and "at
+// least 3". It always goes on from the most promising branch, so its first whole answer is the
+// best.
+
+import ./simplex { Column, Range, Simplex }
+import ./whole { Whole }
+
+// Every range has to include 0, so that taking nothing is possible.
+pub data Program {
+  rows: List<Row> = [],
+  columns: List<Column> = [],
+  counts: List<Range> = [],  // For each column.
+}
+
+// Fractions are settled first in the tallies, and then in the counts, each in order. A tally should
+// just count some columns, since a row with large amounts would be settled a unit at a time.
+pub data Row { sum: Range, is_tally: Bool = false }
+
+data Branch {
+  bound: Whole,
+  // The variables whose ranges have been narrowed. A later entry replaces an earlier one.
+  narrowed: List<(Size, Range)>,
+  outcome: Outcome,
+}
+
+type Outcome =
+  | whole(List<Int>)     // Each column's count.
+  | fraction(Size, Int)  // A variable, and its value rounded down.
+
+// Returns a count for each column.
+pub fn Program.best_counts(self) -> List<Int> {
+  widest = @rows.map(row => row.sum) + @counts
+  var simplex = Simplex(@rows.size, @columns), queue = Heap<Branch>()
+  @explore([], widest, edit simplex, edit queue)
+  loop {
+    branch = queue.pop(is_more_promising) else panic("taking nothing is always possible")
+    match branch.outcome {
+      :whole(counts) => return counts
+      :fraction(variable, floor) => {
+        range = branch.narrowed.last_where(it => it.0 == variable)?.1 else widest[variable]
+        for half in [Range { ..range, high: floor }, Range { ..range, low: floor + 1 }] {
+          @explore(branch.narrowed + [(variable, half)], widest, edit simplex, edit queue)
+        }
+      }
+    }
+  }
+}
+
+fn Program.explore(
+  self,
+  take narrowed: List<(Size, Range)>,
+  widest: [Range],
+  edit simplex: Simplex,
+  edit queue: Heap<Branch>,
+) {
+  var ranges = copy widest
+  for (variable, range) in narrowed { ranges[variable] = range }
+
+  bound = simplex.solve(ranges) else return
+  queue.push(Branch { bound, narrowed, outcome: @outcome(simplex.values()) }, is_more_promising)
+}
+
+fn Program.outcome(self, values: [(Int, Bool)]) -> Outcome {
+  for variable, (floor, is_whole) in values {
+    if is_whole or (@rows.get(variable) is some(row) and not row.is_tally) { continue }
+    return :fraction(variable, floor)
+  }
+
+  :whole(values[@rows.size..].map(((count, _)) => count))
+}
+
+// Many branches may have the same bound, and the closest of them to an answer goes first.
+fn is_more_promising(a: Branch, b: Branch) -> Bool {
+  if a.bound != b.bound { return a.bound.is_above(b.bound) }
+  (a.outcome is :whole(_), a.narrowed.size) > (b.outcome is :whole(_), b.narrowed.size)
+}

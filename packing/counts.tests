@@ -1,0 +1,60 @@
+import random { Rng }
+import ./simplex { Term }
+
+// Some rows have to balance, and some have no effect. The amounts and worths may be so large that
+// the simplex's fractions don't fit in an Int.
+fn draw_program(edit rng: Rng) -> Program {
+  scale = [1, 1, 1_000_003][rng.below(3)]
+  unit = [1, 1, 1_000_000_000_000_000][rng.below(3)]
+  var program = Program {}
+  for _ in 0..rng.below(6) {
+    sum = Range { low: -scale * rng.below(2), high: scale * rng.below(12) }
+    program.rows.push(Row { sum, is_tally: scale == 1 and rng.below(2) == 0 })
+  }
+
+  for _ in 0..rng.below(6) {
+    var terms = List<Term>()
+    for row in 0..program.rows.size {
+      amount = scale * (rng.below(6) - 2) + rng.below(2)
+      if rng.below(2) == 0 { terms.push(Term { row, amount }) }
+    }
+
+    worth = Whole(unit * (rng.below(9) - 2) + rng.below(2))
+    program.columns.push(Column { worth, terms })
+    program.counts.push(Range { low: 0, high: rng.below(5) })
+  }
+
+  program
+}
+
+// Returns none if the counts break a range.
+fn worth_of(program: Program, counts: [Int]) -> Int? {
+  var sums = List.filled(program.rows.size, 0), worth = 0
+  for at, column in program.columns {
+    worth += counts[at] * try column.worth.to_int()
+    for term in column.terms { sums[term.row] += counts[at] * term.amount }
+  }
+
+  ranges = program.rows.map(row => row.sum) + program.counts
+  for at, value in sums + counts {
+    if not ranges[at].low <= value <= ranges[at].high { return none }
+  }
+
+  worth
+}
+
+fn highest_worth(program: Program, chosen: [Int]) -> Int? {
+  range = program.counts.get(chosen.size) else return worth_of(program, chosen)
+  List
+    .filled_by(range.high + 1, count => highest_worth(program, chosen + [count]))
+    .filter_map(worth => worth)
+    .max()
+}
+
+test "no other counts are worth more" (seed: u64) {
+  var rng = random.new(seed)
+  for _ in 0..10 {
+    program = draw_program(edit rng)
+    expect worth_of(program, program.best_counts()) == highest_worth(program, [])
+  }
+}
