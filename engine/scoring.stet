@@ -5,7 +5,11 @@ import ./catalog { Catalog }
 
 const max_points = 1_000_000_000
 
-pub type Table { pub readonly attribute: Size, listed: Map<Size, Int> }
+pub type Table {
+  pub readonly attribute: Size,
+  pub readonly highest: Int,  // The most that any of the attribute's values is worth.
+  listed: Map<Size, Int>,
+}
 
 pub fn check_points_and_uses(pattern: Pattern) fails Problem {
   check_points("points", pattern.points)
@@ -26,5 +30,10 @@ pub fn Table.new(catalog: Catalog, given: PointTable) -> Table fails Problem {
     listed[value] = points
   }
 
-  Table { attribute, listed }
+  var worths = listed.values()
+  if listed.size < catalog.attributes[attribute].values.size { worths.push(0) }
+
+  Table { attribute, highest: worths.max() else panic("an attribute has a value"), listed }
 }
+
+pub fn Table.points(self, value: Size) -> Int { @listed.get(value) else 0 }

@@ -64,25 +64,27 @@ fn Solution.beats(self, other: Solution) -> Bool {
   if @key == other.key { @binding.wild_count < other.binding.wild_count } else { @key > other.key }
 }
 
-fn has_right_size(plan: Plan, bag_size: Size) -> Bool {
+pub fn has_right_size(plan: Plan, bag_size: Size) -> Bool {
   needed = plan.places.size
   if plan.pattern.allows_leftovers { bag_size >= needed } else { bag_size == needed }
 }
 
-fn Search.new(plan: Plan, bag: Bag, take seating: Seating) -> Search {
-  seating.reset(plan.places.size)
-  max_wilds = if plan.pattern.max_wilds is some(limit) {
+pub fn usable_wilds(plan: Plan, bag: Bag) -> Size {
+  if plan.pattern.max_wilds is some(limit) {
     min(limit, bag.wild_count())
   } else {
     bag.wild_count()
   }
+}
 
+fn Search.new(plan: Plan, bag: Bag, take seating: Seating) -> Search {
+  seating.reset(plan.places.size)
   Search {
     plan,
     bag,
     choices: Choices(plan, bag),
     seating,
-    max_wilds,
+    max_wilds: usable_wilds(plan, bag),
     shortlists: List.filled_by(plan.variables.size, at => Shortlist(at, plan)),
     dead_ends: List.filled(plan.variables.size, 0),
   }

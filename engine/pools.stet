@@ -1,0 +1,69 @@
+// Once a pattern's variables are decided, each of its places can take any item from some pool,
+// whatever the other places take. Places often have the same pool, even in different patterns.
+
+import ./choices { Choices }
+import ./scoring { Table }
+
+// An item in a pool, and how many points it earns less than the pool's best item does.
+pub data Entry { item: Size, shortfall: Int }
+
+// A pool as one place sees it. `points` is what its best item earns there.
+pub data Source { pool: Size, points: Int }
+
+// The ordinary items that fit a place, and the wilds, if there are any.
+pub data Sources { ordinary: Source?, wild: Source? }
+
+pub type Pools { numbers: Map<List<Entry>, Size> = Map() }
+
+pub fn Pools.new() -> Pools { Pools {} }
+
+pub fn Pools.entries(self, pool: Size) -> [Entry] { @numbers.key_at(pool) }
+
+pub fn Pools.size_of(self, source: Source?) -> Size {
+  if source is some(it) { @entries(it.pool).size } else { 0 }
+}
+
+// Every variable that needs deciding has to have been decided.
+pub fn Pools.sources(edit self, choices: Choices, place: Size) -> Sources {
+  bag = choices.bag
+  ordinary = if choices.candidates(place) is some(holders) {
+    holders.map(holder => holder.item).sorted()
+  } else {
+    List.filled_by(bag.first_wild, item => Size(item))
+  }
+
+  wilds = List.filled_by(bag.wild_count(), at => Size(bag.first_wild + at))
+  Sources { ordinary: @source(ordinary, choices, place), wild: @source(wilds, choices, place) }
+}
+
+fn Pools.source(edit self, items: [Size], choices: Choices, place: Size) -> Source? {
+  earnings = items
+    .filter(item => choices.fits(place, item))
+    .map(item => (item, earning(choices, place, item)))
+  points = try earnings.map(((_, earned)) => earned).max()
+  entries = earnings.map(((item, earned)) => Entry { item, shortfall: points - earned })
+  count = @numbers.size
+  Source { pool: @numbers.get_or_insert(entries, count), points }
+}
+
+// Returns the most that an item can earn in a place that it fits.
+fn earning(choices: Choices, number: Size, item: Size) -> Int {
+  plan = choices.plan
+  table = plan.table else return 0
+  own = choices.bag.items[item].values[table.attribute]
+  if not choices.bag.is_wild(item) { return own.sum(value => table.points(value)) }
+
+  place = plan.places[number]
+  cell = plan.cells[place.start..place.end].first_where(it => it.attribute == table.attribute)
+    else return most_among(own, table)
+  if plan.needs_deciding(cell.variable) {
+    return table.points(cell.value_at(choices.domains[cell.variable].low))
+  }
+
+  most_among(if own.is_empty() { cell.only } else { own.filter(it => cell.allows(it)) }, table)
+}
+
+// An empty list stands for all of the attribute's values.
+fn most_among(values: [Size], table: Table) -> Int {
+  values.map(value => table.points(value)).max() else table.highest
+}
