@@ -13,6 +13,20 @@ pub data Match {
   key: Key,
 }
 
+// A bag that's been split into several patterns.
+pub data Split {
+  // By score, highest first, then as their patterns were listed, and then by key, highest first.
+  matches: List<ScoredMatch>,
+  // The sum of their scores.
+  total: Int,
+  // The positions in the bag of all the other items, in ascending order.
+  leftovers: List<Size>,
+}
+
+// One match of a split. Its pattern, groups and key are as in a Match, except that each wild also
+// has a value for the attribute of the pattern's table.
+pub data ScoredMatch { pattern: Text, groups: List<List<Member>>, key: Key, score: Int }
+
 // Compares one bag with another under the same rules. The greater key wins, and equal keys tie.
 pub data Key {
   rank: Int,

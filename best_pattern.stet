@@ -1,4 +1,5 @@
-// Finds the highest-ranked pattern that an unordered collection contains.
+// Finds the highest-ranked pattern that an unordered collection contains, or the best way to split
+// it into several.
 
 pub module
 
@@ -9,6 +10,7 @@ import ./engine/bag { Bag }
 import ./engine/catalog { Catalog, Profile }
 import ./engine/plan { Place, Plan }
 import ./engine/search { Binding, Solution }
+import ./engine/splitting { Portion }
 
 // Attributes and patterns that have been checked. Make them once, and use them for many bags.
 pub type Rules {
@@ -30,7 +32,7 @@ pub fn Rules.new(attributes: [Attribute], patterns: [Pattern]) -> Rules fails Ba
   for at, pattern in patterns {
     invariant identical(plans.map(plan => plan.pattern), patterns[..at])
 
-    plan = Plan(catalog, pattern) catch problem { fail BadRules { pattern: pattern.name, problem } }
+    plan = Plan(catalog, pattern, at) catch problem { fail BadRules { pattern: pattern.name, problem } }
     plans.push(plan)
   }
 
@@ -88,6 +90,17 @@ pub fn Rules.best(self, bag: [Item]) -> Match? fails BadItem {
 
 fn Rules.solve(self, sorted: [Profile]) -> Solution? {
   search.best(@plans, Bag(sorted, @catalog.attributes.size))
+}
+
+// Returns the matches that make the highest total, with the fewest wilds, and then the fewest matches.
+pub fn Rules.split(self, bag: [Item]) -> Split fails BadItem {
+  profiles = @profiles(bag)
+  portions = @solve_split(profiles.sorted())
+  @describe_split(portions, bag, sorted_positions(profiles))
+}
+
+fn Rules.solve_split(self, sorted: [Profile]) -> List<Portion> {
+  splitting.best_split(@plans, Bag(sorted, @catalog.attributes.size), @catalog)
 }
 
 fn Rules.profiles(self, bag: [Item]) -> List<Profile> fails BadItem {

@@ -1,4 +1,4 @@
-// Turns the search's solution, which is in numbers and sorted order, into a Match.
+// Turns the search's solution, which is in numbers and sorted order, into a Match or a Split.
 
 part of best_pattern
 
@@ -61,6 +61,44 @@ fn Rules.values_in(self, place: Place, plan: Plan, binding: Binding) -> List<(Te
   }
 
   pairs
+}
+
+fn Rules.describe_split(self, portions: [Portion], bag: [Item], positions: [Size]) -> Split {
+  matches = portions.map(portion => @describe_portion(portion, bag, positions))
+  var is_used = List.filled(bag.size, false)
+  for portion in portions {
+    for item in portion.items { is_used[positions[item]] = true }
+  }
+
+  Split { matches, total: matches.sum(found => found.score), leftovers: unused(is_used) }
+}
+
+// Describes a match as if its items were the whole bag, and then points it at the real one.
+fn Rules.describe_portion(self, portion: Portion, bag: [Item], positions: [Size]) -> ScoredMatch {
+  own = portion.items.map(item => bag[positions[item]])
+  var found = @describe(portion.solution, own, List.filled_by(own.size, at => Size(at)))
+  for edit group in found.groups {
+    for edit member in group {
+      if @plans[portion.solution.plan].table is some(table)
+          and portion.scored_values[member.item] is some(value)
+          and edit member.stood_for is some(pairs) {
+        @add_if_absent(edit pairs, table.attribute, value)
+      }
+
+      member.item = positions[portion.items[member.item]]
+    }
+  }
+
+  ScoredMatch { pattern: found.pattern, groups: found.groups, key: found.key, score: portion.score }
+}
+
+// The pairs are in the order that their attributes were declared, and they stay so.
+fn Rules.add_if_absent(self, edit pairs: List<(Text, Text)>, attribute: Size, value: Size) {
+  pair = @catalog.names(attribute, value)
+  if pairs.any(((name, _)) => name == pair.0) { return }
+
+  earlier = @catalog.attributes[..attribute]
+  pairs.insert(pairs.count(((name, _)) => earlier.any(it => it.name == name)), pair)
 }
 
 fn unused(is_used: [Bool]) -> List<Size> {

@@ -9,7 +9,7 @@ fn survey(pattern: Pattern, cards: Str) -> List<(Int, Size)> {
   catalog = Catalog([ranks, suits])
   items = hand(cards).map(item => catalog.profile(item)).sorted()
   var pools = Pools()
-  forms_of([Plan(catalog, pattern)], Bag(items, 2), edit pools)
+  forms_of([Plan(catalog, pattern, 0)], Bag(items, 2), edit pools)
     .map(form => (form.score, form.wild_count))
     .sorted()
 }

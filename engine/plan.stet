@@ -9,6 +9,7 @@ import ./scoring { Table }
 
 pub data Plan {
   pattern: Pattern,
+  position: Size,  // Where the pattern was listed.
   table: Table?,
   layouts: List<Layout> = [],  // For each group.
   places: List<Place> = [],
@@ -86,11 +87,11 @@ pub fn Plan.needs_deciding(self, variable: Size) -> Bool {
   cells.size > 1 or not @cells[cells[0]].memberships.is_empty()
 }
 
-pub fn Plan.new(catalog: Catalog, pattern: Pattern) -> Plan fails Problem {
+pub fn Plan.new(catalog: Catalog, pattern: Pattern, position: Size) -> Plan fails Problem {
   for link in pattern.distinct + pattern.shared { check_link(catalog, link, pattern.groups.size) }
   scoring.check_points_and_uses(pattern)
 
-  var plan = Plan { pattern, table: pattern.table.map(table => Table(catalog, table)) }
+  var plan = Plan { pattern, position, table: pattern.table.map(table => Table(catalog, table)) }
   for number, group in pattern.groups { plan.add_group(catalog, number, group) }
   for link in pattern.distinct {
     attribute = catalog.attribute(link.attribute)

@@ -17,6 +17,8 @@ pub type Pools { numbers: Map<List<Entry>, Size> = Map() }
 
 pub fn Pools.new() -> Pools { Pools {} }
 
+pub fn Pools.count(self) -> Size { @numbers.size }
+
 pub fn Pools.entries(self, pool: Size) -> [Entry] { @numbers.key_at(pool) }
 
 pub fn Pools.size_of(self, source: Source?) -> Size {

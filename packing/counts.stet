@@ -17,6 +17,17 @@ pub data Program {
 // just count some columns, since a row with large amounts would be settled a unit at a time.
 pub data Row { sum: Range, is_tally: Bool = false }
 
+// Adds a row whose sum is from 0 to `most`, and returns its number.
+pub fn Program.add_row(edit self, most: Size, is_tally: Bool = false) -> Size {
+  @rows.push(Row { sum: Range { low: 0, high: most }, is_tally })
+  @rows.size - 1
+}
+
+pub fn Program.add_column(edit self, take column: Column, most: Size) {
+  @columns.push(column)
+  @counts.push(Range { low: 0, high: most })
+}
+
 data Branch {
   bound: Whole,
   // The variables whose ranges have been narrowed. A later entry replaces an earlier one.
