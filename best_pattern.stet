@@ -32,7 +32,10 @@ pub fn Rules.new(attributes: [Attribute], patterns: [Pattern]) -> Rules fails Ba
   for at, pattern in patterns {
     invariant identical(plans.map(plan => plan.pattern), patterns[..at])
 
-    plan = Plan(catalog, pattern, at) catch problem { fail BadRules { pattern: pattern.name, problem } }
+    plan = Plan(catalog, pattern, at) catch problem {
+      fail BadRules { pattern: pattern.name, problem }
+    }
+
     plans.push(plan)
   }
 
@@ -92,7 +95,8 @@ fn Rules.solve(self, sorted: [Profile]) -> Solution? {
   search.best(@plans, Bag(sorted, @catalog.attributes.size))
 }
 
-// Returns the matches that make the highest total, with the fewest wilds, and then the fewest matches.
+// Returns the matches that make the highest total, with the fewest wilds, and then the fewest
+// matches.
 pub fn Rules.split(self, bag: [Item]) -> Split fails BadItem {
   profiles = @profiles(bag)
   portions = @solve_split(profiles.sorted())

@@ -2,7 +2,8 @@
 // fewest matches.
 //
 // It's put as an integer program. There's a column for how often each form is used, and one for how
-// many items of each kind go to each pool. A pool's row says that it gets as many as its forms take.
+// many items of each kind go to each pool. A pool's row says that it gets as many as its forms
+// take.
 
 import ../packing/counts { Program, Row }
 import ../packing/simplex { Column, Range, Term }
@@ -54,7 +55,10 @@ fn program_for(all_forms: [Form], kinds: [Kind], pools: Pools, plans: [Plan], ba
   uses = plans.map(plan => program.add_row(most_uses(plan, bag), is_tally: true))
   balances = List.filled_by(pools.count(), _ => program.add_row(0))
   for form in all_forms {
-    var terms: List<Term> = [Term { row: matches, amount: 1 }, Term { row: uses[form.plan], amount: 1 }]
+    var terms: List<Term> = [
+      Term { row: matches, amount: 1 },
+      Term { row: uses[form.plan], amount: 1 },
+    ]
     var most = most_uses(plans[form.plan], bag)
     for (pool, amount) in form.demands() {
       terms.push(Term { row: balances[pool], amount })
@@ -68,7 +72,10 @@ fn program_for(all_forms: [Form], kinds: [Kind], pools: Pools, plans: [Plan], ba
   for kind in kinds {
     supply = program.add_row(kind.items.size)
     for (pool, shortfall) in kind.pools {
-      terms: List<Term> = [Term { row: supply, amount: 1 }, Term { row: balances[pool], amount: -1 }]
+      terms: List<Term> = [
+        Term { row: supply, amount: 1 },
+        Term { row: balances[pool], amount: -1 },
+      ]
       program.add_column(Column { worth: point.times(Whole(-shortfall)), terms }, kind.items.size)
     }
   }
@@ -76,7 +83,9 @@ fn program_for(all_forms: [Form], kinds: [Kind], pools: Pools, plans: [Plan], ba
   program
 }
 
-fn most_uses(plan: Plan, bag: Bag) -> Int { min(plan.pattern.max_uses else bag.items.size, bag.items.size) }
+fn most_uses(plan: Plan, bag: Bag) -> Int {
+  min(plan.pattern.max_uses else bag.items.size, bag.items.size)
+}
 
 // Returns the items that each pool was given.
 fn stock_pools(kinds: [Kind], counts: [Int], pools: Pools) -> List<List<Entry>> {
@@ -84,7 +93,11 @@ fn stock_pools(kinds: [Kind], counts: [Int], pools: Pools) -> List<List<Entry>> 
   for kind in kinds {
     var given = 0
     for (pool, shortfall) in kind.pools {
-      stocks[pool] += kind.items[given..given + counts[column]].map(item => Entry { item, shortfall })
+      stocks[pool] += kind.items[given..given + counts[column]].map(item => Entry {
+        item,
+        shortfall,
+      })
+
       given += counts[column]
       column += 1
     }

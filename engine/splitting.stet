@@ -24,8 +24,8 @@ pub fn best_split(plans: [Plan], bag: Bag, catalog: Catalog) -> List<Portion> {
   portions
 }
 
-// Puts a share's items in the places that give them the highest key. An ordinary item earns the same
-// wherever it goes, and each wild is limited to the values that earn what it was counted for.
+// Puts a share's items in the places that give them the highest key. An ordinary item earns the
+// same wherever it goes, and each wild is limited to the values that earn what it was counted for.
 fn arranged(share: Share, plans: [Plan], bag: Bag, catalog: Catalog) -> Portion {
   plan = plans[share.plan]
   var profiles = share.earnings.map(((item, _)) => bag.items[item])
@@ -51,6 +51,11 @@ fn arranged(share: Share, plans: [Plan], bag: Bag, catalog: Catalog) -> Portion 
 // An empty list of limits allows every value.
 fn values_worth(points: Int, limits: [Size], table: Table, catalog: Catalog) -> List<Size> {
   count = catalog.attributes[table.attribute].values.size
-  allowed = if limits.is_empty() { List.filled_by(count, value => Size(value)) } else { copy limits }
+  allowed = if limits.is_empty() {
+    List.filled_by(count, value => Size(value))
+  } else {
+    copy limits
+  }
+
   allowed.filter(value => table.points(value) == points)
 }

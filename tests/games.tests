@@ -310,3 +310,38 @@ pub fn with_scores(take game: Game, edit rng: Rng) -> Game {
 
   game
 }
+
+// Has up to four scored patterns, and a bag that could hold several of them at once. Each pattern
+// has a name of its own.
+pub fn draw_split_game(edit rng: Rng, most_items: Int) -> Game {
+  attributes: List<Attribute> = [
+    Attribute { ..numbered("number", 1, 3 + rng.below(4)), ends: Ends.all[rng.below(3)] },
+    numbered("color", 1, 2),
+  ]
+
+  count = 1 + rng.below(4)
+  var patterns = List<Pattern>()
+  while patterns.size < count {
+    var pattern = draw_pattern(edit rng, attributes, "p{patterns.size}")
+    match rng.below(4) {
+      0 => {}
+      1 => pattern.groups = List.filled(pattern.groups.size, draw_small_group(edit rng))
+      2 => pattern = Pattern {
+        ..pattern,
+        groups: [draw_small_group(edit rng)],
+        distinct: [],
+        shared: [],
+      }
+      else => pattern.groups = pattern.groups.map(_ => draw_group(edit rng, attributes, 1))
+    }
+
+    _ = Rules(attributes, [pattern]) catch _ { continue }
+    patterns.push(pattern)
+  }
+
+  var bag = List.filled_by(rng.below(4), _ => Item.wild(draw_odd_limits(edit rng, attributes)))
+  size = most_items - rng.below(5)
+  while bag.size < size { bag.push(draw_ordinary(edit rng, attributes)) }
+  rng.shuffle(edit bag)
+  with_scores(Game { attributes, patterns, bag }, edit rng)
+}
