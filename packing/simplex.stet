@@ -6,6 +6,7 @@
 // that's worth more. So the worth can only be too high, and it's right once the solved variables
 // are within their ranges too.
 
+import random
 import ./whole { Whole }
 
 // Each one that's taken adds its worth to the total, and its terms to the rows' sums.
@@ -16,12 +17,20 @@ pub data Term { row: Size, amount: Int }
 pub data Range { low: Int, high: Int }
 
 pub type Simplex {
-  columns: List<Column>,  // For each variable.
-  held: List<Int?>,       // For each variable, its value, or none if it's solved for.
-  loads: List<Int>,       // For each row, what the held variables add to it.
-  solved: List<Size>,     // For each line, its variable.
-  lines: List<Line>,      // Applied to the loads, each gives its variable's value.
-  prices: Line,           // Applied to the loads, it gives what the solved variables are worth.
+  terms: List<List<Term>>,  // For each variable.
+  held: List<Int?>,         // For each variable, its value, or none if it's solved for.
+  loads: List<Int>,         // For each row, what the held variables add to it.
+  solved: List<Size>,       // For each line, its variable.
+  lines: List<Line>,        // Applied to the loads, each gives its variable's value.
+  goal: Goal,
+  // Many columns are often worth the same, and the method can wander among them for thousands of
+  // steps. So its ties are broken by a second goal, whose worths are arbitrary.
+  tie_break: Goal,
+}
+
+data Goal {
+  worths: List<Whole>,  // For each variable.
+  prices: Line,         // Applied to the loads, it gives what the solved variables are worth.
 }
 
 // A fraction for each row. Most are zero, and only the others are listed.
@@ -31,13 +40,13 @@ data Line { numerators: List<(Size, Whole)>, denominator: Whole }
 data Breach { line: Size, end: Int, direction: Int, gap: Whole }
 
 // A held variable that could close some of a gap, at a rate and for a loss of worth.
-data Move { variable: Size, rate: Whole, loss: Whole }
+data Move { variable: Size, rate: Whole, loss: Whole, tie_loss: Whole }
 
 pub fn Simplex.new(row_count: Size, columns: [Column]) -> Simplex {
-  sums =
-    List.filled_by(row_count, row => Column { worth: Whole(0), terms: [Term { row, amount: -1 }] })
+  sums: List<List<Term>> = List.filled_by(row_count, row => [Term { row, amount: -1 }])
+  var rng = random.new(1)
   Simplex {
-    columns: sums + columns,
+    terms: sums + columns.map(column => column.terms),
     held: List.filled_by(row_count + columns.size, at => if at < row_count { none } else { 0 }),
     loads: List.filled(row_count, 0),
     solved: List.filled_by(row_count, row => Size(row)),
@@ -45,19 +54,27 @@ pub fn Simplex.new(row_count: Size, columns: [Column]) -> Simplex {
       numerators: [(row, Whole(1))],
       denominator: Whole(1),
     }),
-    prices: Line { numerators: [], denominator: Whole(1) },
+    goal: Goal(row_count, columns.map(column => column.worth)),
+    tie_break: Goal(row_count, columns.map(_ => Whole(-1 - rng.below(1_000_000)))),
   }
+}
+
+fn Goal.new(row_count: Size, worths: [Whole]) -> Goal {
+  prices = Line { numerators: [], denominator: Whole(1) }
+  Goal { worths: List.filled(row_count, Whole(0)) + worths, prices }
 }
 
 // Returns the highest worth with each variable in its range, rounded down, or none if they can't
 // all be. It starts from the last call's lines, so it's quick if few ranges have changed.
 pub fn Simplex.solve(edit self, ranges: [Range]) -> Whole? {
-  prices = @prices.spread(@loads.size)
+  prices = @goal.prices.spread(@loads.size)
+  tie_prices = @tie_break.prices.spread(@loads.size)
   for variable, range in ranges {
-    value = @held[variable] else continue
-    sign = @gain(variable, prices).sign()
-    is_high = sign > 0 or (sign == 0 and value >= range.high)
-    @hold(variable, if is_high { range.high } else { range.low })
+    if @held[variable] is none { continue }
+
+    var gain = @gain(variable, @goal, prices)
+    if gain.sign() == 0 { gain = @gain(variable, @tie_break, tie_prices) }
+    @hold(variable, if gain.sign() > 0 { range.high } else { range.low })
   }
 
   // Steps that lose no worth could go round in a circle. After many of them, this goes strictly by
@@ -68,7 +85,11 @@ pub fn Simplex.solve(edit self, ranges: [Range]) -> Whole? {
     breach = @next_breach(ranges, is_strict) else return @worth()
     move = try @choose_move(breach, ranges, is_strict)
     @exchange(breach, move.variable)
-    idle_steps = if move.loss.sign() == 0 { idle_steps + 1 } else { 0 }
+    idle_steps = if move.loss.sign() == 0 and move.tie_loss.sign() == 0 {
+      idle_steps + 1
+    } else {
+      0
+    }
   }
 }
 
@@ -87,10 +108,10 @@ pub fn Simplex.values(self) -> List<(Int, Bool)> {
 }
 
 fn Simplex.worth(self) -> Whole {
-  var worth = @prices.applied_to(@loads).floor_div(@prices.denominator)
+  var worth = @goal.prices.applied_to(@loads).floor_div(@goal.prices.denominator)
   for variable, held in @held {
     if held is some(value) {
-      worth = worth.plus_times(@columns[variable].worth, Whole(value))
+      worth = worth.plus_times(@goal.worths[variable], Whole(value))
     }
   }
 
@@ -98,14 +119,13 @@ fn Simplex.worth(self) -> Whole {
 }
 
 // Returns what one more of a held variable would be worth, over the prices' denominator.
-fn Simplex.gain(self, variable: Size, prices: [Whole]) -> Whole {
-  column = @columns[variable]
-  weigh(column.terms, prices).plus_times(column.worth, @prices.denominator)
+fn Simplex.gain(self, variable: Size, goal: Goal, prices: [Whole]) -> Whole {
+  weigh(@terms[variable], prices).plus_times(goal.worths[variable], goal.prices.denominator)
 }
 
 fn Simplex.hold(edit self, variable: Size, value: Int?) {
   change = (value else 0) - (@held[variable] else 0)
-  for term in @columns[variable].terms { @loads[term.row] += term.amount * change }
+  for term in @terms[variable] { @loads[term.row] += term.amount * change }
   @held[variable] = value
 }
 
@@ -138,16 +158,20 @@ fn Simplex.next_breach(self, ranges: [Range], is_strict: Bool) -> Breach? {
 // made here. Returns the one that does close it, or none if nothing can.
 fn Simplex.choose_move(edit self, breach: Breach, ranges: [Range], is_strict: Bool) -> Move? {
   weights = @lines[breach.line].spread(@loads.size)
-  prices = @prices.spread(@loads.size)
+  prices = @goal.prices.spread(@loads.size)
+  tie_prices = @tie_break.prices.spread(@loads.size)
   var moves = List<Move>()
   for variable, range in ranges {
     value = @held[variable] else continue
     if range.low == range.high { continue }
 
-    rate = weigh(@columns[variable].terms, weights)
-    if rate.sign() == if value == range.low { breach.direction } else { -breach.direction } {
-      moves.push(Move { variable, rate: rate.abs(), loss: @gain(variable, prices).abs() })
-    }
+    rate = weigh(@terms[variable], weights)
+    heading = if value == range.low { 1 } else { -1 }
+    if rate.sign() * heading != breach.direction { continue }
+
+    loss = @gain(variable, @goal, prices).times(Whole(-heading))
+    tie_loss = @gain(variable, @tie_break, tie_prices).times(Whole(-heading))
+    moves.push(Move { variable, rate: rate.abs(), loss, tie_loss })
   }
 
   var queue = Heap.of(moves, is_cheaper), gap = breach.gap
@@ -162,7 +186,11 @@ fn Simplex.choose_move(edit self, breach: Breach, ranges: [Range], is_strict: Bo
 }
 
 fn is_cheaper(a: Move, b: Move) -> Bool {
-  sign = a.loss.times(b.rate).minus(b.loss.times(a.rate)).sign()
+  var sign = a.loss.times(b.rate).minus(b.loss.times(a.rate)).sign()
+  if sign == 0 {
+    sign = a.tie_loss.times(b.rate).minus(b.tie_loss.times(a.rate)).sign()
+  }
+
   sign < 0 or (sign == 0 and a.variable < b.variable)
 }
 
@@ -170,7 +198,7 @@ fn is_cheaper(a: Move, b: Move) -> Bool {
 fn Simplex.exchange(edit self, breach: Breach, variable: Size) {
   row_count = @loads.size
   var amounts = List.filled(row_count, 0)
-  for term in @columns[variable].terms { amounts[term.row] += term.amount }
+  for term in @terms[variable] { amounts[term.row] += term.amount }
 
   rate = @lines[breach.line].applied_to(amounts)
   numerators =
@@ -180,10 +208,17 @@ fn Simplex.exchange(edit self, breach: Breach, variable: Size) {
     if number != breach.line { line.add(line.applied_to(amounts), pivot, row_count) }
   }
 
-  @prices.add(@gain(variable, @prices.spread(row_count)), pivot, row_count)
+  @goal.reprice(variable, amounts, pivot)
+  @tie_break.reprice(variable, amounts, pivot)
   @lines[breach.line] = pivot
   @hold(replace(edit @solved[breach.line], variable), breach.end)
   @hold(variable, none)
+}
+
+// Changes the prices so that the variable, which has these amounts, has no gain.
+fn Goal.reprice(edit self, variable: Size, amounts: [Int], pivot: Line) {
+  gain = @prices.applied_to(amounts).plus_times(@worths[variable], @prices.denominator)
+  @prices.add(gain, pivot, amounts.size)
 }
 
 // Adds a multiple of another line. The factor is over this line's denominator.
