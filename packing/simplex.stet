@@ -129,7 +129,8 @@ fn Simplex.hold(edit self, variable: Size, value: Int?) {
   @held[variable] = value
 }
 
-// Returns the variable that's furthest out of its range.
+// Returns the variable that's furthest out of its range for the length of its line, which tends to
+// take the fewest steps (steepest edge).
 fn Simplex.next_breach(self, ranges: [Range], is_strict: Bool) -> Breach? {
   var breaches = List<Breach>()
   for number, line in @lines {
@@ -143,15 +144,10 @@ fn Simplex.next_breach(self, ranges: [Range], is_strict: Bool) -> Breach? {
 
   if is_strict { return breaches.min_by(breach => @solved[breach.line]) }
 
-  var widest = try breaches.first()
-  for breach in breaches {
-    if breach.gap.times(@lines[widest.line].denominator)
-        .is_above(widest.gap.times(@lines[breach.line].denominator)) {
-      widest = breach
-    }
-  }
-
-  widest
+  breaches.max_by(breach => {
+    length = @lines[breach.line].numerators.sum(((_, it)) => it.estimate().powi(2))
+    breach.gap.estimate() / length.sqrt()
+  })
 }
 
 // Closes the gap with the cheapest moves. Those that cross their whole range without closing it are

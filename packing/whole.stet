@@ -29,6 +29,14 @@ pub fn Whole.to_int(self) -> Int? {
   }
 }
 
+// This is only for choosing what to try first.
+pub fn Whole.estimate(self) -> F64 {
+  match self {
+    :small(number) => F64(number)
+    :large(number) => number.to_float() else F64.max_value() * F64(number.sign())
+  }
+}
+
 pub fn Whole.sign(self) -> Int {
   match self {
     :small(number) => number.sign()
