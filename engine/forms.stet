@@ -5,7 +5,7 @@
 import ./bag { Bag }
 import ./choices { Choices, Domain }
 import ./plan { Plan }
-import ./pools { Pools, Source, Sources }
+import ./pools { Need, Pools, Source }
 import ./search { has_right_size, usable_wilds }
 import ./seating { Seating }
 import ./supply
@@ -16,7 +16,8 @@ pub data Form {
   // What it scores if it gets each pool's best items. That's above 0, or it wouldn't be listed.
   score: Int,
   wild_count: Size = 0,
-  slots: List<(Source, Size)> = [],  // How many items it takes from each source.
+  slots: List<(Source, Size)> = [],    // How many items it takes from each source.
+  stand_ins: List<(Need, Size)> = [],  // How many wilds it has for each need.
 }
 
 // Returns how many items the form takes from each pool, in the pools' order.
@@ -33,7 +34,7 @@ type Survey {
   seating: Seating,
   max_wilds: Size,
   // For a group, and the decided values in one of its places.
-  sources: Map<(Size, List<Size>), Sources> = Map(),
+  needs: Map<(Size, List<Size>), Need> = Map(),
   // The best form that's been found for each list of demands.
   forms: Map<List<(Size, Size)>, Form> = Map(),
 }
@@ -109,21 +110,22 @@ fn Survey.next_variable(self) -> Size? {
 // Adds a form for each way to share the places between ordinary items and wilds.
 fn Survey.add_forms(edit self, edit pools: Pools) {
   plan = @choices.plan
-  var needs = Map<Sources, Size>()
-  for place in 0..plan.places.size { needs.get_or_insert(@sources_of(place, edit pools), 0) += 1 }
+  var needs = Map<Need, Size>()
+  for place in 0..plan.places.size { needs.get_or_insert(@need_of(place, edit pools), 0) += 1 }
 
   var forms: List<Form> = [Form { plan: @number, score: plan.pattern.points }]
-  var reserved = needs.map((sources, count) => fewest_wilds(sources, count, pools)).sum()
-  for sources, count in needs {
-    fewest = fewest_wilds(sources, count, pools)
+  var reserved = needs.map((need, count) => fewest_wilds(need, count, pools)).sum()
+  for need, count in needs {
+    fewest = fewest_wilds(need, count, pools)
     reserved -= fewest
     var longer = List<Form>()
     for form in forms {
       spare = @max_wilds - reserved - form.wild_count
-      for wilds in fewest..=min(min(count, spare), pools.size_of(sources.wild)) {
+      for wilds in fewest..=min(min(count, spare), pools.size_of(need.wild)) {
         var next = Form { ..form, wild_count: form.wild_count + wilds }
-        next.add_slot(sources.ordinary, count - wilds)
-        next.add_slot(sources.wild, wilds)
+        next.add_slot(need.ordinary, count - wilds)
+        next.add_slot(need.wild, wilds)
+        if wilds > 0 { next.stand_ins.push((need, wilds)) }
         longer.push(next)
       }
     }
@@ -137,8 +139,8 @@ fn Survey.add_forms(edit self, edit pools: Pools) {
   }
 }
 
-fn fewest_wilds(sources: Sources, count: Size, pools: Pools) -> Size {
-  max(count - pools.size_of(sources.ordinary), 0)
+fn fewest_wilds(need: Need, count: Size, pools: Pools) -> Size {
+  max(count - pools.size_of(need.ordinary), 0)
 }
 
 fn Form.add_slot(edit self, source: Source?, count: Size) {
@@ -148,7 +150,7 @@ fn Form.add_slot(edit self, source: Source?, count: Size) {
   }
 }
 
-fn Survey.sources_of(edit self, number: Size, edit pools: Pools) -> Sources {
+fn Survey.need_of(edit self, number: Size, edit pools: Pools) -> Need {
   plan = @choices.plan
   place = plan.places[number]
   var decided = List<Size>()
@@ -157,5 +159,5 @@ fn Survey.sources_of(edit self, number: Size, edit pools: Pools) -> Sources {
     if domain.is_decided { decided.push(cell.value_at(domain.low)) }
   }
 
-  @sources.get_or_insert_by((place.group, decided), () => pools.sources(@choices, number))
+  @needs.get_or_insert_by((place.group, decided), () => pools.need(@choices, number, decided))
 }

@@ -10,8 +10,9 @@ pub data Entry { item: Size, shortfall: Int }
 // A pool as one place sees it. `points` is what its best item earns there.
 pub data Source { pool: Size, points: Int }
 
-// The ordinary items that fit a place, and the wilds, if there are any.
-pub data Sources { ordinary: Source?, wild: Source? }
+// The values that have been decided for a place, and the ordinary items and the wilds that fit it,
+// if there are any.
+pub data Need { decided: List<Size>, ordinary: Source?, wild: Source? }
 
 pub type Pools { numbers: Map<List<Entry>, Size> = Map() }
 
@@ -26,7 +27,7 @@ pub fn Pools.size_of(self, source: Source?) -> Size {
 }
 
 // Every variable that needs deciding has to have been decided.
-pub fn Pools.sources(edit self, choices: Choices, place: Size) -> Sources {
+pub fn Pools.need(edit self, choices: Choices, place: Size, decided: [Size]) -> Need {
   bag = choices.bag
   ordinary = if choices.candidates(place) is some(holders) {
     holders.map(holder => holder.item).sorted()
@@ -35,7 +36,11 @@ pub fn Pools.sources(edit self, choices: Choices, place: Size) -> Sources {
   }
 
   wilds = List.filled_by(bag.wild_count(), at => Size(bag.first_wild + at))
-  Sources { ordinary: @source(ordinary, choices, place), wild: @source(wilds, choices, place) }
+  Need {
+    decided: copy decided,
+    ordinary: @source(ordinary, choices, place),
+    wild: @source(wilds, choices, place),
+  }
 }
 
 fn Pools.source(edit self, items: [Size], choices: Choices, place: Size) -> Source? {

@@ -11,7 +11,7 @@ import ../packing/whole { Whole }
 import ./bag { Bag }
 import ./forms { Form }
 import ./plan { Plan }
-import ./pools { Entry, Pools }
+import ./pools { Entry, Need, Pools }
 
 // The items of one match, in ascending order, and the points that each of them earns.
 pub data Share { plan: Size, earnings: List<(Size, Int)> }
@@ -51,7 +51,17 @@ fn program_for(all_forms: [Form], kinds: [Kind], pools: Pools, plans: [Plan], ba
   point = wild.times(Whole(bag.wild_count() + 1))
 
   var program = Program {}
+
+  // The tallies say what to settle first. Once it's known what the wilds stand for, and how often
+  // each pattern is used, the rest of the counts mostly come out whole by themselves.
   matches = program.add_row(bag.items.size, is_tally: true)
+  var stand_ins = Map<Need, Size>()
+  for form in all_forms {
+    for (need, _) in form.stand_ins {
+      _ = stand_ins.get_or_insert_by(need, () => program.add_row(bag.wild_count(), is_tally: true))
+    }
+  }
+
   uses = plans.map(plan => program.add_row(most_uses(plan, bag), is_tally: true))
   balances = List.filled_by(pools.count(), _ => program.add_row(0))
   for form in all_forms {
@@ -59,6 +69,7 @@ fn program_for(all_forms: [Form], kinds: [Kind], pools: Pools, plans: [Plan], ba
       Term { row: matches, amount: 1 },
       Term { row: uses[form.plan], amount: 1 },
     ]
+    terms += form.stand_ins.map(((need, amount)) => Term { row: stand_ins[need], amount })
     var most = most_uses(plans[form.plan], bag)
     for (pool, amount) in form.demands() {
       terms.push(Term { row: balances[pool], amount })
