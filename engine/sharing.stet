@@ -54,15 +54,15 @@ fn program_for(all_forms: [Form], kinds: [Kind], pools: Pools, plans: [Plan], ba
 
   // The tallies say what to settle first. Once it's known what the wilds stand for, and how often
   // each pattern is used, the rest of the counts mostly come out whole by themselves.
-  matches = program.add_row(bag.items.size, is_tally: true)
+  matches = program.add_tally()
   var stand_ins = Map<Need, Size>()
   for form in all_forms {
     for (need, _) in form.stand_ins {
-      _ = stand_ins.get_or_insert_by(need, () => program.add_row(bag.wild_count(), is_tally: true))
+      _ = stand_ins.get_or_insert_by(need, () => program.add_tally())
     }
   }
 
-  uses = plans.map(plan => program.add_row(most_uses(plan, bag), is_tally: true))
+  uses = plans.map(plan => program.add_tally(limit_on_uses(plan, bag)))
   balances = List.filled_by(pools.count(), _ => program.add_row(0))
   for form in all_forms {
     var terms: List<Term> = [
@@ -70,7 +70,7 @@ fn program_for(all_forms: [Form], kinds: [Kind], pools: Pools, plans: [Plan], ba
       Term { row: uses[form.plan], amount: 1 },
     ]
     terms += form.stand_ins.map(((need, amount)) => Term { row: stand_ins[need], amount })
-    var most = most_uses(plans[form.plan], bag)
+    var most = limit_on_uses(plans[form.plan], bag) else bag.items.size
     for (pool, amount) in form.demands() {
       terms.push(Term { row: balances[pool], amount })
       most = min(most, pools.entries(pool).size / amount)
@@ -94,8 +94,10 @@ fn program_for(all_forms: [Form], kinds: [Kind], pools: Pools, plans: [Plan], ba
   program
 }
 
-fn most_uses(plan: Plan, bag: Bag) -> Int {
-  min(plan.pattern.max_uses else bag.items.size, bag.items.size)
+// Returns none if the bag is too small to reach the pattern's limit.
+fn limit_on_uses(plan: Plan, bag: Bag) -> Int? {
+  limit = try plan.pattern.max_uses
+  if limit < bag.items.size { limit } else { none }
 }
 
 // Returns the items that each pool was given.

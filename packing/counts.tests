@@ -12,11 +12,18 @@ fn draw_program(edit rng: Rng) -> Program {
     program.rows.push(Row { sum, is_tally: scale == 1 and rng.below(2) == 0 })
   }
 
+  limit_count = program.rows.size
+  has_tally = rng.below(2) == 0
+  if has_tally { _ = program.add_tally() }
   for _ in 0..rng.below(6) {
     var terms = List<Term>()
-    for row in 0..program.rows.size {
+    for row in 0..limit_count {
       amount = scale * (rng.below(6) - 2) + rng.below(2)
       if rng.below(2) == 0 { terms.push(Term { row, amount }) }
+    }
+
+    if has_tally {
+      terms.push(Term { row: program.rows.size - 1, amount: rng.below(3) })
     }
 
     worth = Whole(unit * (rng.below(9) - 2) + rng.below(2))
@@ -35,7 +42,8 @@ fn worth_of(program: Program, counts: [Int]) -> Int? {
     for term in column.terms { sums[term.row] += counts[at] * term.amount }
   }
 
-  ranges = program.rows.map(row => row.sum) + program.counts
+  ranges =
+    program.rows.map(row => row.sum else Range { low: 0, high: Int.max_value() }) + program.counts
   for at, value in sums + counts {
     if not ranges[at].low <= value <= ranges[at].high { return none }
   }
