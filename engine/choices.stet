@@ -95,7 +95,7 @@ pub fn Choices.next_value(self, variable: Size, high: Int, max_wilds: Size) -> S
 }
 
 // Whether some ordinary item has the value that the cell would get from its variable.
-fn Choices.is_held(self, cell: Cell, variable_value: Size) -> Bool {
+pub fn Choices.is_held(self, cell: Cell, variable_value: Size) -> Bool {
   value = cell.value_at(variable_value)
   not @bag.holders(cell.attribute, value, value).is_empty()
 }

@@ -8,6 +8,7 @@ import ./plan { Plan }
 import ./pools { Need, Pools, Source }
 import ./search { has_right_size, usable_wilds }
 import ./seating { Seating }
+import ./shortlist { values_for_split }
 import ./supply
 import ./twins { twins_of }
 
@@ -33,6 +34,7 @@ type Survey {
   choices: Choices,
   seating: Seating,
   max_wilds: Size,
+  values: List<List<Size>>,  // For each variable that needs deciding, the ones to try.
   // For a group, and the decided values in one of its places.
   needs: Map<(Size, List<Size>), Need> = Map(),
   // The best form that's been found for each list of demands.
@@ -44,20 +46,24 @@ pub fn forms_of(plans: [Plan], bag: Bag, edit pools: Pools) -> List<Form> {
   for number, plan in plans {
     if not could_score(plan) or not has_right_size(plan, bag.items.size) { continue }
 
-    seating.reset(plan.places.size)
-    var survey = Survey {
-      number,
-      choices: Choices(plan, bag),
-      seating,
-      max_wilds: usable_wilds(plan, bag),
-    }
-
+    var survey = Survey(number, plan, bag, seating)
     if survey.seating.fill(survey.choices, survey.max_wilds) { _ = survey.visit(edit pools) }
     forms += survey.forms.values()
     seating = take survey.seating
   }
 
   forms
+}
+
+fn Survey.new(number: Size, plan: Plan, bag: Bag, take seating: Seating) -> Survey {
+  seating.reset(plan.places.size)
+  choices = Choices(plan, bag)
+  max_wilds = usable_wilds(plan, bag)
+  values = List.filled_by(plan.variables.size, variable => {
+    if plan.needs_deciding(variable) { values_for_split(variable, choices, max_wilds) } else { [] }
+  })
+
+  Survey { number, choices, seating, max_wilds, values }
 }
 
 fn could_score(plan: Plan) -> Bool {
@@ -76,8 +82,10 @@ fn Survey.visit(edit self, edit pools: Pools) -> Bool {
 
   twins = twins_of(@choices, variable)
   domain = @choices.domains[variable]
-  var high: Int = domain.high, has_fitted = false, is_promising = false
-  while @choices.next_value(variable, high, @max_wilds) is some(value) {
+  var has_fitted = false, is_promising = false
+  for value in copy @values[variable] {
+    if value > domain.high { continue }
+
     // Twins could swap their values, so this one may as well have the highest.
     for twin in twins { @choices.set_domain(twin, Domain { ..domain, high: value }) }
 
@@ -85,7 +93,6 @@ fn Survey.visit(edit self, edit pools: Pools) -> Bool {
     is_seated = @seating.fill(@choices, @max_wilds)
     if is_seated and @visit(edit pools) { has_fitted = true }
     @choices.undo(undo)
-    high = value - 1
 
     // Counting the supply is slow, so it's only done if the first likely value has failed.
     if is_seated and not is_promising {

@@ -14,6 +14,14 @@ test "a split is a true one, and none is better" (seed: u64) {
   expect outcome_of(split_of(game), game) == split_model.best(game)
 }
 
+// Most of the numbers can only be had from a wild, and only some of those are tried.
+test "no number that would score more is skipped" (seed: u64) {
+  set_time_limit(120s)
+  var rng = random.new(seed)
+  game = draw_split_game(edit rng, 5, 11)
+  expect outcome_of(split_of(game), game) == split_model.best(game)
+}
+
 test "shuffling changes no total, name, score or key" (seed: u64) {
   var rng = random.new(seed)
   game = draw_split_game(edit rng, 16)

@@ -313,9 +313,12 @@ pub fn with_scores(take game: Game, edit rng: Rng) -> Game {
 
 // Has up to four scored patterns, and a bag that could hold several of them at once. Each pattern
 // has a name of its own.
-pub fn draw_split_game(edit rng: Rng, most_items: Int) -> Game {
+pub fn draw_split_game(edit rng: Rng, most_items: Int, most_numbers: Int = 6) -> Game {
   attributes: List<Attribute> = [
-    Attribute { ..numbered("number", 1, 3 + rng.below(4)), ends: Ends.all[rng.below(3)] },
+    Attribute {
+      ..numbered("number", 1, most_numbers - rng.below(4)),
+      ends: Ends.all[rng.below(3)],
+    },
     numbered("color", 1, 2),
   ]
 
