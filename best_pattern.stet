@@ -98,9 +98,56 @@ fn Rules.solve(self, sorted: [Profile]) -> Solution? {
 // Returns the matches that make the highest total, with the fewest wilds, and then the fewest
 // matches.
 pub fn Rules.split(self, bag: [Item]) -> Split fails BadItem {
+  claim succeeds == every item in bag { item.is_valid(@attributes()) }
+  claim if succeeds { result.total == result.matches.sum(found => found.score) }
+  claim if succeeds { result.leftovers.sorted((a, b) => a < b) }
+
+  // These hold because each answer is audited.
+  claim if succeeds {
+    every item: Int {
+      result.uses_of(item) == if 0 <= item < bag.size { 1 } else { 0 }
+    }
+  }
+
+  claim if succeeds {
+    any sources: List<Size> { result.comes_from(sources, @patterns(), @attributes(), bag) }
+  }
+
+  // The search only sees the items in sorted order, so their order in the bag can't affect it.
+  claim if succeeds {
+    identical(result.standings(), @standings(@solve_split(@profiles(bag).sorted())))
+  }
+
   profiles = @profiles(bag)
   portions = @solve_split(profiles.sorted())
-  @describe_split(portions, bag, sorted_positions(profiles))
+  split = @describe_split(portions, bag, sorted_positions(profiles))
+  if not @passes_split(split, portions.map(portion => portion.solution.plan), bag) {
+    panic("the search broke a rule")
+  }
+
+  split
+}
+
+// `sources` has the number of each match's plan.
+fn Rules.passes_split(self, split: Split, sources: [Size], bag: [Item]) -> Bool {
+  claim if result { split.comes_from(sources, @patterns(), @attributes(), bag) }
+
+  if sources.size != split.matches.size { return false }
+
+  var uses = List.filled(@plans.size, 0)
+  for at, source in sources {
+    invariant uses.size == @plans.size
+      and every number, count in uses { count == sources[..at].count(it => it == number) }
+
+    if not @checklists[source].passes_scored(split.matches[at], @catalog, bag) { return false }
+    uses[source] += 1
+  }
+
+  for number, plan in @plans {
+    if plan.pattern.max_uses is some(limit) and uses[number] > limit { return false }
+  }
+
+  true
 }
 
 fn Rules.solve_split(self, sorted: [Profile]) -> List<Portion> {

@@ -16,6 +16,7 @@ fn Rules.describe(self, solution: Solution, bag: [Item], positions: [Size]) -> M
   proved require positions.size == bag.size and positions.all_distinct(position => position)
 
   claim result.key == solution.key
+  claim solution.plan < @plans.size and result.pattern == @plans[solution.plan].pattern.name
   claim result.leftovers.sorted((a, b) => a < b)
   claim result.member_count() + result.leftovers.size == bag.size
   claim result.reports_just_the_wilds(bag)
@@ -64,17 +65,54 @@ fn Rules.values_in(self, place: Place, plan: Plan, binding: Binding) -> List<(Te
 }
 
 fn Rules.describe_split(self, portions: [Portion], bag: [Item], positions: [Size]) -> Split {
+  claim result.total == result.matches.sum(found => found.score)
+  claim result.leftovers.sorted((a, b) => a < b)
+  claim identical(result.standings(), @standings(portions))
+  claim every item: Int {
+    result.uses_of(item) == if 0 <= item < bag.size { 1 } else { 0 }
+  }
+
   matches = portions.map(portion => @describe_portion(portion, bag, positions))
   var is_used = List.filled(bag.size, false)
-  for portion in portions {
-    for item in portion.items { is_used[positions[item]] = true }
+  for at, found in matches {
+    invariant is_used.size == bag.size and every item: Int {
+      matches[..at].sum(it => it.uses_of(item)) == mark_of(item, is_used)
+    }
+
+    mark_members(found, edit is_used)
   }
 
   Split { matches, total: matches.sum(found => found.score), leftovers: unused(is_used) }
 }
 
+spec fn mark_of(item: Int, is_used: [Bool]) -> Int {
+  if 0 <= item < is_used.size and is_used[item] { 1 } else { 0 }
+}
+
+fn mark_members(found: ScoredMatch, edit is_used: [Bool]) {
+  claim every item: Int {
+    mark_of(item, is_used) == mark_of(item, old is_used) + found.uses_of(item)
+  }
+
+  for done, group in found.groups {
+    for at, member in group {
+      invariant every item: Int {
+        mark_of(item, is_used)
+          == mark_of(item, old is_used)
+            + found.groups[..done].sum(it => it.count(other => other.item == item))
+            + group[..at].count(other => other.item == item)
+      }
+
+      if is_used[member.item] { panic("the search used an item twice") }
+      is_used[member.item] = true
+    }
+  }
+}
+
 // Describes a match as if its items were the whole bag, and then points it at the real one.
 fn Rules.describe_portion(self, portion: Portion, bag: [Item], positions: [Size]) -> ScoredMatch {
+  claim identical(result.standing(), @standing(portion))
+
   own = portion.items.map(item => bag[positions[item]])
   var found = @describe(portion.solution, own, List.filled_by(own.size, at => Size(at)))
   for edit group in found.groups {

@@ -1,5 +1,5 @@
 // What an answer promises, in terms of what the user wrote and what they get back. These are the
-// words of the claims on `Rules.best`, and none of them calls the package's code.
+// words of the claims on `Rules.best` and `Rules.split`, and none of them calls the package's code.
 
 part of best_pattern
 
@@ -108,10 +108,20 @@ internal spec fn Member.is_within_limits(self, bag: [Item]) -> Bool {
 // Whether each wild has a declared value for every attribute that matters in its place, in the
 // order that the attributes were declared, and has no other.
 pub spec fn Match.explains_every_wild(self, pattern: Pattern, attributes: [Attribute]) -> Bool {
+  @explains_wilds(pattern, attributes, none)
+}
+
+// In a split, the attribute that's `scored` matters in every place too.
+internal spec fn Match.explains_wilds(
+  self,
+  pattern: Pattern,
+  attributes: [Attribute],
+  scored: Str?,
+) -> Bool {
   @groups.size == pattern.groups.size and every number, members in @groups {
     every member in members {
       if member.stood_for is some(pairs) {
-        explains(pairs, pattern, number, attributes)
+        explains(pairs, pattern, number, attributes, scored)
       } else {
         true
       }
@@ -124,16 +134,18 @@ internal spec fn explains(
   pattern: Pattern,
   number: Int,
   attributes: [Attribute],
+  scored: Str?,
 ) -> Bool {
-  wanted = attributes.filter(attribute => pattern.asks_about(number, attribute.name))
+  wanted = attributes.filter(attribute => pattern.asks_about(number, attribute.name, scored))
   pairs.map(pair => pair.0) == wanted.map(attribute => attribute.name)
     and every pair in pairs { height_of(pair.0, pair.1, attributes) is not none }
 }
 
 // Whether an attribute matters to the group with this number.
-internal spec fn Pattern.asks_about(self, number: Int, attribute: Str) -> Bool {
+internal spec fn Pattern.asks_about(self, number: Int, attribute: Str, scored: Str?) -> Bool {
   group = @groups.get(number) else return false
-  (group.run is some(name) and name == attribute)
+  (scored is some(table) and table == attribute)
+    or (group.run is some(name) and name == attribute)
     or (any name in group.same + group.different + group.ranked_by { name == attribute })
     or (any limit in group.only { limit.0 == attribute })
     or any link in @distinct + @shared { link.attribute == attribute and link.groups.has(number) }
@@ -265,4 +277,76 @@ internal spec fn heights(
   bag: [Item],
 ) -> [Int] {
   ranked_by.flat_map(name => members.map(member => member.height(name, attributes, bag) else -1))
+}
+
+// How many times an item of the bag is in one of the split's places or among its leftovers.
+pub spec fn Split.uses_of(self, item: Int) -> Int {
+  @matches.sum(found => found.uses_of(item)) + @leftovers.count(other => other == item)
+}
+
+pub spec fn ScoredMatch.uses_of(self, item: Int) -> Int {
+  @groups.sum(group => group.count(member => member.item == item))
+}
+
+// Each match's name, score and key, in the order that they're listed.
+pub spec fn Split.standings(self) -> [(Text, Int, Key)] { @matches.map(found => found.standing()) }
+
+pub spec fn ScoredMatch.standing(self) -> (Text, Int, Key) { (@pattern, @score, @key) }
+
+// Whether each match is an honest use of the pattern that its source points to, and no pattern is
+// used more often than it may be. A name wouldn't do as a source, since patterns may share one.
+pub spec fn Split.comes_from(
+  self,
+  sources: [Size],
+  patterns: [Pattern],
+  attributes: [Attribute],
+  bag: [Item],
+) -> Bool {
+  sources.size == @matches.size
+    and (every at, source in sources {
+      source < patterns.size and @matches[at].is_use_of(patterns[source], attributes, bag)
+    })
+    and every number, pattern in patterns {
+      if pattern.max_uses is some(limit) {
+        sources.count(source => source == number) <= limit
+      } else {
+        true
+      }
+    }
+}
+
+// Whether the match keeps all the promises that a single best pattern does, and has its true score.
+pub spec fn ScoredMatch.is_use_of(
+  self,
+  pattern: Pattern,
+  attributes: [Attribute],
+  bag: [Item],
+) -> Bool {
+  alone = Match { pattern: @pattern, groups: @groups, leftovers: [], key: @key }
+  @groups.size > 0
+    and (pattern.allows_leftovers or alone.member_count() == bag.size)
+    and alone.forms(pattern, attributes, bag)
+    and alone.reports_just_the_wilds(bag)
+    and alone.keeps_groups_distinct(pattern, bag)
+    and alone.keeps_wilds_within_limits(bag)
+    and alone.explains_wilds(pattern, attributes, pattern.scored_attribute())
+    and alone.earns_its_key(pattern, attributes, bag)
+    and @score
+      == pattern.points + @groups.sum(group => group.sum(member => member.points(pattern, bag)))
+}
+
+internal spec fn Pattern.scored_attribute(self) -> Str? {
+  if @table is some(table) { table.attribute } else { none }
+}
+
+// What the pattern's table gives for an ordinary item's own value, or for the one that a wild is
+// reported with.
+pub spec fn Member.points(self, pattern: Pattern, bag: [Item]) -> Int {
+  table = pattern.table else return 0
+  value = @value(table.attribute, bag) else return 0
+  listed_points(value, table.points) else 0
+}
+
+internal spec fn listed_points(value: Str, points: [(Text, Int)]) -> Int? {
+  points[try points.find_where(pair => pair.0 == value)].1
 }

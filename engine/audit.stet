@@ -1,9 +1,10 @@
 // A last look at an answer before it's returned. It's proved to pass only answers that keep the
 // promises in promises.stet. It can't tell whether the search missed a better one.
 
-import ../best_pattern { Group, Item, Link, Match, Member, Pattern }
+import ../best_pattern { Group, Item, Link, Match, Member, Pattern, ScoredMatch }
 import ../best_pattern {
   all_differ, are_alike, are_among, explains, fills, height_of, heights, is_run, is_step,
+  listed_points,
 }
 import ./catalog { Catalog }
 
@@ -12,7 +13,9 @@ pub type Checklist {
   pub readonly pattern: Pattern,
   // For each group, its `only` lists as sets, since one may have thousands of values.
   only_sets: List<List<Set<Text>>>,
+  points: Map<Text, Int>,  // Its table, for the same reason.
 }
+  claim if @pattern.table is some(table) { is_map_of(table.points, @points) }
   claim @only_sets.size == @pattern.groups.size
     and every number, group in @pattern.groups { are_sets_of(group, @only_sets[number]) }
 
@@ -22,27 +25,82 @@ spec fn are_sets_of(group: Group, sets: [Set<Text>]) -> Bool {
   }
 }
 
+spec fn is_map_of(listed: [(Text, Int)], points: Map<Text, Int>) -> Bool {
+  every value: Text { points.get(value) == listed_points(value, listed) }
+}
+
 pub fn Checklist.new(pattern: Pattern) -> Checklist {
   claim identical(result.pattern, pattern)
 
   only_sets = pattern.groups.map(group => group.only.map(((_, listed)) => Set.of(listed)))
-  Checklist { pattern, only_sets }
+  points = if pattern.table is some(table) { map_of(table.points) } else { Map() }
+  Checklist { pattern, only_sets, points }
 }
 
-pub fn Checklist.passes(self, found: Match, catalog: Catalog, bag: [Item]) -> Bool {
+fn map_of(listed: [(Text, Int)]) -> Map<Text, Int> {
+  claim is_map_of(listed, result)
+
+  var points = Map<Text, Int>()
+  for at, (value, worth) in listed {
+    invariant is_map_of(listed[..at], points)
+
+    if not points.has(value) { points[value] = worth }
+  }
+
+  points
+}
+
+pub fn Checklist.passes(
+  self,
+  found: Match,
+  catalog: Catalog,
+  bag: [Item],
+  scored: Str? = none,
+) -> Bool {
   claim if result {
     found.forms(@pattern, catalog.attributes, bag)
       and found.keeps_groups_distinct(@pattern, bag)
       and found.keeps_wilds_within_limits(bag)
-      and found.explains_every_wild(@pattern, catalog.attributes)
+      and found.explains_wilds(@pattern, catalog.attributes, scored)
       and found.earns_its_key(@pattern, catalog.attributes, bag)
   }
 
   @is_formed_by(found, catalog, bag)
     and @pattern.distinct.all(link => keeps_apart(found, link, bag))
     and found.groups.all(group => group.all(member => stays_within_limits(member, bag)))
-    and explains_wilds(found, @pattern, catalog)
+    and explains_wilds(found, @pattern, catalog, scored)
     and has_right_key(found, @pattern, catalog, bag)
+}
+
+// Does the same for one match of a split.
+pub fn Checklist.passes_scored(self, found: ScoredMatch, catalog: Catalog, bag: [Item]) -> Bool {
+  claim if result { found.is_use_of(@pattern, catalog.attributes, bag) }
+
+  alone = Match { pattern: found.pattern, groups: found.groups, leftovers: [], key: found.key }
+  scored: Str? = if @pattern.table is some(table) { table.attribute } else { none }
+  not found.groups.is_empty()
+    and (@pattern.allows_leftovers or found.groups.sum(group => group.size) == bag.size)
+    and found.groups.all(group => group.all(member => is_marked_rightly(member, bag)))
+    and @passes(alone, catalog, bag, scored)
+    and found.score == @pattern.points + @points_of(found.groups, bag)
+}
+
+fn is_marked_rightly(member: Member, bag: [Item]) -> Bool {
+  member.item < bag.size and (member.stood_for is not none) == (bag[member.item] is :wild(_))
+}
+
+fn Checklist.points_of(self, groups: [List<Member>], bag: [Item]) -> Int {
+  claim result == groups.sum(group => group.sum(member => member.points(@pattern, bag)))
+
+  groups.sum(group => group.sum(member => @points_for(member, bag)))
+}
+
+fn Checklist.points_for(self, member: Member, bag: [Item]) -> Int {
+  claim result == member.points(@pattern, bag)
+
+  table = @pattern.table else return 0
+  value = value_of(member, table.attribute, bag) else return 0
+  @points.get(value) else 0
 }
 
 fn Checklist.is_formed_by(self, found: Match, catalog: Catalog, bag: [Item]) -> Bool {
@@ -144,13 +202,14 @@ fn shares_a_value(found: Match, link: Link, bag: [Item]) -> Bool {
   link.groups.all(number => are_like(sample, found.groups[number], link.attribute, bag))
 }
 
-fn explains_wilds(found: Match, pattern: Pattern, catalog: Catalog) -> Bool {
+fn explains_wilds(found: Match, pattern: Pattern, catalog: Catalog, scored: Str?) -> Bool {
   proved require found.groups.size == pattern.groups.size
-  claim if result { found.explains_every_wild(pattern, catalog.attributes) }
+  claim if result { found.explains_wilds(pattern, catalog.attributes, scored) }
 
   for number, members in found.groups {
     for member in members {
-      if member.stood_for is some(pairs) and not is_complete(pairs, pattern, number, catalog) {
+      if member.stood_for is some(pairs)
+          and not is_complete(pairs, pattern, number, catalog, scored) {
         return false
       }
     }
@@ -160,21 +219,27 @@ fn explains_wilds(found: Match, pattern: Pattern, catalog: Catalog) -> Bool {
 }
 
 // Whether a wild in this group has just the values that it should be reported with.
-fn is_complete(pairs: [(Text, Text)], pattern: Pattern, number: Size, catalog: Catalog) -> Bool {
-  claim if result { explains(pairs, pattern, number, catalog.attributes) }
+fn is_complete(
+  pairs: [(Text, Text)],
+  pattern: Pattern,
+  number: Size,
+  catalog: Catalog,
+  scored: Str?,
+) -> Bool {
+  claim if result { explains(pairs, pattern, number, catalog.attributes, scored) }
 
   var next: Size = 0
   for at, attribute in catalog.attributes {
     invariant next <= pairs.size
       and pairs[..next].map(pair => pair.0)
         == catalog.attributes[..at]
-          .filter(it => pattern.asks_about(number, it.name))
+          .filter(it => pattern.asks_about(number, it.name, scored))
           .map(it => it.name)
     invariant every pair in pairs[..next] {
       height_of(pair.0, pair.1, catalog.attributes) is not none
     }
 
-    if not matters(attribute.name, pattern, number) { continue }
+    if not matters(attribute.name, pattern, number, scored) { continue }
     (name, value) = pairs.get(next) else return false
     if name != attribute.name or catalog.height(name, value) is none { return false }
     next += 1
@@ -183,11 +248,12 @@ fn is_complete(pairs: [(Text, Text)], pattern: Pattern, number: Size, catalog: C
   next == pairs.size
 }
 
-fn matters(attribute: Str, pattern: Pattern, number: Size) -> Bool {
-  claim result == pattern.asks_about(number, attribute)
+fn matters(attribute: Str, pattern: Pattern, number: Size, scored: Str?) -> Bool {
+  claim result == pattern.asks_about(number, attribute, scored)
 
   group = pattern.groups[number]
-  group.run == attribute
+  scored == attribute
+    or group.run == attribute
     or group.same.has(attribute)
     or group.different.has(attribute)
     or group.ranked_by.has(attribute)

@@ -14,6 +14,29 @@ pub proof fn shuffling_keeps_the_key(rules: Rules, bag: [Item], shuffled: [Item]
   )
 }
 
+// Nor does it change a split's total, or its matches' names, scores and keys.
+pub proof fn shuffling_keeps_the_split(rules: Rules, bag: [Item], shuffled: [Item]) {
+  require is_permutation(bag, shuffled)
+
+  claim if rules.split(bag) returns first and rules.split(shuffled) returns second {
+    first.total == second.total and identical(first.standings(), second.standings())
+  }
+
+  sorting_forgets_order(
+    bag.map(item => rules.profile_of(item)),
+    shuffled.map(item => rules.profile_of(item)),
+  )
+}
+
+spec fn Rules.standings(self, portions: [Portion]) -> [(Text, Int, Key)] {
+  portions.map(portion => @standing(portion))
+}
+
+spec fn Rules.standing(self, portion: Portion) -> (Text, Int, Key) {
+  name = if @plans.get(portion.solution.plan) is some(plan) { plan.pattern.name } else { "" }
+  (name, portion.score, portion.solution.key)
+}
+
 // A bag with a bad item has no answer, so it doesn't matter what this gives for one.
 spec fn Rules.profile_of(self, item: Item) -> Profile {
   if @catalog.profile(item) returns profile {
