@@ -324,6 +324,7 @@ pub spec fn ScoredMatch.is_use_of(
 ) -> Bool {
   alone = Match { pattern: @pattern, groups: @groups, leftovers: [], key: @key }
   @groups.size > 0
+    and @score > 0
     and (pattern.allows_leftovers or alone.member_count() == bag.size)
     and alone.forms(pattern, attributes, bag)
     and alone.reports_just_the_wilds(bag)

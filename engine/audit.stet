@@ -79,6 +79,7 @@ pub fn Checklist.passes_scored(self, found: ScoredMatch, catalog: Catalog, bag: 
   alone = Match { pattern: found.pattern, groups: found.groups, leftovers: [], key: found.key }
   scored: Str? = if @pattern.table is some(table) { table.attribute } else { none }
   not found.groups.is_empty()
+    and found.score > 0
     and (@pattern.allows_leftovers or found.groups.sum(group => group.size) == bag.size)
     and found.groups.all(group => group.all(member => is_marked_rightly(member, bag)))
     and @passes(alone, catalog, bag, scored)

@@ -31,6 +31,55 @@ pub proof fn nothing_comes_from_nothing(attributes: [Attribute], patterns: [Patt
   }
 }
 
+// Nobody is given a match that leaves them no better off, or an offer that wasn't listed or has
+// been withdrawn, or one that names an ingredient which none of their items is or could stand for.
+pub proof fn a_split_invents_nothing(attributes: [Attribute], patterns: [Pattern], bag: [Item]) {
+  claim if Rules(attributes, patterns) returns rules and rules.split(bag) returns split {
+    every found in split.matches { found.score > 0 and is_on_offer(found, patterns, bag) }
+  }
+
+  if Rules(attributes, patterns) returns rules and rules.split(bag) returns split {
+    prove every sources: List<Size> {
+      if split.comes_from(sources, rules.patterns(), attributes, bag) {
+        every at in 0..sources.size { is_on_offer(split.matches[at], patterns, bag) }
+      }
+    } by {
+      sources_are_on_offer(split, sources, rules.patterns(), patterns, attributes, bag)
+    }
+  }
+}
+
+spec fn is_on_offer(found: ScoredMatch, patterns: [Pattern], bag: [Item]) -> Bool {
+  any pattern in patterns {
+    pattern.name == found.pattern and pattern.max_uses != 0 and has_each_ingredient(bag, pattern)
+  }
+}
+
+proof fn sources_are_on_offer(
+  split: Split,
+  sources: [Size],
+  ranked: [Pattern],
+  patterns: [Pattern],
+  attributes: [Attribute],
+  bag: [Item],
+) {
+  require split.comes_from(sources, ranked, attributes, bag), is_permutation(ranked, patterns)
+  claim every at in 0..sources.size { is_on_offer(split.matches[at], patterns, bag) } by {
+    spec found = split.matches[at]
+    spec pattern = ranked[sources[at]]
+    spec alone = Match {
+      pattern: found.pattern,
+      groups: found.groups,
+      leftovers: [],
+      key: found.key,
+    }
+
+    ingredients_are_items(alone, pattern, attributes, bag)
+    prove sources.count(source => source == sources[at]) > 0
+    prove any given in patterns { identical(given, pattern) }
+  }
+}
+
 proof fn places_are_members(found: Match, pattern: Pattern, attributes: [Attribute], bag: [Item]) {
   require found.forms(pattern, attributes, bag)
   claim pattern.groups.sum(group => group.size) == found.member_count()
