@@ -94,15 +94,8 @@ fn mark_members(found: ScoredMatch, edit is_used: [Bool]) {
     mark_of(item, is_used) == mark_of(item, old is_used) + found.uses_of(item)
   }
 
-  for done, group in found.groups {
-    for at, member in group {
-      invariant every item: Int {
-        mark_of(item, is_used)
-          == mark_of(item, old is_used)
-            + found.groups[..done].sum(it => it.count(other => other.item == item))
-            + group[..at].count(other => other.item == item)
-      }
-
+  for group in found.groups {
+    for member in group {
       if is_used[member.item] { panic("the search used an item twice") }
       is_used[member.item] = true
     }

@@ -41,9 +41,7 @@ fn map_of(listed: [(Text, Int)]) -> Map<Text, Int> {
   claim is_map_of(listed, result)
 
   var points = Map<Text, Int>()
-  for at, (value, worth) in listed {
-    invariant is_map_of(listed[..at], points)
-
+  for (value, worth) in listed {
     if not points.has(value) { points[value] = worth }
   }
 

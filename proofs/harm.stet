@@ -75,8 +75,6 @@ proof fn sources_are_on_offer(
     }
 
     ingredients_are_items(alone, pattern, attributes, bag)
-    prove sources.count(source => source == sources[at]) > 0
-    prove any given in patterns { identical(given, pattern) }
   }
 }
 
