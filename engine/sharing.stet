@@ -5,7 +5,7 @@
 // many items of each kind go to each pool. A pool's row says that it gets as many as its forms
 // take.
 
-import ../packing/counts { Program, Row }
+import ../packing/counts { Program }
 import ../packing/simplex { Column, Range, Term }
 import ../packing/whole { Whole }
 import ./bag { Bag }

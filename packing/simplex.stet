@@ -261,7 +261,18 @@ fn Line.applied_to(self, amounts: [Int]) -> Whole {
   sum
 }
 
+// Most of a hard split's time is spent here, so it first tries with plain numbers.
 fn weigh(terms: [Term], weights: [Whole]) -> Whole {
+  var sum: i128 = 0
+  for term in terms {
+    :small(weight) = weights[term.row] else return weigh_large(terms, weights)
+    sum += i128(weight) * i128(term.amount)
+  }
+
+  Whole(Int.of(sum) else return weigh_large(terms, weights))
+}
+
+fn weigh_large(terms: [Term], weights: [Whole]) -> Whole {
   var sum = Whole(0)
   for term in terms { sum = sum.plus_times(weights[term.row], Whole(term.amount)) }
 
