@@ -26,6 +26,8 @@ pub type Simplex {
   // Many columns are often worth the same, and the method can wander among them for thousands of
   // steps. So its ties are broken by a second goal, whose worths are arbitrary.
   tie_break: Goal,
+  // How many steps in a row may change neither goal before the strict rule is used.
+  patience: Size,
 }
 
 data Goal {
@@ -56,6 +58,7 @@ pub fn Simplex.new(row_count: Size, columns: [Column]) -> Simplex {
     }),
     goal: Goal(row_count, columns.map(column => column.worth)),
     tie_break: Goal(row_count, columns.map(_ => Whole(-1 - rng.below(1_000_000)))),
+    patience: row_count + columns.size,
   }
 }
 
@@ -81,7 +84,7 @@ pub fn Simplex.solve(edit self, ranges: [Range]) -> Whole? {
   // the variables' order, which is slower but is known to end (Bland's rule).
   var idle_steps = 0
   loop {
-    is_strict = idle_steps > ranges.size
+    is_strict = idle_steps >= @patience
     breach = @next_breach(ranges, is_strict) else return @worth()
     move = try @choose_move(breach, ranges, is_strict)
     @exchange(breach, move.variable)

@@ -32,3 +32,23 @@ test "a difference of one counts, however large the worths are" {
     == Whole(huge).times(Whole(10))
   expect simplex.values().map(value => value.0) == [30, 0, 10, 0]
 }
+
+// Ordinary use hardly ever runs out of patience.
+test "the strict rule reaches the same worth" (seed: u64) {
+  var rng = random.new(seed)
+  row_count = 1 + rng.below(6)
+  columns = List.filled_by(rng.below(12), _ => {
+    worth = rng.below(5) - 1
+    column(worth, List.filled_by(row_count, _ => rng.below(4) - 1))
+  })
+
+  var usual = Simplex(row_count, columns), strict = Simplex { ..usual, patience: 0 }
+  for _ in 0..5 {
+    ranges = List.filled_by(row_count + columns.size, _ => {
+      low = rng.below(8) / 7
+      between(low, low + rng.below(5))
+    })
+
+    expect strict.solve(ranges) == usual.solve(ranges)
+  }
+}
