@@ -1,5 +1,5 @@
 import random { Rng }
-import ./simplex { Term }
+import ./whole { Whole }
 
 // Some rows have to balance, and some have no effect. The amounts and worths may be so large that
 // the simplex's fractions don't fit in an Int.
@@ -63,6 +63,8 @@ test "no other counts are worth more" (seed: u64) {
   var rng = random.new(seed)
   for _ in 0..10 {
     program = draw_program(edit rng)
-    expect worth_of(program, program.best_counts()) == highest_worth(program, [])
+    highest = highest_worth(program, [])
+    expect worth_of(program, program.best_counts()) == highest
+    expect worth_of(program, branching.best_counts(program, patience: 0)) == highest
   }
 }

@@ -34,6 +34,7 @@ fn main() {
 
   timed("300 iron and 200 wood", 1, 1s, _ => smithy(300, 200))
   timed("60,001 iron and 40,000 wood", 1, 30s, _ => smithy(60_001, 40_000))
+  timed("50,010 dice and 50,000 wilds", 1, 30s, _ => dice(8_335, 50_000))
 }
 
 fn timed(name: Str, count: Int, limit: Duration, draw: fn(edit Rng) -> Case fails BadRules) {
@@ -194,5 +195,22 @@ fn smithy(iron: Size, wood: Size) -> Case {
     bag: List.filled(iron, Item.ordinary([("material", "iron")]))
       + List.filled(wood, Item.ordinary([("material", "wood")])),
     total,
+  }
+}
+
+// Three alike are worth their faces. Each face has one die more than makes whole sets.
+fn dice(each_face: Size, wilds: Size) -> Case {
+  require each_face % 3 == 1, wilds % 3 == 2
+
+  table = PointTable { attribute: "face", points: List.filled_by(6, at => ("{at + 1}", at + 1)) }
+  three = Pattern { name: "three", rank: 0, groups: [alike(3, "face")], table }
+  rolled = List.filled_by(6 * each_face, at => Item.ordinary([("face", "{1 + at % 6}")]))
+
+  // Two of the wilds join the odd six, and the rest are sixes too. Spending any on the other odd
+  // dice gains nothing.
+  Case {
+    rules: Rules([numbered("face", 1, 6)], [three]),
+    bag: rolled + List.filled(wilds, Item.wild([])),
+    total: 21 * (each_face - 1) + 6 * (wilds + 1),
   }
 }
