@@ -1,5 +1,5 @@
 # best_pattern
-Finds the highest-ranked pattern in an unordered collection, such as a hand of cards, a roll of dice, a crafting grid or a shopping cart. You describe the items by attributes, and the patterns by groups. It returns which items fill each group, what each wild stood for, what's left over, and a key for comparing one bag with another.
+Finds the highest-ranked pattern in an unordered collection, such as a hand of cards, a roll of dice, a crafting grid or a shopping cart. You describe the items by attributes, and the patterns by groups. It returns which items fill each group, what each wild stood for, what's left over, and a key for comparing one bag with another. It can also split a bag into several patterns, for the highest total score.
 
 Add it to a Stet project with `stet add DIR games/best_pattern`, where DIR is this folder.
 
@@ -34,7 +34,7 @@ fn main() {
 }
 ```
 
-demo/main.stet has poker, dice, crafting and shop bundles, and demo/poker.stet has all of poker's hands. Build it with `stet build demo/main.stet -o tmp/demo`, and run tmp/demo.
+demo/main.stet has poker, dice, crafting, shop bundles and a split of a gin hand. demo/poker.stet has all of poker's hands, and demo/gin.stet has gin's melds. Build it with `stet build demo/main.stet -o tmp/demo`, and run tmp/demo.
 
 ## Items
 An `Attribute` lists its values from lowest to highest. Runs stop at the ends of that list, unless its `ends` is `:highest_may_start` (A-2-3-4-5) or `:wrap` (K-A-2 as well).
@@ -87,6 +87,44 @@ The answer has the highest key that the bag can make, and the fewest wilds for t
 
 `Rules(…)` fails with `BadRules` for an undeclared name or a plain contradiction, and `best` fails with `BadItem` for an item with an undeclared attribute or value. Both say where the problem is.
 
+## Splits
+`rules.split(bag)` finds the matches that score most together, such as the bundles in a cart or the melds in a hand. Taking the best pattern and repeating can give less.
+
+```stet
+import games/best_pattern { Attribute, Group, Item, Pattern, PointTable, Rules, named }
+
+fn main() {
+  prices = PointTable { attribute: "product", points: [("book", 900), ("mug", 700), ("pen", 300)] }
+  rules = Rules([Attribute { name: "product", values: ["book", "mug", "pen"] }], [
+    // Each scores what the customer saves.
+    Pattern { name: "any three", rank: 0, groups: [Group { size: 3 }], points: -2_000, table: prices },
+    Pattern { name: "two pens", rank: 0, groups: [named(2, "product", "pen")], points: 100, max_uses: 1 },
+  ])
+
+  cart = ["book", "book", "mug", "mug", "pen", "pen"]
+  split = rules.split(cart.map(product => Item.ordinary([("product", product)])))
+  for found in split.matches {
+    Console.print("{found.pattern}: {found.score}")  // any three: 500, and then two pens: 100
+  }
+
+  Console.print("saved {split.total}, leaving {split.leftovers}")  // saved 600, leaving [3]
+}
+```
+
+| Pattern's field | What it says |
+|-|-|
+| `points: -2_000` | Each match scores this much, or 0 if it isn't given |
+| `table: PointTable { attribute, points }` | Each member also adds its value's points. An unlisted value adds 0, and so does an ordinary item that lacks the attribute |
+| `max_uses: 1` | It may be used at most once in a split. Patterns that share a name are counted separately |
+
+A `Split` has its `matches`, the `total` of their scores, and the `leftovers` in the bag's order. Each match has a `pattern`, `groups` and `key`, as a `Match` does, and a `score`. Positions are those of the whole bag. A wild adds the points of the value that it stood for, so it's always reported with the table's attribute.
+
+The split has the highest total, then the fewest wilds, and then the fewest matches. Rank and key don't choose it. Its matches are listed by score, highest first, then as their patterns were listed, and then by key, highest first. A bag with nothing worth taking gets no matches and a total of 0.
+
+Links and `max_wilds` apply to each match by itself. A pattern that allows no leftovers can only be a split's sole match, and one with no groups is never in a split. `best` ignores `points`, `table` and `max_uses`.
+
+Points run from -1,000,000,000 to 1,000,000,000. `Rules(…)` fails for points outside that range or a negative `max_uses`, with an `:unknown_value` that has the field's name and the number. It also fails for a table with an undeclared name or with a value twice. `split` refuses the same items that `best` does.
+
 ## Speed
 On one core, the best five of seven cards takes about 10 µs, and a mahjong hand from 0.1 ms with no jokers to 3 ms with four. A bag of 100,000 items takes about 50 ms, or 4 s to pick its 1,000 highest. A cart of 15 items with a few wilds usually takes milliseconds, even if the catalog has 100,000 products.
 
@@ -97,9 +135,19 @@ The search is exact and has no time limit, so these can be slow:
 
 `Rules` takes memory for each place in each pattern, and each place has its own copy of its group's `only` lists. If strangers can write patterns, limit their size and the time that a call gets.
 
-## What's proved, checked and tested
-The claims are on `Rules.best`, and promises.stet defines their terms. Each is about calls that return, and none says that a bag which has a pattern gets an answer.
+### Splits
+A gin hand takes under a millisecond, or up to 3 ms with two jokers. 300 iron and 200 wood take under a millisecond with two recipes. A cart of 30 products, with an "any three" offer and five bundles, takes about 1 ms, and a cart of 100,000 takes 0.5 s. Twenty rummy tiles with two jokers usually take a few milliseconds. Hands that are all one color are the hardest. Of 10,000 of those under random scoring, the worst took about a second, and the next half that.
 
+A split is exact too, and has no time limit. Its worst case is exponential in the size of the *bag*, and its memory grows as it searches, so limit the time of a call whose bag comes from a stranger. Whatever is slow for `best` is slow here, and so are these:
+- **A pattern with many ways to choose its values.** Each way is listed, for the values that are alike, different, linked or in a run. "Any ten" of 30 products takes 1 ms, but three that must be `different` take 0.2 s, and four take about a second. Several such groups in one pattern multiply, and so do wilds. Splitting a 52-card deck into poker hands took over 20 s.
+- **Many patterns that compete for the same plentiful items.** With 1,000 items or so, 10 recipes of 5 materials take milliseconds, 20 recipes of 10 take up to 2 s, and 30 recipes of 20 can take minutes. A roll of 100 dice with two wilds, under five patterns, took 3 s on average and 28 s at worst.
+- **Patterns that all score the same for each item,** when the bag is large and doesn't come out even. Recipes of two, four and six iron, at a point for each, took a second on 1,001 iron.
+- **Many small choices that are tied together** by a wild or a limit on uses. A deck splits into sets of three in different suits in 1 ms, but with two jokers it took over 20 s. One chain of 3,000 overlapping runs takes 2 s.
+
+## What's proved, checked and tested
+The claims are on `Rules.best` and `Rules.split`, and promises.stet defines their terms. Each is about calls that return, and none says that a bag which has a pattern gets an answer.
+
+### The best pattern
 **Proved:**
 - No item fills two places. Each item in the bag is in exactly one place or is left over, and the leftovers are in the bag's order.
 - Shuffling a bag never changes its rank or its key, or whether it has a pattern.
@@ -124,3 +172,25 @@ It's proved to follow that no bag is awarded a pattern with more places than it 
   - All 2,869,685 five-card poker hands from a deck with a joker are counted against the published totals (slow/poker_census.stet).
 - The order of the members in a group that isn't a run, and which of two patterns wins a tie.
 - Which rules `Rules(…)` accepts and refuses. Each random pattern that it refuses as a contradiction is given to a model, to see that no bag could form it.
+
+### A split
+**Proved:**
+- Shuffling a bag never changes the total, or the matches' names, scores and keys, or the order that they're listed in.
+- The total is the sum of the matches' scores, and the leftovers are in the bag's order.
+- A bag is refused exactly when `best` would refuse it.
+
+**Checked on every call,** in the same way:
+- No item is in two places or two matches, and every other item is left over.
+- Each match passes all of the checks above for one of the patterns that you gave, and its wilds have a value for the table's attribute too. Only wilds are reported as standing in.
+- Its score is its pattern's points and its members' points, and is above 0.
+- No pattern is used more often than it may be. One that allows no leftovers has the whole bag, and one with no groups isn't used.
+
+It's proved to follow that no match is of a pattern whose limit is 0, or has an ingredient that none of the bag's items is or could stand for (proofs/harm.stet).
+
+**Only tested:**
+- That no other split has a higher total, or fewer wilds or matches, and that a call ends without a panic. A split with no matches would meet every claim.
+  - Random games of up to 10 items are compared with a model that scores every set of items.
+  - Totals for 20 rummy tiles, carts of 30 and 100,000 products, large inventories and 100,000 dice are compared with methods that only work for those games, within time limits (test/large_splits.stet).
+  - The integer programs behind a split are solved in exact arithmetic, and small random ones are compared with trying every count (packing/counts.tests).
+- The order of the matches, that each has the highest key for its items, and that `best` ignores scores.
+- Which points, tables and limits `Rules(…)` refuses.

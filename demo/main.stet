@@ -1,8 +1,9 @@
-// Four uses of the package: a poker showdown, a roll of dice, a crafting table and a shop's
-// bundles.
+// Five uses of the package: a poker showdown, a roll of dice, a crafting table, a shop's bundles
+// and the melds in a hand of gin.
 
 import best_pattern { Attribute, Group, Item, Link, Match, Member, Pattern, Rules }
 import best_pattern { alike, named, numbered, run }
+import ./gin
 import ./poker
 
 fn main() {
@@ -10,6 +11,7 @@ fn main() {
   dice()
   crafting()
   bundles()
+  melds()
 }
 
 fn showdown() {
@@ -97,6 +99,19 @@ fn bundles() {
   cart = [("red", "tie"), ("blue", "shirt"), ("blue", "socks"), ("blue", "tie")]
   bag = cart.map(((color, product)) => Item.ordinary([("color", color), ("product", product)]))
   show(cart.map(((color, product)) => "{color}-{product}"), rules.best(bag))
+}
+
+fn melds() {
+  Console.print("Gin")
+  names = "7♥ 7♠ 7♦ 7♣ 8♥ 9♥ K♣ Q♦ 2♠ 3♠".words().map(name => Text(name))
+  split = gin.rules().split(names.map(name => poker.card(name)))
+  for found in split.matches {
+    cards = found.groups[0].map(member => label(names, member))
+    Console.print("  {found.pattern} [{cards.join(" ")}] for {found.score}")
+  }
+
+  rest = split.leftovers.map(position => names[position])
+  Console.print("  {split.total} in all, leaving {rest.join(" ")}")
 }
 
 // A match refers to items by their positions, so it works with any list that's in the bag's order.

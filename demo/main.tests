@@ -19,5 +19,9 @@ test "the demo shows each bag's best pattern" {
     "  iron stick iron coal: torch [coal] [stick], leaving iron iron",
     "Bundles",
     "  red-tie blue-shirt blue-socks blue-tie: matching shirt and tie [blue-shirt] [blue-tie], leaving red-tie blue-socks",
+    "Gin",
+    "  run [9♥ 8♥ 7♥] for 24",
+    "  set [7♠ 7♦ 7♣] for 21",
+    "  45 in all, leaving K♣ Q♦ 2♠ 3♠",
   ]
 }
