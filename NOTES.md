@@ -1,7 +1,7 @@
 # Notes
 
 ## Open questions
-- **May `Problem` get new cases?** A program that matches on all of its cases would stop compiling, and today's programs have to work unchanged. So points that are out of range, and a negative limit on uses, are refused as an `unknown_value` of `points`, `table` or `max_uses`. Cases of their own would give clearer messages.
+- **In a split, does an item serve equally well if it earns the same points but would change the match's key?** It's taken not to, since rule 11 says that the bag's order never changes a key. So if one ranked pair scores 5, then 2 2 K K and K K 2 2 get the same pair. That also goes for an item that would raise the key once the members were rearranged, and for a wild that could stand for something higher, since a match has the highest key that its own items make. Spending those first would mean giving up one of these two rules.
 
 ## Rules that must always hold
 1. No item fills two places, and none goes missing: each is in the pattern once, or is left over.
@@ -16,16 +16,19 @@
 10. No other way of splitting my bag has a higher total, or the same total with fewer wilds, or the same of both with fewer matches.
 11. Shuffling my bag never changes a split's total, or its matches' names, scores and keys.
 12. Points, tables and limits on uses never change a bag's single best pattern.
+13. I'm never left holding an item while one behind it was used up, if mine would have served equally well.
 
 ## Other rules
+- A leftover serves equally well if swapping it for one member gives the same pattern, key, score and number of wilds. The other members keep their groups, and their wilds keep their values. So a run that isn't ranked may lose one end and gain the other, and a wild at the front is still kept while an ordinary item will do.
+- The problems that rules are refused with get no new cases, since old programs have to work unchanged. So points that are out of range, and a negative limit on uses, are refused as an `unknown_value` of `points`, `table` or `max_uses`.
 - Distinct groups overlap in no value, so two distinct runs have none in common.
 - A wild may stand for an item that's in the bag, so five of a kind is possible. A group that shouldn't allow it asks for different values.
 - No value is made up for an attribute that doesn't matter. A joker among three kings is reported as a king, with no suit. In a split, the attribute of a pattern's table matters to each of its wilds, even if the table is empty.
 - A call has no limit on its work, and that goes for a split too.
 - A wild can't lack an attribute, so it loses points if every value that it may stand for does.
 - A match that would score 0 is left out of a split, since the split has fewer matches without it.
-- A match in a split has the highest key that its own items make, with each wild at the value that it scored for.
-- Where a wild could stand for several values without changing the key, it's reported with one of them. Which one isn't promised, and nor is which of several equally good ordinary items is used.
+- A match in a split has the highest key that its own items make, with each wild earning the points that it scored.
+- Where a wild could stand for several values without changing the key, it's reported with one of them. Which one isn't promised, and nor is which place or match an item goes to.
 - A wild in a place that asks about no attribute is reported with an empty list of values.
 - A run is ranked by the value that it ends on, so with wrapping K-A-2 is the lowest run of three. It never has a value twice.
 - A run is listed from its end back to its start, and another ranked group from its highest item down. Apart from that, a group's wilds come last. Leftovers are in the bag's order.
