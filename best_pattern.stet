@@ -11,6 +11,7 @@ import ./engine/catalog { Catalog, Profile }
 import ./engine/plan { Place, Plan }
 import ./engine/search { Binding, Solution }
 import ./engine/splitting { Portion }
+import ./engine/trading
 
 // Attributes and patterns that have been checked. Make them once, and use them for many bags.
 pub type Rules {
@@ -48,7 +49,8 @@ pub spec fn Rules.attributes(self) -> [Attribute] { @catalog.attributes }
 
 pub spec fn Rules.patterns(self) -> [Pattern] { @plans.map(plan => plan.pattern) }
 
-// Returns the best pattern in the bag, or none if it contains none of them.
+// Returns the best pattern in the bag, or none if it contains none of them. Of items that would
+// serve equally well, it uses those nearer the front.
 pub fn Rules.best(self, bag: [Item]) -> Match? fails BadItem {
   // A bag is refused if it has a bad item, and for no other reason.
   claim succeeds == every item in bag { item.is_valid(@attributes()) }
@@ -79,11 +81,18 @@ pub fn Rules.best(self, bag: [Item]) -> Match? fails BadItem {
   }
 
   // The search only sees the items in sorted order, so their order in the bag can't affect it.
-  claim if succeeds { result?.key == @solve(@profiles(bag).sorted())?.key }
+  // That order only counts in the trades that follow, which leave the key alone.
+  claim if succeeds {
+    result?.key == @solve(@indexed(@profiles(bag).sorted()))?.key
+  }
 
   profiles = @profiles(bag)
-  solution = try @solve(profiles.sorted())
-  found = @describe(solution, bag, sorted_positions(profiles))
+  sorted = profiles.sorted()
+  indexed = @indexed(sorted)
+  any_best = try @solve(indexed)
+  positions = sorted_positions(profiles)
+  solution = trading.with_earliest_items(any_best, @plans, indexed, positions)
+  found = @describe(solution, bag, positions)
   if not @checklists[solution.plan].passes(found, @catalog, bag) {
     panic("the search broke a rule")
   }
@@ -91,9 +100,9 @@ pub fn Rules.best(self, bag: [Item]) -> Match? fails BadItem {
   found
 }
 
-fn Rules.solve(self, sorted: [Profile]) -> Solution? {
-  search.best(@plans, Bag(sorted, @catalog.attributes.size))
-}
+fn Rules.indexed(self, sorted: [Profile]) -> Bag { Bag(sorted, @catalog.attributes.size) }
+
+fn Rules.solve(self, bag: Bag) -> Solution? { search.best(@plans, bag) }
 
 // Returns the matches that make the highest total, with the fewest wilds, and then the fewest
 // matches.

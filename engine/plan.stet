@@ -40,6 +40,7 @@ pub data Cell {
   offset: Size,
   // The values that it's limited to, in ascending order. It's empty if there's no limit.
   only: List<Size>,
+  is_ranked: Bool,
   // Whether its value fixes the order of its group's members, as in a run or a ranked group.
   sets_order: Bool,
   memberships: List<Membership> = [],
@@ -72,6 +73,10 @@ pub fn Cell.allows(self, value: Size) -> Bool {
 // Returns the start of an ascending list, as far as `high`.
 pub fn up_to(values: [Size], high: Size) -> [Size] {
   values[..values.partition_point(value => value <= high)]
+}
+
+pub fn Plan.cells_in(self, place: Size) -> [Cell] {
+  @cells[@places[place].start..@places[place].end]
 }
 
 // Whether the variable's cells have different values.
@@ -259,6 +264,7 @@ fn Plan.add_place(edit self, catalog: Catalog, group: Size, step: Size, demands:
       variable,
       offset: if demand.is_run { step } else { 0 },
       only: demand.only,
+      is_ranked: demand.is_ranked,
       sets_order: demand.is_run or demand.is_ranked,
     })
   }

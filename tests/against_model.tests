@@ -47,7 +47,7 @@ test "a pattern is refused only if no bag could form it, and is otherwise found"
   }
 }
 
-test "shuffling changes nothing but the positions" (seed: u64) {
+test "shuffling changes no pattern, key or number of wilds" (seed: u64) {
   var rng = random.new(seed)
   game = draw_game(edit rng)
   var shuffled = copy game.bag
@@ -57,7 +57,8 @@ test "shuffling changes nothing but the positions" (seed: u64) {
   first = rules.best(game.bag)
   second = rules.best(shuffled)
   expect first?.key == second?.key and first?.pattern == second?.pattern
-  expect first.map(it => faces_in(it, game.bag)) == second.map(it => faces_in(it, shuffled))
+  expect first.map(it => worth_of(it, game))
+    == second.map(it => worth_of(it, Game { ..game, bag: shuffled }))
 }
 
 // Checks a match by the model's rules, and returns what the model says it's worth.
@@ -102,7 +103,7 @@ fn expect_listing_order(members: [Member], group: Group, game: Game) {
   expect standings.reversed().is_sorted()
 }
 
-fn faces_in(found: Match, bag: [Item]) -> List<List<Face>> {
+pub fn faces_in(found: Match, bag: [Item]) -> List<List<Face>> {
   found.groups.map(group => group.map(member => face_of(member, bag)))
 }
 

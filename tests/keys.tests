@@ -4,7 +4,7 @@ import ./cards { bind, hand, key_of, pattern_of, ranks, suits }
 const two_pair = pattern_of([alike(2, "rank"), alike(2, "rank"), highest(1, "rank")])
 
 test "the highest groups are chosen, and then the highest of what they leave" {
-  expect bind(two_pair, "3c 3d Qc Qd 9c 9d 2h") == "Qd Qc | 9d 9c | 3d"
+  expect bind(two_pair, "3c 3d Qc Qd 9c 9d 2h") == "Qd Qc | 9d 9c | 3c"
   expect key_of([two_pair], "3c 3d Qc Qd 9c 9d 2h")
     == Key { rank: 1, tie_breaks: [10, 10, 7, 7, 1] }
 }

@@ -1,0 +1,56 @@
+// Trades the members of an answer for leftovers that come before them in the bag and serve equally
+// well, until there are none. It's kept apart from the search, which never sees the bag's order.
+
+import ./bag { Bag }
+import ./plan { Plan }
+import ./search { Solution }
+import ./spares { Spares }
+import ./vacancy { Lineup, Vacancy }
+
+// `positions` says where each of the search's items is in the user's bag.
+pub fn with_earliest_items(
+  take solution: Solution,
+  plans: [Plan],
+  bag: Bag,
+  positions: [Size],
+) -> Solution {
+  claim result.plan == old solution.plan and result.key == old solution.key
+
+  binding = solution.binding
+  var lineups = [Lineup { plan: solution.plan, items: binding.items, values: binding.values }]
+  trade(edit lineups, plans, bag, positions)
+  if lineups[0].items != binding.items {
+    solution.binding = binding.refilled(lineups[0].items, lineups[0].values)
+  }
+
+  solution
+}
+
+// A trade frees an item, and perhaps a value, that a place which has had its turn may want. So this
+// goes round until nothing changes. It ends because each trade lowers the sum of the used
+// positions.
+fn trade(edit lineups: [Lineup], plans: [Plan], bag: Bag, positions: [Size]) {
+  var spares = Spares(bag, positions, lineups), has_changed = true
+  while has_changed {
+    has_changed = false
+    for edit lineup in lineups {
+      for place in 0..lineup.items.size {
+        if trade_member(edit lineup, place, plans[lineup.plan], edit spares) { has_changed = true }
+      }
+    }
+  }
+}
+
+// Returns false if nothing earlier can take the place.
+fn trade_member(edit lineup: Lineup, place: Size, plan: Plan, edit spares: Spares) -> Bool {
+  bag = spares.bag
+  member = lineup.items[place]
+  vacancy = Vacancy(plan, lineup, place, bag.is_wild(member))
+  spare = spares.earliest(vacancy, member) else return false
+  values = vacancy.values_of(bag.items[spare])
+  for at, value in values { lineup.values[plan.places[place].start + at] = value }
+
+  lineup.items[place] = spare
+  spares.exchange(spare, member)
+  true
+}

@@ -1,0 +1,83 @@
+// Says which items could replace one member of a match, while the others stay as they are.
+
+import ./catalog { Profile }
+import ./plan { Cell, Plan, up_to }
+
+// A match whose items may still be traded.
+pub data Lineup {
+  plan: Size,
+  items: List<Size>,   // For each place.
+  values: List<Size>,  // For each cell.
+}
+
+// What a member has to be replaced by, whichever match it's in.
+pub data Role {
+  is_wild: Bool,
+  // For each of its cells, the value, if the key or another member depends on it.
+  fixed: List<Size?>,
+}
+
+pub type Vacancy {
+  pub readonly role: Role,
+  cells: [Cell],
+  values: [Size],  // For each of the cells, the member's own.
+  // The (attribute, value) pairs that belong to members which it has to differ from.
+  taken: List<(Size, Size)>,
+}
+
+pub fn Vacancy.new(plan: Plan, lineup: Lineup, place: Size, is_wild: Bool) -> Vacancy {
+  cells = plan.cells_in(place)
+  values = lineup.values[plan.places[place].start..plan.places[place].end]
+  var fixed = List<Size?>(), taken = List<(Size, Size)>()
+  for at, cell in cells {
+    if is_fixed(cell, plan) {
+      fixed.push(values[at])
+    } else {
+      fixed.push(none)
+      taken += rivals_of(cell, plan).map(rival => (cell.attribute, lineup.values[rival]))
+    }
+  }
+
+  Vacancy { role: Role { is_wild, fixed }, cells, values, taken }
+}
+
+fn is_fixed(cell: Cell, plan: Plan) -> Bool {
+  cell.is_ranked or plan.variables[cell.variable].cells.size > 1
+}
+
+// Returns the cells that this one has to differ from.
+fn rivals_of(cell: Cell, plan: Plan) -> List<Size> {
+  var rivals = List<Size>()
+  for member in cell.memberships {
+    for part, cells in plan.spreads[member.spread].parts {
+      if part != member.part { rivals.extend(cells) }
+    }
+  }
+
+  rivals
+}
+
+pub fn Vacancy.admits(self, item: Profile) -> Bool {
+  if item.is_wild != @role.is_wild { return false }
+  for at in 0..@cells.size {
+    if @value_in(at, item) is none { return false }
+  }
+
+  true
+}
+
+// Returns what an item that's admitted would be used as.
+pub fn Vacancy.values_of(self, item: Profile) -> List<Size> {
+  List.filled_by(@cells.size, at => @value_in(at, item) else panic("the item was admitted"))
+}
+
+// Returns the value that the item would have in one of the cells, or none if it can't go there. A
+// wild stands for what the member did, if it can.
+fn Vacancy.value_in(self, at: Size, item: Profile) -> Size? {
+  cell = @cells[at]
+  own = item.values[cell.attribute]
+  current = @values[at]
+  if (item.is_wild and own.is_empty()) or up_to(own, current).last() == current { return current }
+  if @role.fixed[at] is not none { return none }
+  own.last_where(value => cell.allows(value) and not @taken.has((cell.attribute, value)))
+}

@@ -1,0 +1,37 @@
+// Looks for a leftover that should have been used, in random rules and bags.
+
+import best_pattern { Rules }
+import random { Rng }
+import ./against_model { worth_of }
+import ./games { Game, draw_crowded_game, draw_game, draw_large_bag_game, draw_wild_game }
+import ./swap_model { missed_swaps }
+
+test "the best pattern leaves no earlier item that would serve equally well" (seed: u64) {
+  set_time_limit(120s)
+  var rng = random.new(seed)
+  games = [
+    draw_game(edit rng),
+    draw_crowded_game(edit rng),
+    draw_large_bag_game(edit rng),
+    draw_wild_game(edit rng),
+  ]
+
+  for game in games {
+    expect_earliest_in_best(game)
+    expect_earliest_in_best(with_repeats(game, edit rng))
+  }
+}
+
+fn expect_earliest_in_best(game: Game) {
+  found = Rules(game.attributes, game.patterns).best(game.bag) else return
+  _ = worth_of(found, game)
+  pattern = game.patterns.first_where(it => it.name == found.pattern) else panic("no such pattern")
+  expect missed_swaps(found, pattern, game) == []
+}
+
+// Adds copies of some of the items, so that more of them are left over.
+fn with_repeats(take game: Game, edit rng: Rng) -> Game {
+  for _ in 0..game.bag.size { game.bag.push(game.bag[rng.below(game.bag.size)]) }
+  rng.shuffle(edit game.bag)
+  game
+}

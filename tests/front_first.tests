@@ -1,0 +1,94 @@
+// Which of several equally good items are used, in cases that were worked out by hand.
+
+import best_pattern { Attribute, Group, Item, Link, Member, Pattern, Rules }
+import best_pattern { alike, highest, named, numbered }
+import ./cards { bind, hand, pattern_of, ranks, suits }
+
+fn positions_in(groups: [List<Member>]) -> List<Size> {
+  groups.flat_map(group => group.map(member => member.item)).sorted()
+}
+
+fn used_by_best(rules: Rules, bag: [Item]) -> List<Size> {
+  positions_in(rules.best(bag)?.groups else panic("no match"))
+}
+
+const sword = Pattern {
+  name: "sword",
+  rank: 2,
+  groups: [named(2, "material", "iron"), named(1, "material", "wood")],
+  points: 5,
+}
+
+fn smithy(recipes: [Pattern]) -> Rules {
+  material = Attribute { name: "material", values: ["iron", "wood"] }
+  quality = Attribute { name: "quality", values: ["rusty", "plain", "fine"] }
+  Rules([material, quality], recipes)
+}
+
+// Reads items such as "rusty-iron".
+fn stock(names: Str) -> List<Item> {
+  names.words().map(name => {
+    (quality, material) = name.cut('-')
+    Item.ordinary([("quality", quality), ("material", material else panic("no material"))])
+  })
+}
+
+test "a recipe takes the first ingredients, whatever their quality" {
+  rules = smithy([sword])
+  bag = stock(
+    each(
+      "rusty-iron plain-iron fine-iron plain-wood fine-wood",
+      "fine-iron plain-iron rusty-iron fine-wood plain-wood",
+    )
+  )
+
+  expect used_by_best(rules, bag) == [0, 1, 3] and rules.best(bag)?.leftovers == [2, 4]
+}
+
+test "it takes the first of identical ones" {
+  bag = stock("plain-iron ".repeat(4) + "plain-wood ".repeat(2))
+  expect used_by_best(smithy([sword]), bag) == [0, 1, 4]
+}
+
+fn used_cards(groups: [Group], cards: Str) -> List<Size> {
+  used_by_best(Rules([ranks, suits], [pattern_of(groups)]), hand(cards))
+}
+
+test "a pair is the first two kings, and never a lower pair that comes before them" {
+  expect used_cards([alike(2, "rank")], "Kc Ks Kd Kh 2h 2c") == [0, 1]
+  expect used_cards([alike(2, "rank")], "2h 2c Kc Ks Kd Kh") == [2, 3]
+}
+
+test "an earlier card is passed over if its suit is taken" {
+  set = Group { ..alike(3, "rank"), different: ["suit"] }
+  expect used_cards([set], "7c 7c 7d 7h 7s") == [0, 2, 3]
+}
+
+test "so is one whose rank is in a group that has to be distinct" {
+  apart = Link { attribute: "rank", groups: [0, 1] }
+  pattern = Pattern { ..pattern_of([alike(2, "rank"), Group { size: 1 }]), distinct: [apart] }
+  expect bind(pattern, "Kc Kd Kh 2c 9c") == "Kd Kc | 2c"
+}
+
+test "a card that one place gives up goes to another" {
+  expect used_cards([Group { size: 1 }, highest(1, "rank")], "Kc 3d Ks 2c") == [0, 1]
+  expect used_cards([Group { size: 1 }, named(1, "suit", "s")], "2s 3s Ks As") == [0, 1]
+}
+
+test "the first wild whose limits let it serve is used" {
+  five = Item.ordinary([("face", "5")])
+  roll = [five, five, :wild([("face", ["1", "2"])]), :wild([]), :wild([("face", ["5", "6"])])]
+  found = Rules([numbered("face", 1, 6)], [pattern_of([alike(3, "face")])]).best(roll)
+    else panic("no match")
+  expect positions_in(found.groups) == [0, 1, 3] and found.leftovers == [2, 4]
+  expect found.groups[0][2] == Member { item: 3, stood_for: [("face", "5")] }
+}
+
+test "an earlier wild may stand for something else, where either value will do" {
+  two_suits = pattern_of([Group { size: 2, different: ["suit"] }])
+  expect bind(two_suits, "*h *cd 2h *s") == "2h *cd=d"
+}
+
+test "a wild at the front is still kept while an ordinary item will do" {
+  expect used_cards([alike(2, "rank")], "* Ac Ad Ah") == [1, 2]
+}
