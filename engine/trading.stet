@@ -4,6 +4,7 @@
 import ./bag { Bag }
 import ./plan { Plan }
 import ./search { Solution }
+import ./sliding { slid }
 import ./spares { Spares }
 import ./vacancy { Lineup, Vacancy }
 
@@ -35,7 +36,9 @@ fn trade(edit lineups: [Lineup], plans: [Plan], bag: Bag, positions: [Size]) {
     has_changed = false
     for edit lineup in lineups {
       for place in 0..lineup.items.size {
-        if trade_member(edit lineup, place, plans[lineup.plan], edit spares) { has_changed = true }
+        plan = plans[lineup.plan]
+        if trade_member(edit lineup, place, plan, edit spares) { has_changed = true }
+        while slide_run(edit lineup, place, plan, edit spares) { has_changed = true }
       }
     }
   }
@@ -47,10 +50,16 @@ fn trade_member(edit lineup: Lineup, place: Size, plan: Plan, edit spares: Spare
   member = lineup.items[place]
   vacancy = Vacancy(plan, lineup, place, bag.is_wild(member))
   spare = spares.earliest(vacancy, member) else return false
-  values = vacancy.values_of(bag.items[spare])
-  for at, value in values { lineup.values[plan.places[place].start + at] = value }
-
-  lineup.items[place] = spare
+  lineup.seat(place, spare, vacancy.values_of(bag.items[spare]), plan)
   spares.exchange(spare, member)
+  true
+}
+
+// Does the same for an item that would move the place's run along.
+fn slide_run(edit lineup: Lineup, place: Size, plan: Plan, edit spares: Spares) -> Bool {
+  (after, new_place) = slid(plan, lineup, place) else return false
+  var moved = after
+  if not trade_member(edit moved, new_place, plan, edit spares) { return false }
+  lineup = moved
   true
 }

@@ -10,6 +10,15 @@ pub data Lineup {
   values: List<Size>,  // For each cell.
 }
 
+pub fn Lineup.values_in(self, place: Size, plan: Plan) -> [Size] {
+  @values[plan.places[place].start..plan.places[place].end]
+}
+
+pub fn Lineup.seat(edit self, place: Size, item: Size, values: [Size], plan: Plan) {
+  @items[place] = item
+  for at, value in values { @values[plan.places[place].start + at] = value }
+}
+
 // What a member has to be replaced by, whichever match it's in.
 pub data Role {
   is_wild: Bool,
@@ -27,14 +36,14 @@ pub type Vacancy {
 
 pub fn Vacancy.new(plan: Plan, lineup: Lineup, place: Size, is_wild: Bool) -> Vacancy {
   cells = plan.cells_in(place)
-  values = lineup.values[plan.places[place].start..plan.places[place].end]
+  values = lineup.values_in(place, plan)
   var fixed = List<Size?>(), taken = List<(Size, Size)>()
   for at, cell in cells {
     if is_fixed(cell, plan) {
       fixed.push(values[at])
     } else {
       fixed.push(none)
-      taken += rivals_of(cell, plan).map(rival => (cell.attribute, lineup.values[rival]))
+      taken += taken_values(cell, plan, lineup).map(value => (cell.attribute, value))
     }
   }
 
@@ -45,16 +54,17 @@ fn is_fixed(cell: Cell, plan: Plan) -> Bool {
   cell.is_ranked or plan.variables[cell.variable].cells.size > 1
 }
 
-// Returns the cells that this one has to differ from.
-fn rivals_of(cell: Cell, plan: Plan) -> List<Size> {
-  var rivals = List<Size>()
+// Returns the values of the cells that this one has to differ from.
+pub fn taken_values(cell: Cell, plan: Plan, lineup: Lineup) -> List<Size> {
+  var taken = List<Size>()
   for member in cell.memberships {
-    for part, cells in plan.spreads[member.spread].parts {
-      if part != member.part { rivals.extend(cells) }
+    for part, rivals in plan.spreads[member.spread].parts {
+      if part == member.part { continue }
+      for rival in rivals { taken.push(lineup.values[rival]) }
     }
   }
 
-  rivals
+  taken
 }
 
 pub fn Vacancy.admits(self, item: Profile) -> Bool {

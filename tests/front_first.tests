@@ -1,7 +1,7 @@
 // Which of several equally good items are used, in cases that were worked out by hand.
 
 import best_pattern { Attribute, Group, Item, Link, Member, Pattern, Rules }
-import best_pattern { alike, highest, named, numbered }
+import best_pattern { alike, highest, named, numbered, run }
 import ./cards { bind, hand, pattern_of, ranks, suits }
 
 fn positions_in(groups: [List<Member>]) -> List<Size> {
@@ -91,4 +91,35 @@ test "an earlier wild may stand for something else, where either value will do" 
 
 test "a wild at the front is still kept while an ordinary item will do" {
   expect used_cards([alike(2, "rank")], "* Ac Ad Ah") == [1, 2]
+}
+
+const any_run = Group { size: 3, run: "rank" }
+
+test "a run that isn't ranked moves along to take in earlier cards" {
+  expect bind(pattern_of([any_run]), "2 3 4 5 6 7") == "4 3 2"
+  expect bind(pattern_of([any_run]), "5 4 6 3 7 2") == "6 5 4"
+  expect bind(pattern_of([any_run]), "?2 3 4 ?5") == "4 3 ?2=2"
+  expect bind(pattern_of([run(3, "rank")]), "2 3 4 5 6 7") == "7 6 5"
+}
+
+test "it doesn't move out of its limits, or onto a group that it has to be distinct from" {
+  limited = Group { ..any_run, only: [("rank", ["2", "4", "5", "6", "7"])] }
+  expect bind(pattern_of([limited]), "2 3 4 5 6 7") == "6 5 4"
+
+  apart = Link { attribute: "rank", groups: [0, 1] }
+  pattern = Pattern { ..pattern_of([any_run, named(1, "rank", "3")]), distinct: [apart] }
+  expect bind(pattern, "2 3 3 4 5 6 7") == "6 5 4 | 3"
+}
+
+test "it only moves if the key stays the same" {
+  by_suit = pattern_of([Group { ..any_run, ranked_by: ["suit"] }])
+  expect bind(by_suit, "2s 3s 4s 5s") == "4s 3s 2s"
+  expect bind(by_suit, "2s 3c 4c 5s") == "5s 4c 3c"
+}
+
+test "a run that goes round the ends can give up its middle" {
+  faces = Attribute { ..numbered("face", 1, 4), ends: each(:wrap, :highest_may_start) }
+  rules = Rules([faces], [pattern_of([Group { size: 3, run: "face" }])])
+  roll = ["1", "2", "4", "3"].map(face => Item.ordinary([("face", face)]))
+  expect used_by_best(rules, roll) == [0, 1, 2]
 }

@@ -22,7 +22,11 @@ pub fn missed_swaps(found: Match, pattern: Pattern, game: Game) -> List<Swap> {
         for face in model.faces(item) {
           var groups = faces_in(found, game.bag)
           groups[number][at] = face
-          if model.worth(pattern, groups, wild_count, found.leftovers.size)?.key == found.key {
+          if orders_of(groups[number]).any(order => {
+            var reordered = copy groups
+            reordered[number] = order
+            model.worth(pattern, reordered, wild_count, found.leftovers.size)?.key == found.key
+          }) {
             swaps.push(Swap { leftover, member: member.item, face })
           }
         }
@@ -34,3 +38,15 @@ pub fn missed_swaps(found: Match, pattern: Pattern, game: Game) -> List<Swap> {
 }
 
 fn is_wild(item: Item) -> Bool { item is :wild(_) }
+
+// The new member of a run may belong somewhere else in it.
+fn orders_of(faces: [Face]) -> List<List<Face>> {
+  if faces.size <= 1 { return [copy faces] }
+
+  var orders = List<List<Face>>()
+  for at, face in faces {
+    orders += orders_of(faces[..at] + faces[at + 1..]).map(rest => [face] + rest)
+  }
+
+  orders
+}
