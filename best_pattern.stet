@@ -105,7 +105,7 @@ fn Rules.indexed(self, sorted: [Profile]) -> Bag { Bag(sorted, @catalog.attribut
 fn Rules.solve(self, bag: Bag) -> Solution? { search.best(@plans, bag) }
 
 // Returns the matches that make the highest total, with the fewest wilds, and then the fewest
-// matches.
+// matches. Of items that would serve equally well, it uses those nearer the front.
 pub fn Rules.split(self, bag: [Item]) -> Split fails BadItem {
   claim succeeds == every item in bag { item.is_valid(@attributes()) }
   claim if succeeds { result.total == result.matches.sum(found => found.score) }
@@ -123,13 +123,18 @@ pub fn Rules.split(self, bag: [Item]) -> Split fails BadItem {
   }
 
   // The search only sees the items in sorted order, so their order in the bag can't affect it.
+  // That order only counts in the trades that follow, which leave the standings alone.
   claim if succeeds {
-    identical(result.standings(), @standings(@solve_split(@profiles(bag).sorted())))
+    identical(result.standings(), @standings(@solve_split(@indexed(@profiles(bag).sorted()))))
   }
 
   profiles = @profiles(bag)
-  portions = @solve_split(profiles.sorted())
-  split = @describe_split(portions, bag, sorted_positions(profiles))
+  sorted = profiles.sorted()
+  indexed = @indexed(sorted)
+  positions = sorted_positions(profiles)
+  any_best = @solve_split(indexed)
+  portions = splitting.with_earliest_items(any_best, @plans, indexed, @catalog, positions)
+  split = @describe_split(portions, bag, positions)
   if not @passes_split(split, portions.map(portion => portion.solution.plan), bag) {
     panic("the search broke a rule")
   }
@@ -159,8 +164,8 @@ fn Rules.passes_split(self, split: Split, sources: [Size], bag: [Item]) -> Bool 
   true
 }
 
-fn Rules.solve_split(self, sorted: [Profile]) -> List<Portion> {
-  splitting.best_split(@plans, Bag(sorted, @catalog.attributes.size), @catalog)
+fn Rules.solve_split(self, bag: Bag) -> List<Portion> {
+  splitting.best_split(@plans, bag, @catalog)
 }
 
 fn Rules.profiles(self, bag: [Item]) -> List<Profile> fails BadItem {

@@ -2,11 +2,11 @@
 // its 5 for a 2. The other members keep their values, but move to other places.
 
 import ./plan { Cell, Plan }
-import ./vacancy { Lineup, taken_values }
+import ./vacancy { Lineup, earns, taken_values }
 
 // Returns the lineup as it would be if this place's member had the one other value that makes a run
 // with the rest, and the place that it would then be in. It's none if that breaks a rule or changes
-// the key.
+// the key or the score.
 pub fn slid(plan: Plan, lineup: Lineup, place: Size) -> (Lineup, Size)? {
   cell = try plan.cells_in(place).first_where(it => not it.is_ranked and plan.is_run(it.variable))
   run = plan.variables[cell.variable].cells
@@ -26,11 +26,17 @@ pub fn slid(plan: Plan, lineup: Lineup, place: Size) -> (Lineup, Size)? {
     }
 
     moved.seat(top + step, lineup.items[source], lineup.values_in(source, plan), plan)
+    if lineup.points.get(source) is some(points) { moved.points[top + step] = points }
     moved.values[run[step]] = plan.cells[run[step]].value_at(end)
   }
 
   value = moved.values[run[below]]
   if not cell.allows(value) or taken_values(cell, plan, lineup).has(value) { return none }
+  if lineup.points.get(place) is some(points)
+      and not earns(points, cell.attribute, value, plan.table) {
+    return none
+  }
+
   if plan.key_cells.any(it => moved.values[it] != lineup.values[it]) { return none }
   (moved, top + below)
 }

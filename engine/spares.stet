@@ -20,11 +20,13 @@ pub fn Spares.new(bag: Bag, positions: [Size], lineups: [Lineup]) -> Spares {
   Spares { bag, positions, is_used }
 }
 
-// Returns the earliest spare item that could fill the vacancy, if it comes before the member.
-pub fn Spares.earliest(self, vacancy: Vacancy, member: Size) -> Size? {
+// Returns the earliest spare item that could fill the vacancy and keeps the match's key, if it
+// comes before the member.
+pub fn Spares.earliest(self, vacancy: Vacancy, member: Size, keeps_key: fn(Size) -> Bool) -> Size? {
   List
     .filled_by(@positions.size, item => Size(item))
     .filter(item => @is_spare_before(item, member) and vacancy.admits(@bag.items[item]))
+    .filter(keeps_key)
     .min_by(item => @positions[item])
 }
 

@@ -6,6 +6,8 @@ import ./plan { Plan }
 import ./scoring { Table }
 import ./search { Solution }
 import ./sharing { Share, best_shares }
+import ./trading
+import ./vacancy { Lineup }
 
 // One match of a split. Its solution is for a bag of just its own items.
 pub data Portion {
@@ -58,4 +60,94 @@ fn values_worth(points: Int, limits: [Size], table: Table, catalog: Catalog) -> 
   }
 
   allowed.filter(value => table.points(value) == points)
+}
+
+// Trades the matches' members for equally good items that are nearer the front of the user's bag.
+// `positions` says where each of the search's items is in that.
+pub fn with_earliest_items(
+  take portions: List<Portion>,
+  plans: [Plan],
+  bag: Bag,
+  catalog: Catalog,
+  positions: [Size],
+) -> List<Portion> {
+  claim result.size == (old portions).size and every at, portion in old portions {
+    result[at].solution.plan == portion.solution.plan
+      and result[at].solution.key == portion.solution.key
+      and result[at].score == portion.score
+  }
+
+  var lineups = portions.map(portion => portion.lineup(plans[portion.solution.plan], bag))
+  trading.trade(edit lineups, plans, bag, positions, (lineup, place, item) => {
+    keeps_key(lineup, place, item, plans, bag, catalog)
+  })
+
+  for at, edit portion in portions {
+    portion.refill(lineups[at], plans[portion.solution.plan], bag, catalog)
+  }
+
+  portions
+}
+
+fn Portion.lineup(self, plan: Plan, bag: Bag) -> Lineup {
+  binding = @solution.binding
+  var lineup = Lineup {
+    plan: @solution.plan,
+    items: binding.items.map(own => @items[own]),
+    values: binding.values,
+  }
+
+  if plan.table is some(table) {
+    lineup.points = binding.items.map(own => {
+      value = @scored_values[own] else bag.items[@items[own]].values[table.attribute].first()
+      value.map(it => table.points(it)) else 0
+    })
+  }
+
+  lineup
+}
+
+fn Portion.refill(edit self, lineup: Lineup, plan: Plan, bag: Bag, catalog: Catalog) {
+  claim @solution.plan == old @solution.plan
+    and @solution.key == old @solution.key
+    and @score == old @score
+
+  if lineup.items == @solution.binding.items.map(own => @items[own]) { return }
+
+  @items = lineup.items.sorted()
+  owns: List<Size> = lineup.items.map(item => @items.partition_point(other => other < item))
+  for place, item in lineup.items {
+    @scored_values[owns[place]] = if bag.is_wild(item) and plan.table is some(table) {
+      limits = bag.items[item].values[table.attribute]
+      values_worth(lineup.points[place], limits, table, catalog).last()
+    } else {
+      none
+    }
+  }
+
+  @solution.binding = @solution.binding.refilled(owns, lineup.values)
+}
+
+// A match has the highest key that its own items make, and the bag's order never changes a key. So
+// an item can't come in if the members could then be rearranged for a higher one.
+fn keeps_key(
+  lineup: Lineup,
+  place: Size,
+  item: Size,
+  plans: [Plan],
+  bag: Bag,
+  catalog: Catalog,
+) -> Bool {
+  plan = plans[lineup.plan]
+  if plan.key_cells.is_empty() { return true }
+
+  // One group of ordinary items has no other arrangement that it didn't have before.
+  if plan.layouts.size == 1 and not lineup.items.any(it => bag.is_wild(it)) { return true }
+
+  earnings = List.filled_by(lineup.items.size, at => {
+    (if at == place { item } else { lineup.items[at] }, lineup.points.get(at) else 0)
+  })
+
+  highest = arranged(Share { plan: lineup.plan, earnings: earnings.sorted() }, plans, bag, catalog)
+  highest.solution.key.tie_breaks == plan.key_cells.map(cell => lineup.values[cell])
 }

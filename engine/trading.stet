@@ -19,7 +19,9 @@ pub fn with_earliest_items(
 
   binding = solution.binding
   var lineups = [Lineup { plan: solution.plan, items: binding.items, values: binding.values }]
-  trade(edit lineups, plans, bag, positions)
+
+  // No items make a higher key than this one, however they're arranged.
+  trade(edit lineups, plans, bag, positions, (_, _, _) => true)
   if lineups[0].items != binding.items {
     solution.binding = binding.refilled(lineups[0].items, lineups[0].values)
   }
@@ -30,36 +32,57 @@ pub fn with_earliest_items(
 // A trade frees an item, and perhaps a value, that a place which has had its turn may want. So this
 // goes round until nothing changes. It ends because each trade lowers the sum of the used
 // positions.
-fn trade(edit lineups: [Lineup], plans: [Plan], bag: Bag, positions: [Size]) {
+//
+// `keeps_key` says whether a lineup would still have the highest key for its items, if a place had
+// another item.
+pub fn trade(
+  edit lineups: [Lineup],
+  plans: [Plan],
+  bag: Bag,
+  positions: [Size],
+  keeps_key: fn(Lineup, Size, Size) -> Bool,
+) {
   var spares = Spares(bag, positions, lineups), has_changed = true
   while has_changed {
     has_changed = false
     for edit lineup in lineups {
       for place in 0..lineup.items.size {
         plan = plans[lineup.plan]
-        if trade_member(edit lineup, place, plan, edit spares) { has_changed = true }
-        while slide_run(edit lineup, place, plan, edit spares) { has_changed = true }
+        if trade_member(edit lineup, place, plan, edit spares, keeps_key) { has_changed = true }
+        while slide_run(edit lineup, place, plan, edit spares, keeps_key) { has_changed = true }
       }
     }
   }
 }
 
 // Returns false if nothing earlier can take the place.
-fn trade_member(edit lineup: Lineup, place: Size, plan: Plan, edit spares: Spares) -> Bool {
+fn trade_member(
+  edit lineup: Lineup,
+  place: Size,
+  plan: Plan,
+  edit spares: Spares,
+  keeps_key: fn(Lineup, Size, Size) -> Bool,
+) -> Bool {
   bag = spares.bag
   member = lineup.items[place]
   vacancy = Vacancy(plan, lineup, place, bag.is_wild(member))
-  spare = spares.earliest(vacancy, member) else return false
+  spare = spares.earliest(vacancy, member, item => keeps_key(lineup, place, item)) else return false
   lineup.seat(place, spare, vacancy.values_of(bag.items[spare]), plan)
   spares.exchange(spare, member)
   true
 }
 
 // Does the same for an item that would move the place's run along.
-fn slide_run(edit lineup: Lineup, place: Size, plan: Plan, edit spares: Spares) -> Bool {
+fn slide_run(
+  edit lineup: Lineup,
+  place: Size,
+  plan: Plan,
+  edit spares: Spares,
+  keeps_key: fn(Lineup, Size, Size) -> Bool,
+) -> Bool {
   (after, new_place) = slid(plan, lineup, place) else return false
   var moved = after
-  if not trade_member(edit moved, new_place, plan, edit spares) { return false }
+  if not trade_member(edit moved, new_place, plan, edit spares, keeps_key) { return false }
   lineup = moved
   true
 }

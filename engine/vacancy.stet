@@ -2,12 +2,15 @@
 
 import ./catalog { Profile }
 import ./plan { Cell, Plan, up_to }
+import ./scoring { Table }
 
 // A match whose items may still be traded.
 pub data Lineup {
   plan: Size,
   items: List<Size>,   // For each place.
   values: List<Size>,  // For each cell.
+  // For each place, what its member earns. It's empty unless a table counts.
+  points: List<Int> = [],
 }
 
 pub fn Lineup.values_in(self, place: Size, plan: Plan) -> [Size] {
@@ -24,10 +27,12 @@ pub data Role {
   is_wild: Bool,
   // For each of its cells, the value, if the key or another member depends on it.
   fixed: List<Size?>,
+  points: Int,
 }
 
 pub type Vacancy {
   pub readonly role: Role,
+  table: read Table?,  // If it counts.
   cells: [Cell],
   values: [Size],  // For each of the cells, the member's own.
   // The (attribute, value) pairs that belong to members which it has to differ from.
@@ -47,7 +52,9 @@ pub fn Vacancy.new(plan: Plan, lineup: Lineup, place: Size, is_wild: Bool) -> Va
     }
   }
 
-  Vacancy { role: Role { is_wild, fixed }, cells, values, taken }
+  points = lineup.points.get(place)
+  table: read Table? = if points is none { none } else { plan.table }
+  Vacancy { role: Role { is_wild, fixed, points: points else 0 }, table, cells, values, taken }
 }
 
 fn is_fixed(cell: Cell, plan: Plan) -> Bool {
@@ -68,12 +75,20 @@ pub fn taken_values(cell: Cell, plan: Plan, lineup: Lineup) -> List<Size> {
 }
 
 pub fn Vacancy.admits(self, item: Profile) -> Bool {
-  if item.is_wild != @role.is_wild { return false }
+  if item.is_wild != @role.is_wild or not @could_earn_the_same(item) { return false }
   for at in 0..@cells.size {
     if @value_in(at, item) is none { return false }
   }
 
   true
+}
+
+// A wild with no limits can earn whatever the wild that it replaces did.
+fn Vacancy.could_earn_the_same(self, item: Profile) -> Bool {
+  table = @table else return true
+  own = item.values[table.attribute]
+  if own.is_empty() { return item.is_wild or @role.points == 0 }
+  own.any(value => table.points(value) == @role.points)
 }
 
 // Returns what an item that's admitted would be used as.
@@ -89,5 +104,14 @@ fn Vacancy.value_in(self, at: Size, item: Profile) -> Size? {
   current = @values[at]
   if (item.is_wild and own.is_empty()) or up_to(own, current).last() == current { return current }
   if @role.fixed[at] is not none { return none }
-  own.last_where(value => cell.allows(value) and not @taken.has((cell.attribute, value)))
+  own.last_where(value => {
+    cell.allows(value)
+      and not @taken.has((cell.attribute, value))
+      and earns(@role.points, cell.attribute, value, @table)
+  })
+}
+
+// Whether a member that has this value can earn just these points.
+pub fn earns(points: Int, attribute: Size, value: Size, table: read Table?) -> Bool {
+  if table is some(it) and it.attribute == attribute { it.points(value) == points } else { true }
 }

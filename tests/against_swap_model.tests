@@ -3,8 +3,10 @@
 import best_pattern { Rules }
 import random { Rng }
 import ./against_model { worth_of }
+import ./against_split_model { outcome_of, split_of }
+import ./games { draw_split_game }
 import ./games { Game, draw_crowded_game, draw_game, draw_large_bag_game, draw_wild_game }
-import ./swap_model { missed_swaps }
+import ./swap_model { missed_swaps, missed_swaps_in_split }
 
 test "the best pattern leaves no earlier item that would serve equally well" (seed: u64) {
   set_time_limit(120s)
@@ -27,6 +29,27 @@ fn expect_earliest_in_best(game: Game) {
   _ = worth_of(found, game)
   pattern = game.patterns.first_where(it => it.name == found.pattern) else panic("no such pattern")
   expect missed_swaps(found, pattern, game) == []
+}
+
+test "nor does a split" (seed: u64) {
+  set_time_limit(120s)
+  var rng = random.new(seed)
+  var game = draw_split_game(edit rng, 14)
+  expect_earliest_in_split(game)
+
+  // With few uses, there are many leftovers to choose from.
+  for edit pattern in game.patterns { pattern.max_uses = 1 + rng.below(3) }
+  expect_earliest_in_split(with_repeats(game, edit rng))
+}
+
+fn expect_earliest_in_split(game: Game) {
+  split = split_of(game)
+  _ = outcome_of(split, game)
+  for found in split.matches {
+    pattern =
+      game.patterns.first_where(it => it.name == found.pattern) else panic("no such pattern")
+    expect missed_swaps_in_split(found, split.leftovers, pattern, game) == []
+  }
 }
 
 // Adds copies of some of the items, so that more of them are left over.

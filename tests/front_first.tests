@@ -1,7 +1,8 @@
 // Which of several equally good items are used, in cases that were worked out by hand.
 
-import best_pattern { Attribute, Group, Item, Link, Member, Pattern, Rules }
+import best_pattern { Attribute, Group, Item, Link, Member, Pattern, PointTable, Rules, Split }
 import best_pattern { alike, highest, named, numbered, run }
+import random
 import ./cards { bind, hand, pattern_of, ranks, suits }
 
 fn positions_in(groups: [List<Member>]) -> List<Size> {
@@ -10,6 +11,10 @@ fn positions_in(groups: [List<Member>]) -> List<Size> {
 
 fn used_by_best(rules: Rules, bag: [Item]) -> List<Size> {
   positions_in(rules.best(bag)?.groups else panic("no match"))
+}
+
+fn used_by_split(split: Split) -> List<Size> {
+  positions_in(split.matches.flat_map(found => found.groups))
 }
 
 const sword = Pattern {
@@ -43,6 +48,7 @@ test "a recipe takes the first ingredients, whatever their quality" {
   )
 
   expect used_by_best(rules, bag) == [0, 1, 3] and rules.best(bag)?.leftovers == [2, 4]
+  expect used_by_split(rules.split(bag)) == [0, 1, 3] and rules.split(bag).leftovers == [2, 4]
 }
 
 test "it takes the first of identical ones" {
@@ -122,4 +128,72 @@ test "a run that goes round the ends can give up its middle" {
   rules = Rules([faces], [pattern_of([Group { size: 3, run: "face" }])])
   roll = ["1", "2", "4", "3"].map(face => Item.ordinary([("face", face)]))
   expect used_by_best(rules, roll) == [0, 1, 2]
+}
+
+test "a split takes the first of the items that earn the same, but never one that earns less" {
+  prices: List<(Text, Int)> = [("book", 900), ("mug", 700), ("cap", 700), ("pen", 300)]
+  any_three = Pattern {
+    ..pattern_of([Group { size: 3 }]),
+    points: -2_000,
+    table: PointTable { attribute: "product", points: prices },
+  }
+
+  cart = each("pen cap mug book book", "pen mug cap book book")
+  goods = Attribute { name: "product", values: prices.map(((name, _)) => name) }
+  split =
+    Rules([goods], [any_three]).split(cart.words().map(name => Item.ordinary([("product", name)])))
+  expect split.matches.map(found => found.score) == [500] and used_by_split(split) == [1, 3, 4]
+}
+
+test "an inventory in any order is left with its last two wood" (seed: u64) {
+  shield = Pattern {
+    name: "shield",
+    rank: 1,
+    groups: [named(1, "material", "iron"), named(2, "material", "wood")],
+    points: 4,
+  }
+
+  var rng = random.new(seed)
+  var names = List.filled_by(500, at => {
+    "{["rusty", "plain", "fine"][rng.below(3)]}-{if at < 300 { "iron" } else { "wood" }}"
+  })
+
+  rng.shuffle(edit names)
+  split = smithy([sword, shield]).split(stock(names.join(" ")))
+  wood = List.filled_by(500, at => Size(at)).filter(at => names[at].ends_with("wood"))
+  expect split.total == 798 and split.leftovers == wood.last_items(2)
+}
+
+// Returns the cards that one use of the pattern takes, and the values in its key.
+fn split_once(pattern: Pattern, cards: Str) -> (Text, List<Size>) {
+  split = Rules([ranks, suits], [Pattern { ..pattern, points: 5, max_uses: 1 }]).split(hand(cards))
+  names = cards.words().list()
+  (used_by_split(split).map(at => names[at]).join(" "), split.matches[0].key.tie_breaks)
+}
+
+test "a split doesn't take an earlier item that would change a match's key" {
+  pair = pattern_of([alike(2, "rank")])
+  expect split_once(pair, "2c 2d Kc Kd") == split_once(pair, "Kc Kd 2c 2d")
+
+  // The king fits the second place, but these items' highest would then be a king.
+  high_and_any = pattern_of([highest(1, "rank"), Group { size: 1 }])
+  expect split_once(high_and_any, "Kc 2c 3c") == ("2c 3c", [1])
+  expect split_once(high_and_any, "Kc 3d 3c 2c") == ("3d 3c", [1])
+}
+
+test "in a split, the first wild that can earn the same is used, and is reported with its own value" {
+  table = PointTable { attribute: "suit", points: [("c", 1), ("d", 3), ("h", 3), ("s", 1)] }
+  rules = Rules([ranks, suits], [Pattern { ..pattern_of([Group { size: 1 }]), table, max_uses: 1 }])
+  expect rules.split(hand("*cs *hs *cd *")).matches[0].groups
+    == [[Member { item: 1, stood_for: [("suit", "h")] }]]
+  expect rules.split(hand("*cs *cd *hs *")).matches[0].groups
+    == [[Member { item: 1, stood_for: [("suit", "d")] }]]
+}
+
+test "a run that isn't ranked only moves along in a split if it scores the same" {
+  table = PointTable { attribute: "rank", points: [("T", 10), ("J", 10), ("Q", 10), ("K", 10)] }
+  pattern = Pattern { ..pattern_of([any_run]), table }
+  expect split_once(pattern, "9 T J Q K").0 == "T J Q"
+  expect split_once(pattern, "9 K J Q T").0 == "K J Q"
+  expect split_once(pattern, "?9 T J ?Q").0 == "T J ?Q"
 }
