@@ -2,6 +2,7 @@
 
 import ./bag { Bag }
 import ./catalog { Catalog }
+import ./grades { Grade }
 import ./plan { Plan }
 import ./scoring { Table }
 import ./search { Solution }
@@ -144,10 +145,33 @@ fn keeps_key(
   // One group of ordinary items has no other arrangement that it didn't have before.
   if plan.layouts.size == 1 and not lineup.items.any(it => bag.is_wild(it)) { return true }
 
+  // These settle most cases without a search.
+  grade = Grade(bag.items[item], plan)
+  if Grade(bag.items[lineup.items[place]], plan).covers(grade) { return true }
+  if outranks_a_member(item, grade, lineup, place, plan, bag) { return false }
+
   earnings = List.filled_by(lineup.items.size, at => {
     (if at == place { item } else { lineup.items[at] }, lineup.points.get(at) else 0)
   })
 
   highest = arranged(Share { plan: lineup.plan, earnings: earnings.sorted() }, plans, bag, catalog)
   highest.solution.key.tie_breaks == plan.key_cells.map(cell => lineup.values[cell])
+}
+
+// Whether the item could raise the key by changing places with a member that's like it, but lower.
+fn outranks_a_member(
+  item: Size,
+  grade: Grade,
+  lineup: Lineup,
+  place: Size,
+  plan: Plan,
+  bag: Bag,
+) -> Bool {
+  if plan.cells_in(place).any(cell => cell.is_ranked) { return false }
+  plan.key_cells.any(number => {
+    cell = plan.cells[number]
+    bag.items[item].values[cell.attribute].first() is some(value)
+      and value > lineup.values[number]
+      and grade.covers(Grade(bag.items[lineup.items[cell.place]], plan))
+  })
 }

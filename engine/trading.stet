@@ -45,6 +45,7 @@ pub fn trade(
   var spares = Spares(bag, positions, lineups), has_changed = true
   while has_changed {
     has_changed = false
+    spares.start_round()
     for edit lineup in lineups {
       for place in 0..lineup.items.size {
         plan = plans[lineup.plan]
@@ -65,6 +66,8 @@ fn trade_member(
 ) -> Bool {
   bag = spares.bag
   member = lineup.items[place]
+  if not spares.may_precede(member) { return false }
+
   vacancy = Vacancy(plan, lineup, place, bag.is_wild(member))
   spare = spares.earliest(vacancy, member, item => keeps_key(lineup, place, item)) else return false
   lineup.seat(place, spare, vacancy.values_of(bag.items[spare]), plan)

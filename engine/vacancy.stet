@@ -1,5 +1,6 @@
 // Says which items could replace one member of a match, while the others stay as they are.
 
+import ./bag { Bag }
 import ./catalog { Profile }
 import ./plan { Cell, Plan, up_to }
 import ./scoring { Table }
@@ -24,14 +25,20 @@ pub fn Lineup.seat(edit self, place: Size, item: Size, values: [Size], plan: Pla
 
 // What a member has to be replaced by, whichever match it's in.
 pub data Role {
+  plan: Size,
+  group: Size,
   is_wild: Bool,
   // For each of its cells, the value, if the key or another member depends on it.
   fixed: List<Size?>,
   points: Int,
 }
 
+// The ordinary items whose value of an attribute is from `low` to `high`.
+pub data Span { attribute: Size, low: Size, high: Size }
+
 pub type Vacancy {
   pub readonly role: Role,
+  pub readonly plan: read Plan,
   table: read Table?,  // If it counts.
   cells: [Cell],
   values: [Size],  // For each of the cells, the member's own.
@@ -54,7 +61,15 @@ pub fn Vacancy.new(plan: Plan, lineup: Lineup, place: Size, is_wild: Bool) -> Va
 
   points = lineup.points.get(place)
   table: read Table? = if points is none { none } else { plan.table }
-  Vacancy { role: Role { is_wild, fixed, points: points else 0 }, table, cells, values, taken }
+  role = Role {
+    plan: lineup.plan,
+    group: plan.places[place].group,
+    is_wild,
+    fixed,
+    points: points else 0,
+  }
+
+  Vacancy { role, plan, table, cells, values, taken }
 }
 
 fn is_fixed(cell: Cell, plan: Plan) -> Bool {
@@ -74,10 +89,38 @@ pub fn taken_values(cell: Cell, plan: Plan, lineup: Lineup) -> List<Size> {
   taken
 }
 
-pub fn Vacancy.admits(self, item: Profile) -> Bool {
+// Returns the smallest span that has every ordinary item which could fill the vacancy, or none if
+// its place asks for nothing.
+pub fn Vacancy.span(self, bag: Bag) -> Span? {
+  var smallest: Span? = none, fewest = Int.max_value()
+  for at, cell in @cells {
+    low = @role.fixed[at] else cell.only.first() else 0
+    high = @role.fixed[at] else cell.only.last() else cell.value_count
+    count = bag.holders(cell.attribute, low, high).size
+    if count < fewest {
+      (smallest, fewest) = (Span { attribute: cell.attribute, low, high }, count)
+    }
+  }
+
+  smallest
+}
+
+// Returns what an ordinary item would earn here.
+pub fn Vacancy.points_of(self, item: Profile) -> Int {
+  table = @table else return 0
+  item.values[table.attribute].sum(value => table.points(value))
+}
+
+// Whether the item could fill the vacancy if no values were taken. That's the same for every
+// vacancy that has this role.
+pub fn Vacancy.suits_role(self, item: Profile) -> Bool { @fits(item, []) }
+
+pub fn Vacancy.admits(self, item: Profile) -> Bool { @fits(item, @taken) }
+
+fn Vacancy.fits(self, item: Profile, taken: [(Size, Size)]) -> Bool {
   if item.is_wild != @role.is_wild or not @could_earn_the_same(item) { return false }
   for at in 0..@cells.size {
-    if @value_in(at, item) is none { return false }
+    if @value_in(at, item, taken) is none { return false }
   }
 
   true
@@ -93,12 +136,12 @@ fn Vacancy.could_earn_the_same(self, item: Profile) -> Bool {
 
 // Returns what an item that's admitted would be used as.
 pub fn Vacancy.values_of(self, item: Profile) -> List<Size> {
-  List.filled_by(@cells.size, at => @value_in(at, item) else panic("the item was admitted"))
+  List.filled_by(@cells.size, at => @value_in(at, item, @taken) else panic("the item was admitted"))
 }
 
 // Returns the value that the item would have in one of the cells, or none if it can't go there. A
 // wild stands for what the member did, if it can.
-fn Vacancy.value_in(self, at: Size, item: Profile) -> Size? {
+fn Vacancy.value_in(self, at: Size, item: Profile, taken: [(Size, Size)]) -> Size? {
   cell = @cells[at]
   own = item.values[cell.attribute]
   current = @values[at]
@@ -106,7 +149,7 @@ fn Vacancy.value_in(self, at: Size, item: Profile) -> Size? {
   if @role.fixed[at] is not none { return none }
   own.last_where(value => {
     cell.allows(value)
-      and not @taken.has((cell.attribute, value))
+      and not taken.has((cell.attribute, value))
       and earns(@role.points, cell.attribute, value, @table)
   })
 }

@@ -4,7 +4,7 @@ import best_pattern { Rules }
 import random { Rng }
 import ./against_model { worth_of }
 import ./against_split_model { outcome_of, split_of }
-import ./games { draw_split_game }
+import ./games { draw_plentiful_game, draw_split_game }
 import ./games { Game, draw_crowded_game, draw_game, draw_large_bag_game, draw_wild_game }
 import ./swap_model { missed_swaps, missed_swaps_in_split }
 
@@ -40,6 +40,13 @@ test "nor does a split" (seed: u64) {
   // With few uses, there are many leftovers to choose from.
   for edit pattern in game.patterns { pattern.max_uses = 1 + rng.below(3) }
   expect_earliest_in_split(with_repeats(game, edit rng))
+}
+
+// Earlier items often wait for a match that can take them, and differ in how they'd be ranked.
+test "nor does a split whose matches share long queues" (seed: u64) {
+  set_time_limit(120s)
+  var rng = random.new(seed)
+  expect_earliest_in_split(draw_plentiful_game(edit rng))
 }
 
 fn expect_earliest_in_split(game: Game) {

@@ -348,3 +348,40 @@ pub fn draw_split_game(edit rng: Rng, most_items: Int, most_numbers: Int = 6) ->
   rng.shuffle(edit bag)
   with_scores(Game { attributes, patterns, bag }, edit rng)
 }
+
+// Has one or two small patterns whose groups ask for little, and a bag with far more than they
+// need.
+pub fn draw_plentiful_game(edit rng: Rng) -> Game {
+  attributes = draw_three_attributes(edit rng, 3 + rng.below(5))
+  patterns = List.filled_by(1 + rng.below(2), number => {
+    groups = List.filled_by(2, _ => draw_loose_group(edit rng, attributes))
+    distinct = draw_links(edit rng, attributes[2..], groups.size, 5)
+    Pattern { name: "p{number}", rank: 0, groups, distinct }
+  })
+
+  var bag = List.filled_by(20 + rng.below(15), _ => draw_ordinary(edit rng, attributes))
+  for _ in 0..rng.below(4) { bag.push(:wild(draw_limits(edit rng, attributes))) }
+  rng.shuffle(edit bag)
+  var game = Game { attributes, patterns, bag }
+  if rng.below(3) == 0 { game = with_scores(game, edit rng) }
+  for edit pattern in game.patterns {
+    pattern.points = max(pattern.points, 1)
+    pattern.max_uses = 2 + rng.below(5)
+  }
+
+  game
+}
+
+fn draw_loose_group(edit rng: Rng, attributes: [Attribute]) -> Group {
+  var group = Group { size: 1 + rng.below(2), only: draw_limits(edit rng, attributes) }
+  match rng.below(8) {
+    0 => group.same.push("color")
+    1 => group.different.push("shape")
+    2 => group.run = "number"
+    else => {}
+  }
+
+  group.ranked_by = attributes.filter(_ => rng.below(4) == 0).map(attribute => attribute.name)
+  rng.shuffle(edit group.ranked_by)
+  group
+}
