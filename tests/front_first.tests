@@ -126,7 +126,7 @@ test "it only moves if the key stays the same" {
 test "a run that goes round the ends can give up its middle" {
   faces = Attribute { ..numbered("face", 1, 4), ends: each(:wrap, :highest_may_start) }
   rules = Rules([faces], [pattern_of([Group { size: 3, run: "face" }])])
-  roll = ["1", "2", "4", "3"].map(face => Item.ordinary([("face", face)]))
+  roll = ["4", "2", "1", "3"].map(face => Item.ordinary([("face", face)]))
   expect used_by_best(rules, roll) == [0, 1, 2]
 }
 
@@ -188,6 +188,20 @@ test "in a split, the first wild that can earn the same is used, and is reported
     == [[Member { item: 1, stood_for: [("suit", "h")] }]]
   expect rules.split(hand("*cs *cd *hs *")).matches[0].groups
     == [[Member { item: 1, stood_for: [("suit", "d")] }]]
+}
+
+test "in a place that asks about the table's attribute, it stands for a value that earns the same" {
+  table = PointTable { attribute: "suit", points: [("d", 3), ("h", 3), ("s", 1)] }
+  not_clubs = Group { size: 1, only: [("suit", ["d", "h", "s"])] }
+  rules = Rules([ranks, suits], [Pattern { ..pattern_of([not_clubs]), table, max_uses: 1 }])
+  expect rules.split(hand("*hs *d")).matches[0].groups
+    == [[Member { item: 0, stood_for: [("suit", "h")] }]]
+}
+
+test "a split doesn't take an earlier wild that could stand for something higher" {
+  high_suit = pattern_of([highest(1, "suit")])
+  expect split_once(high_suit, "*cs *ch") == ("*ch", [2])
+  expect split_once(high_suit, "*dh *ch") == ("*dh", [2])
 }
 
 test "a run that isn't ranked only moves along in a split if it scores the same" {
