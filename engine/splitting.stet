@@ -1,8 +1,8 @@
 // Finds a bag's best split, in the search's numbers and sorted order.
 
 import ./bag { Bag }
-import ./catalog { Catalog }
-import ./grades { Grade }
+import ./catalog { Catalog, Profile }
+import ./likeness { covers }
 import ./plan { Plan }
 import ./scoring { Table }
 import ./search { Solution }
@@ -21,7 +21,10 @@ pub data Portion {
 
 // Returns the matches in the order to list them.
 pub fn best_split(plans: [Plan], bag: Bag, catalog: Catalog) -> List<Portion> {
-  var portions = best_shares(plans, bag).map(share => arranged(share, plans, bag, catalog))
+  var portions = best_shares(plans, bag).map(share => {
+    arranged(share, share.earnings.map(((item, _)) => bag.items[item]), plans, catalog)
+  })
+
   portions.sort_with((a, b) => b.solution.key < a.solution.key)
   portions.sort_by(portion => (-portion.score, plans[portion.solution.plan].position))
   portions
@@ -29,9 +32,13 @@ pub fn best_split(plans: [Plan], bag: Bag, catalog: Catalog) -> List<Portion> {
 
 // Puts a share's items in the places that give them the highest key. An ordinary item earns the
 // same wherever it goes, and each wild is limited to the values that earn what it was counted for.
-fn arranged(share: Share, plans: [Plan], bag: Bag, catalog: Catalog) -> Portion {
+fn arranged(
+  share: Share,
+  take profiles: List<Profile>,
+  plans: [Plan],
+  catalog: Catalog,
+) -> Portion {
   plan = plans[share.plan]
-  var profiles = share.earnings.map(((item, _)) => bag.items[item])
   var scored_values: List<Size?> = List.filled(profiles.size, none)
   for at, edit profile in profiles {
     if profile.is_wild and plan.table is some(table) {
@@ -134,7 +141,7 @@ fn Portion.refill(edit self, lineup: Lineup, plan: Plan, bag: Bag, catalog: Cata
 fn keeps_key(
   lineup: Lineup,
   place: Size,
-  item: Size,
+  item: Profile,
   plans: [Plan],
   bag: Bag,
   catalog: Catalog,
@@ -146,32 +153,25 @@ fn keeps_key(
   if plan.layouts.size == 1 and not lineup.items.any(it => bag.is_wild(it)) { return true }
 
   // These settle most cases without a search.
-  grade = Grade(bag.items[item], plan)
-  if Grade(bag.items[lineup.items[place]], plan).covers(grade) { return true }
-  if outranks_a_member(item, grade, lineup, place, plan, bag) { return false }
+  member = lineup.items[place]
+  if covers(bag.items[member], item, plan) { return true }
+  if outranks_a_member(item, lineup, place, plan, bag) { return false }
 
-  earnings = List.filled_by(lineup.items.size, at => {
-    (if at == place { item } else { lineup.items[at] }, lineup.points.get(at) else 0)
-  })
-
-  highest = arranged(Share { plan: lineup.plan, earnings: earnings.sorted() }, plans, bag, catalog)
+  earnings = List
+    .filled_by(lineup.items.size, at => (lineup.items[at], lineup.points.get(at) else 0))
+    .sorted()
+  profiles = earnings.map(((own, _)) => if own == member { item } else { bag.items[own] })
+  highest = arranged(Share { plan: lineup.plan, earnings }, profiles, plans, catalog)
   highest.solution.key.tie_breaks == plan.key_cells.map(cell => lineup.values[cell])
 }
 
 // Whether the item could raise the key by changing places with a member that's like it, but lower.
-fn outranks_a_member(
-  item: Size,
-  grade: Grade,
-  lineup: Lineup,
-  place: Size,
-  plan: Plan,
-  bag: Bag,
-) -> Bool {
+fn outranks_a_member(item: Profile, lineup: Lineup, place: Size, plan: Plan, bag: Bag) -> Bool {
   if plan.cells_in(place).any(cell => cell.is_ranked) { return false }
   plan.key_cells.any(number => {
     cell = plan.cells[number]
-    bag.items[item].values[cell.attribute].first() is some(value)
+    item.values[cell.attribute].first() is some(value)
       and value > lineup.values[number]
-      and grade.covers(Grade(bag.items[lineup.items[cell.place]], plan))
+      and covers(item, bag.items[lineup.items[cell.place]], plan)
   })
 }

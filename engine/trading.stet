@@ -2,6 +2,7 @@
 // well, until there are none. It's kept apart from the search, which never sees the bag's order.
 
 import ./bag { Bag }
+import ./catalog { Profile }
 import ./plan { Plan }
 import ./search { Solution }
 import ./sliding { slid }
@@ -40,7 +41,7 @@ pub fn trade(
   plans: [Plan],
   bag: Bag,
   positions: [Size],
-  keeps_key: fn(Lineup, Size, Size) -> Bool,
+  keeps_key: fn(Lineup, Size, Profile) -> Bool,
 ) {
   var spares = Spares(bag, positions, lineups), has_changed = true
   while has_changed {
@@ -62,7 +63,7 @@ fn trade_member(
   place: Size,
   plan: Plan,
   edit spares: Spares,
-  keeps_key: fn(Lineup, Size, Size) -> Bool,
+  keeps_key: fn(Lineup, Size, Profile) -> Bool,
 ) -> Bool {
   bag = spares.bag
   member = lineup.items[place]
@@ -81,7 +82,7 @@ fn slide_run(
   place: Size,
   plan: Plan,
   edit spares: Spares,
-  keeps_key: fn(Lineup, Size, Size) -> Bool,
+  keeps_key: fn(Lineup, Size, Profile) -> Bool,
 ) -> Bool {
   (after, new_place) = slid(plan, lineup, place) else return false
   var moved = after

@@ -63,7 +63,7 @@ pub fn Vacancy.new(plan: Plan, lineup: Lineup, place: Size, is_wild: Bool) -> Va
   table: read Table? = if points is none { none } else { plan.table }
   role = Role {
     plan: lineup.plan,
-    group: plan.places[place].group,
+    group: plan.layouts[plan.places[place].group].first_twin,
     is_wild,
     fixed,
     points: points else 0,
@@ -105,10 +105,30 @@ pub fn Vacancy.span(self, bag: Bag) -> Span? {
   smallest
 }
 
-// Returns what an ordinary item would earn here.
-pub fn Vacancy.points_of(self, item: Profile) -> Int {
-  table = @table else return 0
-  item.values[table.attribute].sum(value => table.points(value))
+// Something that an ordinary item has to have just the right amount of.
+pub type Measure = points | value_of(Size)
+
+// Returns what the role fixes. A wild may have a choice of each, so it fixes nothing for them.
+pub fn Vacancy.demands(self) -> List<(Measure, Int)> {
+  if @role.is_wild { return [] }
+
+  var demands = List<(Measure, Int)>()
+  if @table is not none { demands.push((:points, @role.points)) }
+  for at, cell in @cells {
+    if @role.fixed[at] is some(value) { demands.push((:value_of(cell.attribute), value)) }
+  }
+
+  demands
+}
+
+pub fn Vacancy.measure(self, item: Profile, measure: Measure) -> Int {
+  match measure {
+    :points => {
+      table = @table else return 0
+      item.values[table.attribute].sum(value => table.points(value))
+    }
+    :value_of(attribute) => item.values[attribute].first() else -1
+  }
 }
 
 // Whether the item could fill the vacancy if no values were taken. That's the same for every

@@ -33,6 +33,15 @@ fn main() {
   timed("10,000 matches whose keys have to stay", 3s, () => {
     high_and_any.split(descending).leftovers == between(0, 80_000)
   })
+
+  // No item is higher than another in both.
+  by_both = rules_for([
+    pattern_of([Group { size: 1, ranked_by: ["kind", "quality"] }, Group { size: 1 }], 10_000),
+  ])
+  opposed = bag_of(at => (size - 1 - at, at))
+  timed("the same, ranked by two attributes", 3s, () => {
+    by_both.split(opposed).leftovers == between(0, 80_000)
+  })
 }
 
 // The kind 0 is iron, and 1 is wood.
@@ -56,7 +65,7 @@ fn pattern_of(groups: [Group], max_uses: Int? = none) -> Pattern {
 }
 
 fn rules_for(patterns: [Pattern]) -> Rules {
-  Rules([numbered("kind", 0, size - 1), numbered("quality", 0, 2)], patterns)
+  Rules([numbered("kind", 0, size - 1), numbered("quality", 0, size - 1)], patterns)
 }
 
 fn bag_of(kind_and_quality: fn(Size) -> (Int, Int)) -> List<Item> {
