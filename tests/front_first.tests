@@ -200,7 +200,7 @@ test "in a place that asks about the table's attribute, it stands for a value th
 
 test "a split doesn't take an earlier wild that could stand for something higher" {
   high_suit = pattern_of([highest(1, "suit")])
-  expect split_once(high_suit, "*cs *ch") == ("*ch", [2])
+  expect split_once(high_suit, "*chs *ch") == ("*ch", [2])
   expect split_once(high_suit, "*dh *ch") == ("*dh", [2])
 }
 
