@@ -19,7 +19,7 @@
 13. I'm never left holding an item while one behind it was used up, if mine would have served equally well.
 
 ## Other rules
-- A leftover serves equally well if swapping it for one member gives the same pattern, key, score and number of wilds. The other members keep their groups, and their wilds keep their values. So a run that isn't ranked may lose one end and gain the other, and a wild at the front is still kept while an ordinary item will do.
+- A leftover serves equally well if swapping it for one member gives the same pattern, key, score and number of wilds. The other members keep their groups, and any wilds among them keep their values. So a run that isn't ranked may lose one end and gain the other, and a wild at the front is still kept while an ordinary item will do.
 - The problems that rules are refused with get no new cases, since old programs have to work unchanged. So points that are out of range, and a negative limit on uses, are refused as an `unknown_value` of `points`, `table` or `max_uses`.
 - Distinct groups overlap in no value, so two distinct runs have none in common.
 - A wild may stand for an item that's in the bag, so five of a kind is possible. A group that shouldn't allow it asks for different values.

@@ -125,6 +125,29 @@ Links and `max_wilds` apply to each match by itself. A pattern that allows no le
 
 Points run from -1,000,000,000 to 1,000,000,000. `Rules(…)` fails for points outside that range or a negative `max_uses`, with an `:unknown_value` that has the field's name and the number. It also fails for a table with an undeclared name or with a value twice. `split` refuses the same items that `best` does.
 
+## Spending some items first
+Put them at the front of the bag. Where either of two items would serve equally well and one is left over, `best` and `split` both use the one nearer the front. So sort the bag by what you want to be rid of, such as junk or the oldest stock.
+
+```stet
+import games/best_pattern { Attribute, Item, Pattern, Rules, named }
+
+fn main() {
+  rules = Rules([
+    Attribute { name: "material", values: ["iron", "wood"] },
+    Attribute { name: "quality", values: ["rusty", "plain", "fine"] },
+  ], [Pattern { name: "dagger", rank: 1, groups: [named(2, "material", "iron")] }])
+
+  junk_first = ["rusty", "plain", "fine"]
+  bag = junk_first.map(quality => Item.ordinary([("material", "iron"), ("quality", quality)]))
+  dagger = rules.best(bag) else return
+  Console.print("left over: {dagger.leftovers}")  // left over: [2]
+}
+```
+
+- **The order only breaks ties.** An item serves equally well if swapping it in gives the same pattern, key, score and number of wilds. So a wild at the front is kept while an ordinary item will do. Of two wilds, the earlier is used if its limits let it serve.
+- **That goes for the keys in a split too,** since shuffling never changes them. An earlier item stays left over if its match would have another key with it, even for the same score. If you don't care about a group's key, leave out `ranked_by`, which `alike`, `run` and `highest` set.
+- **It's one item for one,** while the other members stay as they are. An earlier item may be left over if using it would mean changing several, or changing what another wild stood for. Which place or match an item goes to isn't promised.
+
 ## Speed
 On one core, the best five of seven cards takes about 10 µs, and a mahjong hand from 0.1 ms with no jokers to 3 ms with four. A bag of 100,000 items takes about 50 ms, or 4 s to pick its 1,000 highest. A cart of 15 items with a few wilds usually takes milliseconds, even if the catalog has 100,000 products.
 
@@ -143,6 +166,7 @@ A split is exact too, and has no time limit. Its worst case is exponential in th
 - **Many patterns that compete for the same plentiful items.** With 1,000 items or so, 10 recipes of 5 materials take milliseconds, 20 recipes of 10 take up to 2 s, and 30 recipes of 20 can take minutes. A roll of 100 dice with two wilds, under five patterns, took 3 s on average and 28 s at worst.
 - **Patterns that all score the same for each item,** when the bag is large and doesn't come out even. Recipes of two, four and six iron, at a point for each, took a second on 1,001 iron.
 - **Many small choices that are tied together** by a wild or a limit on uses. A deck splits into sets of three in different suits in 1 ms, but with two jokers it took over 20 s. One chain of 3,000 overlapping runs takes 2 s.
+- **Thousands of different leftovers that would each raise a key,** if they fit a group that isn't ranked, and differ in an attribute that the pattern ties together, as `same` does. Each is tried for each match. 200 uses of "the highest, any other, and two of one product" took up to 2.5 s on 5,000 mostly different products.
 
 ## What's proved, checked and tested
 The claims are on `Rules.best` and `Rules.split`, and promises.stet defines their terms. Each is about calls that return, and none says that a bag which has a pattern gets an answer.
@@ -170,6 +194,7 @@ It's proved to follow that no bag is awarded a pattern with more places than it 
   - Small patterns are tried against thousands of values, and up to 52 groups against bags that only just fit, within a time limit (tests/scale.tests).
   - Still larger bags and near misses have answers that were worked out by hand (test/large.stet).
   - All 2,869,685 five-card poker hands from a deck with a joker are counted against the published totals (slow/poker_census.stet).
+- That no leftover would have served as well as a member behind it. In random games, a model tries every leftover in place of every later member (tests/swap_model.tests). Bags of 100,000 have answers that were worked out by hand (test/large_trades.stet).
 - The order of the members in a group that isn't a run, and which of two patterns wins a tie.
 - Which rules `Rules(…)` accepts and refuses. Each random pattern that it refuses as a contradiction is given to a model, to see that no bag could form it.
 
@@ -192,5 +217,6 @@ It's proved to follow that no match is of a pattern whose limit is 0, or has an 
   - Random games of up to 10 items are compared with a model that scores every set of items.
   - Totals for 20 rummy tiles, carts of 30 and 100,000 products, large inventories and 100,000 dice are compared with methods that only work for those games, within time limits (test/large_splits.stet).
   - The integer programs behind a split are solved in exact arithmetic, and small random ones are compared with trying every count (packing/counts.tests).
+- That no leftover would have served as well as a member behind it, in the same ways as for `best`.
 - The order of the matches, that each has the highest key for its items, and that `best` ignores scores.
 - Which points, tables and limits `Rules(…)` refuses.
