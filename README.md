@@ -169,22 +169,27 @@ A split is exact too, and has no time limit. Its worst case is exponential in th
 - **Thousands of different leftovers that would each raise a key,** if they fit a group that isn't ranked, and differ in an attribute that the pattern ties together, as `same` does. Each is tried for each match. 200 uses of "the highest, any other, and two of one product" took up to 2.5 s on 5,000 mostly different products.
 
 ## What's proved, checked and tested
-The claims are on `Rules.best` and `Rules.split`, and promises.stet defines their terms. Each is about calls that return, and none says that a bag which has a pattern gets an answer.
+The proofs and checks say that an answer is valid. **That it's the best answer is only tested,** and so is that a call finds one at all, and doesn't panic.
+
+A rule that's *checked on every call* is one that the search isn't proved to keep. Instead, it's proved that a call panics rather than return an answer that breaks it.
+
+The claims are on `Rules.best` and `Rules.split`, and promises.stet defines their terms.
 
 ### The best pattern
 **Proved:**
-- No item fills two places. Each item in the bag is in exactly one place or is left over, and the leftovers are in the bag's order.
+- No item goes missing. The leftovers are exactly the items that aren't in a place, in the bag's order.
 - Shuffling a bag never changes its rank or its key, or whether it has a pattern.
-- Every wild in a place is reported as standing in, and no ordinary item is. Which values it's reported with is covered below.
+- Every wild in a place is reported as standing in, and no ordinary item is. What it stood for is checked on every call.
 - A bag is refused exactly when one of its items has an undeclared name, gives an attribute twice, or is a wild that's limited to no values. The position and the problem that it's refused with are only tested.
 
-**Checked on every call,** which panics rather than return an answer that breaks one of these. It's proved that no answer skips the check, and that the check passes none that breaks them. The search itself isn't proved to keep them.
+**Checked on every call:**
+- No item fills two places. That's proved of the search, but only checked after earlier items are swapped in.
 - The answer names one of the patterns that you gave, and its items form that pattern, with the wilds as reported. That covers the groups' sizes, `same`, `different`, `run` and `only`, the `shared` links, and the limits on wilds and leftovers.
 - Groups declared distinct don't share a value.
 - A wild has one declared value for each attribute that matters in its place, and no others. Each is within the wild's limits.
 - The key is the pattern's rank, and then the ranked values of the members that are shown.
 
-It's proved to follow that no bag is awarded a pattern with more places than it has items, or with an ingredient that none of its items is or could stand for (proofs/harm.stet). The check takes about 5% of a poker hand's time.
+So a bag is never awarded a pattern with more places than it has items, or with an ingredient that none of its items is or could stand for (proofs/harm.stet). The checks take about 5% of a poker hand's time.
 
 **Only tested:**
 - That a pattern is found if there is one, that no better answer exists, that no wild is wasted, and that a call ends without a panic.
@@ -204,13 +209,13 @@ It's proved to follow that no bag is awarded a pattern with more places than it 
 - The total is the sum of the matches' scores, and the leftovers are in the bag's order.
 - A bag is refused exactly when `best` would refuse it.
 
-**Checked on every call,** in the same way:
+**Checked on every call:**
 - No item is in two places or two matches, and every other item is left over.
 - Each match passes all of the checks above for one of the patterns that you gave, and its wilds have a value for the table's attribute too. Only wilds are reported as standing in.
 - Its score is its pattern's points and its members' points, and is above 0.
 - No pattern is used more often than it may be. One that allows no leftovers has the whole bag, and one with no groups isn't used.
 
-It's proved to follow that no match is of a pattern whose limit is 0, or has an ingredient that none of the bag's items is or could stand for (proofs/harm.stet).
+So a split never uses a pattern whose `max_uses` is 0, or one with an ingredient that none of the bag's items is or could stand for (proofs/harm.stet).
 
 **Only tested:**
 - That no other split has a higher total, or fewer wilds or matches, and that a call ends without a panic. A split with no matches would meet every claim.
@@ -218,5 +223,6 @@ It's proved to follow that no match is of a pattern whose limit is 0, or has an 
   - Totals for 20 rummy tiles, carts of 30 and 100,000 products, large inventories and 100,000 dice are compared with methods that only work for those games, within time limits (test/large_splits.stet).
   - The integer programs behind a split are solved in exact arithmetic, and small random ones are compared with trying every count (packing/counts.tests).
 - That no leftover would have served as well as a member behind it, in the same ways as for `best`.
-- The order of the matches, that each has the highest key for its items, and that `best` ignores scores.
+- The order of the matches, and that `best` ignores scores.
+- That each match has the highest key that its items make, with each wild earning the points that it scored.
 - Which points, tables and limits `Rules(…)` refuses.
