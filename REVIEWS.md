@@ -40,3 +40,47 @@ The README or NOTES.md names each of these. I tried them, and they could hurt a 
 
 ### What's called proved
 "No item fills two places" was listed as proved for `best`. Since members are traded for earlier items, it holds because `Binding.refilled` tests the traded answer and panics, so the README now lists it as checked. The other sentences agree with their claims.
+
+## 2027-01-07, at efbfc88
+This review looked where the one above didn't. I found no wrong answer and no panic. There are three more bugs, each a call that takes minutes on a few hundred items or fewer.
+
+### What I tried
+- About 77,000 random games of up to 60 items, of two to six kinds, with points of up to ±1,000,000,000, against an exact model written apart from the project's. It compared a split's total, wilds, matches, keys and order, and `best`'s pattern, key and wilds, ties included. They differed only in eight keys, which NOTES.md allows (see below).
+- The times of real uses: Rummikub, canasta, Phase 10, contract rummy, Set, mahjong and 13-card poker, picking teams, sticker albums, recipes with wilds, and shop offers on up to 100,000 products. I didn't check most of those answers against a model.
+- Empty, one-group and repeated links, names given twice in a group, and the messages for some bad rules.
+- The demo, and the README's three examples from another project, after `stet add`. They print what they should.
+
+### Bugs
+**1. Splitting 100 items for one recipe takes over a minute and 9 GB, if 20 of them are wilds.**
+- *Input:* `numbered("material", 1, 8)`, and one pattern, with 5 points, that has the group `named(10, "material", m)` for each of the eight materials. The bag has ten of each, and 20 of `:wild([])`. Call `split`.
+- *Right:* one match for 5, with all the wilds left over, at once. The ordinary items are exactly the recipe, and 100 items can't fill 80 places twice. `best` takes under a millisecond on this bag.
+- *Seen:* 5, at this cost. A machine with 8 GB would run out of memory.
+
+  | Wilds | Time | Memory |
+  |-|-|-|
+  | 0 | under 1 ms | |
+  | 10 | 0.2 s | 120 MB |
+  | 15 | 2.3 s | 1.5 GB |
+  | 18 | 29 s | 4.7 GB |
+  | 20 | 71 s | 9.3 GB |
+
+- Smaller bags do it too. One each of 30 named ingredients, with those 30 and six wilds in the bag, took 47 s and 4.2 GB. One each of 24, with eight wilds, passed 4 GB in 2 s, where I stopped it.
+- The README says that wilds multiply a pattern's "ways to choose its values", for values that are alike, different, linked or in a run. This recipe has none of those.
+
+**2. `best` takes minutes to find that a team of 11 can't be picked, or 1 ms if the positions are numbered the other way.**
+- *Input:* `numbered("position", 1, 11)` and `numbered("club", 1, 20)`, and one pattern with the one group `Group { size: 11, different: ["position", "club"] }`. Positions 3 to 11 each have a player from every club. Positions 1 and 2 have just one player each, both from club 1. That's 182 items, with no wilds. Call `best`.
+- *Right:* none, at once, since the team needs both of club 1's lone players.
+- *Seen:* none, after 270 s. With 14 clubs (128 items) it took 152 s, and with 12 (110 items) 21 s. If the two scarce positions are 10 and 11, each of those takes 1 ms.
+- The README's slow cases for `best` have many groups, or several groups and wilds, or a group of thousands. This is one group of 11.
+
+**3. Splitting two full sets of 200 stickers takes nearly two minutes.**
+- *Input:* `numbered("sticker", 1, 200)`, and one pattern, with 1 point, of `Group { size: 200, different: ["sticker"] }`. The bag has two of each sticker, and no wilds. Call `split`.
+- *Right:* two matches for 2, in well under a second. `best` takes 4 ms, and so does `split` if the same pattern is written as 200 `named` groups.
+- *Seen:* 2, after 109 s. Sets of 100 took 4 s, and of 150 took 27 s. I stopped sets of 250 after 200 s. One set of 700, with no duplicates, took 18 s.
+- The README warns of a pattern with many ways to choose its values, but this has only one way.
+
+### For the owner to decide
+The README or NOTES.md names each of these. I tried them, and they could hurt a user.
+- **A limit on uses can make a cart of 90 items use up the memory.** Take three each of 30 products, `alike(3, "product")` for 5 points with `max_uses: 9`, and `alike(2, "product")` for 3. The answer is nine triples and 21 pairs, for 108. I stopped the split at 206 s and 5.6 GB. Without the limit it takes under a millisecond. The README lists "a limit on uses" as slow, but gives no example of it, and this is an ordinary shop offer.
+- **A match in a split can have a lower key than its own items make for the same score.** Take the groups `named(1, "face", "1")` and `Group { ..named(1, "face", "6"), ranked_by: ["color"] }`, with blue above red, and a table that gives each of those faces its number. The bag is a wild limited to red and one limited to blue. `split` scores 7 and ranks the red wild, though ranking the blue also scores 7, and is what `best` does. NOTES.md allows it, as each wild keeps "the points that it scored". It matters if keys break ties between splits.
+- **A very large group takes gigabytes.** `Rules` took 2 GB for one ingredient of 10,000,000, such as a price in gold, which the README warns of. It doesn't say that a call's memory grows too: `best` passed 4 GB, where I stopped it, for 20,000 `different` stickers from a bag of just those.
