@@ -1,7 +1,7 @@
 # Notes
 
 ## Open questions
-- **In a split, does an item serve equally well if it earns the same points but would change the match's key?** It's taken not to, since rule 11 says that the bag's order never changes a key. So if one ranked pair scores 5, then 2 2 K K and K K 2 2 get the same pair. That also goes for an item that would raise the key once the members were rearranged, and for a wild that could stand for something higher, since a match has the highest key that its own items make. Spending those first would mean giving up one of these two rules.
+None.
 
 ## Rules that must always hold
 1. No item fills two places, and none goes missing: each is in the pattern once, or is left over.
@@ -17,9 +17,11 @@
 11. Shuffling my bag never changes a split's total, or its matches' names, scores and keys.
 12. Points, tables and limits on uses never change a bag's single best pattern.
 13. I'm never left holding an item while one behind it was used up, if mine would have served equally well.
+14. A quicker answer is never a worse one: no shortcut changes my bag's best rank or key, or its split's total or numbers of wilds and matches.
 
 ## Other rules
 - A leftover serves equally well if swapping it for one member gives the same pattern, key, score and number of wilds. The other members keep their groups, and any wilds among them keep their values. So a run that isn't ranked may lose one end and gain the other, and a wild at the front is still kept while an ordinary item will do.
+- In a split, an item that would change its match's key doesn't serve equally well, even for the same points. So if one ranked pair scores 5, then 2 2 K K and K K 2 2 get the same pair. That also goes for an item that would raise the key once the members were rearranged, and for a wild that could stand for something higher.
 - The problems that rules are refused with get no new cases, since old programs have to work unchanged. So points that are out of range, and a negative limit on uses, are refused as an `unknown_value` of `points`, `table` or `max_uses`.
 - Distinct groups overlap in no value, so two distinct runs have none in common.
 - A wild may stand for an item that's in the bag, so five of a kind is possible. A group that shouldn't allow it asks for different values.
