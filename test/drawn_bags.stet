@@ -1,0 +1,81 @@
+// Draws bags of the same kinds as plain_bags.stet, with other counts and in other orders. Each
+// answer has to be quick, and is checked against a method that only works for that kind.
+
+import best_pattern { BadItem, BadRules, Item, Pattern, Rules, alike, numbered }
+import random { Rng }
+import tasks { StopReport }
+import ./quick { Outcome, confirm, stock }
+
+fn main() { draw("limited offers", 200, limited_offers) }
+
+fn draw(
+  name: Str,
+  count: Int,
+  is_right: fn(edit Rng) -> Bool fails BadItem | BadRules | StopReport,
+) {
+  for seed in 0..count {
+    var rng = random.new(u64(seed))
+    passed = is_right(edit rng) catch StopReport(_) { false }
+    confirm("{name}, seed {seed}", passed)
+  }
+}
+
+// Many of the counts are the same, since values that could trade places are the hardest.
+fn draw_counts(edit rng: Rng, size: Size, most: Int) -> List<Int> {
+  menu = List.filled_by([1, 2, 4, 9][rng.below(4)], _ => 1 + rng.below(most))
+  List.filled_by(size, _ => menu[rng.below(menu.size)])
+}
+
+fn shuffled(take bag: List<Item>, edit rng: Rng) -> List<Item> {
+  rng.shuffle(edit bag)
+  bag
+}
+
+data Offer { size: Int, points: Int }
+
+// Each offer is for several of one product, and the first has a limit.
+fn limited_offers(edit rng: Rng) -> Bool {
+  counts = draw_counts(edit rng, 15 + rng.below(46), 12)
+  offers = List.filled_by(2 + rng.below(2), _ => {
+    size = 2 + rng.below(5)
+    Offer { size, points: 2 * size - 2 + rng.below(5) }
+  })
+
+  max_uses = 1 + rng.below(counts.size)
+  var patterns = offers.map(offer => {
+    Pattern { name: "offer", rank: 0, groups: [alike(offer.size, "product")], points: offer.points }
+  })
+
+  patterns[0].max_uses = max_uses
+  rules = Rules([numbered("product", 1, counts.size)], patterns)
+  quick.outcome(rules, shuffled(stock("product", counts), edit rng))
+    == best_of_offers(counts, offers, max_uses)
+}
+
+// Takes the products in turn. `best[uses]` is the highest (total, -matches) so far, with at most
+// that many uses of the first offer.
+fn best_of_offers(counts: [Int], offers: [Offer], max_uses: Int) -> Outcome {
+  var unlimited = List.filled(13, (0, 0))  // For each number of one product.
+  for count in 0..unlimited.size {
+    for offer in offers[1..] {
+      rest = unlimited.get(count - offer.size) else continue
+      unlimited[count] = max(unlimited[count], (rest.0 + offer.points, rest.1 - 1))
+    }
+  }
+
+  var best = List.filled(max_uses + 1, (0, 0))
+  for count in counts {
+    var next = copy best
+    for uses in 0..=max_uses {
+      for own in 0..=min(uses, count / offers[0].size) {
+        (before, rest) = (best[uses - own], unlimited[count - own * offers[0].size])
+        next[uses] =
+          max(next[uses], (before.0 + rest.0 + own * offers[0].points, before.1 + rest.1 - own))
+      }
+    }
+
+    best = next
+  }
+
+  Outcome { total: best[max_uses].0, matches: -best[max_uses].1 }
+}
