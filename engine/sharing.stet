@@ -63,7 +63,13 @@ fn program_for(all_forms: [Form], kinds: [Kind], pools: Pools, plans: [Plan], ba
   }
 
   uses = plans.map(plan => program.add_tally(limit_on_uses(plan, bag)))
-  balances = List.filled_by(pools.count(), _ => program.add_row(0))
+
+  // Nearly every form can draw on the wilds, so as a stock they'd only tie the others together.
+  balances = List.filled_by(pools.count(), pool => {
+    entries = pools.entries(pool)
+    program.add_balance(stock: if bag.is_wild(entries[0].item) { none } else { entries.size })
+  })
+
   for form in all_forms {
     var terms: List<Term> = [
       Term { row: matches, amount: 1 },

@@ -4,6 +4,7 @@
 
 import ./counts { Program }
 import ./simplex { Range, Simplex }
+import ./tightening { tightened }
 import ./whole { Whole }
 
 data Branch {
@@ -30,12 +31,22 @@ type Tree {
 data Record { count: Int = 0, drops: [F64; 2] = [0.0, 0.0] }
 
 // Settling the fractions in order is quickest for most programs, so that's done until this many
-// branches are open.
+// branches are open. Then it starts again with a tighter program, if there is one.
+// allow(may-not-terminate): a program can only be tightened once
 pub fn best_counts(program: Program, patience: Size = 100) -> List<Int> {
   simplex = Simplex(program.rows.size, program.columns)
   var tree = Tree { program, widest: program.widest_ranges(), simplex }, queue = Heap<Branch>()
   if tree.explore([]) is some(root) { queue.push(root, is_more_promising) }
+  var is_tight = false
   loop {
+    if queue.size >= patience and not is_tight {
+      if tightened(program) is some(tighter) {
+        return copy best_counts(tighter, patience)[..program.columns.size]
+      }
+
+      is_tight = true
+    }
+
     branch = queue.pop(is_more_promising) else panic("taking nothing is always possible")
     halves = match branch.outcome {
       :whole(counts) => return counts

@@ -16,6 +16,9 @@ pub data Program {
 pub data Row {
   sum: Range?,  // This is none for a tally that has no limit.
   is_tally: Bool = false,
+  // The most that its positive amounts can add up to. It's only a hint for tightening, so the rows'
+  // sums have to see to that already.
+  stock: Size? = none,
 }
 
 // Adds a row whose sum is from 0 to `most`, and returns its number.
@@ -27,6 +30,12 @@ pub fn Program.add_row(edit self, most: Size) -> Size {
 // Does the same for a tally, whose amounts mustn't be negative.
 pub fn Program.add_tally(edit self, most: Int? = none) -> Size {
   @rows.push(Row { sum: most.map(high => Range { low: 0, high }), is_tally: true })
+  @rows.size - 1
+}
+
+// Adds a row whose sum is 0, and returns its number.
+pub fn Program.add_balance(edit self, stock: Size? = none) -> Size {
+  @rows.push(Row { sum: Range { low: 0, high: 0 }, stock })
   @rows.size - 1
 }
 

@@ -1,4 +1,5 @@
 import random { Rng }
+import ./tightening { tightened }
 import ./whole { Whole }
 
 // Some rows have to balance, and some have no effect. The amounts and worths may be so large that
@@ -66,5 +67,35 @@ test "no other counts are worth more" (seed: u64) {
     highest = highest_worth(program, [])
     expect worth_of(program, program.best_counts()) == highest
     expect worth_of(program, branching.best_counts(program, patience: 0)) == highest
+  }
+}
+
+// Each column draws on one or both of two stocks, and may count toward a limit.
+fn draw_stocked_program(edit rng: Rng) -> Program {
+  var program = Program {}
+  for _ in 0..2 {
+    size = rng.below(13)
+    program.rows.push(Row { sum: Range { low: 0, high: size }, stock: size })
+  }
+
+  limit = program.add_tally(rng.below(5))
+  for _ in 0..5 {
+    rows: List<List<Size>> = [[0], [0], [1], [1], [0, 1]]
+    var terms = rows[rng.below(5)].map(row => Term { row, amount: 1 + rng.below(6) })
+    if rng.below(2) == 0 { terms.push(Term { row: limit, amount: 1 }) }
+    program.add_column(Column { worth: Whole(rng.below(12)), terms }, rng.below(5))
+  }
+
+  program
+}
+
+test "tightening rules out no best counts, and lets in no others" (seed: u64) {
+  var rng = random.new(seed)
+  for _ in 0..10 {
+    program = draw_stocked_program(edit rng)
+    tighter = tightened(program) else continue
+    expect tightened(tighter) is none
+    expect worth_of(program, branching.best_counts(program, patience: 0))
+      == highest_worth(program, [])
   }
 }
