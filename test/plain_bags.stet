@@ -1,9 +1,12 @@
 // Each of these bags has an obvious answer, and a great many ways to get almost as much.
 
-import best_pattern { Pattern, Rules, alike, numbered }
-import ./quick { confirm, stock }
+import best_pattern { Link, Pattern, Rules, alike, numbered }
+import ./quick { Outcome, confirm, stock }
 
-fn main() { limited_offer() }
+fn main() {
+  limited_offer()
+  two_pair()
+}
 
 fn limited_offer() {
   confirm("three each of 30", triples_and_pairs(9, List.filled(30, 3)) == (9, 21, 108, 21))
@@ -25,4 +28,16 @@ fn triples_and_pairs(max_uses: Int, counts: [Int]) -> (Int, Int, Int, Int) {
   split = quick.split(rules, stock("product", counts))
   triples = split.matches.count(found => found.pattern == "triple")
   (triples, split.matches.size - triples, split.total, split.leftovers.size)
+}
+
+fn two_pair() {
+  groups = List.filled(2, alike(2, "rank"))
+  link = Link { attribute: "rank", groups: [0, 1] }
+  pattern = Pattern { name: "two pair", rank: 0, groups, distinct: [link], points: 10 }
+  rules = Rules([numbered("rank", 1, 13)], [pattern])
+  threes = stock("rank", List.filled(13, 3))
+  confirm("39 cards", quick.outcome(rules, threes) == Outcome { total: 60, matches: 6 })
+
+  deal = stock("rank", [4, 2, 4, 3, 3, 3, 2, 3, 3, 2, 2, 3, 2])
+  confirm("36 cards", quick.outcome(rules, deal) == Outcome { total: 70, matches: 7 })
 }
