@@ -1,12 +1,15 @@
 // Draws bags of the same kinds as plain_bags.stet, with other counts and in other orders. Each
 // answer has to be quick, and is checked against a method that only works for that kind.
 
-import best_pattern { BadItem, BadRules, Item, Pattern, Rules, alike, numbered }
+import best_pattern { BadItem, BadRules, Item, Link, Pattern, Rules, alike, numbered }
 import random { Rng }
 import tasks { StopReport }
 import ./quick { Outcome, confirm, stock }
 
-fn main() { draw("limited offers", 200, limited_offers) }
+fn main() {
+  draw("limited offers", 200, limited_offers)
+  draw("several sets of alike cards", 100, alike_sets)
+}
 
 fn draw(
   name: Str,
@@ -78,4 +81,27 @@ fn best_of_offers(counts: [Int], offers: [Offer], max_uses: Int) -> Outcome {
   }
 
   Outcome { total: best[max_uses].0, matches: -best[max_uses].1 }
+}
+
+// The pattern is two pair, three pair, two triples or the like.
+fn alike_sets(edit rng: Rng) -> Bool {
+  (set_count, size) = [(2, 2), (2, 2), (3, 2), (2, 3), (2, 4)][rng.below(5)]
+  is_distinct = rng.below(3) > 0
+  groups = List.filled(set_count, alike(size, "rank"))
+  var pattern = Pattern { name: "sets", rank: 0, groups, points: 10 }
+  if is_distinct {
+    pattern.distinct = [
+      Link { attribute: "rank", groups: List.filled_by(set_count, at => Int(at)) },
+    ]
+  }
+
+  // A rank can give all of its sets, or one to each match if they have to be distinct.
+  counts = draw_counts(edit rng, 11 + rng.below(5), 3 * size + 1)
+  sets = counts.map(count => count / size)
+  var matches = sets.sum() / set_count
+  while is_distinct and sets.sum(own => min(own, matches)) < matches * set_count { matches -= 1 }
+
+  rules = Rules([numbered("rank", 1, counts.size)], [pattern])
+  bag = shuffled(stock("rank", counts), edit rng)
+  quick.outcome(rules, bag) == Outcome { total: 10 * matches, matches }
 }
