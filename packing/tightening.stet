@@ -24,10 +24,12 @@ pub fn tightened(program: Program) -> Program? {
   var tallies = Map<Way, Size>()
   for stock in stocks_in(program) {
     lots = Set.of(stock.draws.map(draw => draw.lot)).keys().filter(lot => lot > 1).sorted()
-    if lots.size > 0
+    if lots.size > 1
         and stands_alone(stock, program)
         and ways_to_divide(stock.size, lots) is some(ways) {
       add_ways(edit tighter, edit tallies, stock, lots, ways)
+    } else {
+      for lot in lots { add_rounded(edit tighter, stock, lot) }
     }
   }
 
@@ -96,5 +98,20 @@ fn add_ways(
     terms = way.map(((lot, amount)) => Term { row: unused[lot], amount })
       + [Term { row: choice, amount: 1 }, Term { row: tally, amount: 1 }]
     program.add_column(Column { worth: Whole(0), terms }, 1)
+  }
+}
+
+// Adds a row that measures the stock in whole lots, and leaves out the odd items. Part of a lot
+// only counts as far as those can't cover it (mixed-integer rounding).
+fn add_rounded(edit program: Program, stock: Stock, lot: Size) {
+  odd = stock.size % lot
+  if odd == 0 { return }
+
+  row = program.add_row(stock.size / lot * (lot - odd))
+  for draw in stock.draws {
+    amount = draw.lot / lot * (lot - odd) + max(draw.lot % lot - odd, 0)
+    if amount > 0 {
+      program.columns[draw.column].terms.push(Term { row, amount })
+    }
   }
 }
