@@ -1,11 +1,12 @@
 // Each of these bags has an obvious answer, and a great many ways to get almost as much.
 
-import best_pattern { Link, Pattern, Rules, alike, numbered }
-import ./quick { Outcome, confirm, stock }
+import best_pattern { Item, Link, Pattern, Rules, alike, named, numbered }
+import ./quick { Outcome, between, confirm, stock }
 
 fn main() {
   limited_offer()
   two_pair()
+  spare_wilds()
 }
 
 fn limited_offer() {
@@ -40,4 +41,31 @@ fn two_pair() {
 
   deal = stock("rank", [4, 2, 4, 3, 3, 3, 2, 3, 3, 2, 2, 3, 2])
   confirm("36 cards", quick.outcome(rules, deal) == Outcome { total: 70, matches: 7 })
+}
+
+fn spare_wilds() {
+  rules = recipe_of(10, 8)
+  wilds = List.filled(20, Item.wild([]))
+  exact = quick.split(rules, stock("material", List.filled(8, 10)) + wilds)
+  confirm("just the recipe", exact.total == 5 and exact.leftovers == between(80, 100))
+
+  short = quick.split(rules, stock("material", [7] + List.filled(7, 10)) + wilds)
+  members = short.matches.flat_map(found => found.groups.flat_map(group => group))
+  stood_for = members.filter_map(member => member.stood_for)
+  is_first = stood_for.all(pairs => pairs.size == 1 and pairs[0].1 == "1")
+  confirm("three short", short.total == 5 and stood_for.size == 3 and is_first)
+
+  twice = quick.outcome(rules, stock("material", List.filled(8, 18)) + wilds)
+  confirm("18 of each", twice == Outcome { total: 10, wilds: 16, matches: 2 })
+
+  singles = quick.split(recipe_of(1, 30), stock("material", List.filled(30, 1)) + wilds[..6])
+  confirm("30 ingredients", singles.total == 5 and singles.leftovers == between(30, 36))
+}
+
+fn recipe_of(each: Int, material_count: Size) -> Rules {
+  groups = List.filled_by(material_count, at => named(each, "material", "{at + 1}"))
+  Rules(
+    [numbered("material", 1, material_count)],
+    [Pattern { name: "recipe", rank: 0, groups, points: 5 }],
+  )
 }

@@ -32,3 +32,7 @@ pub fn stock(attribute: Str, counts: [Int]) -> List<Item> {
 
   bag
 }
+
+pub fn between(start: Size, end: Size) -> List<Size> {
+  List.filled_by(end - start, at => Size(start + at))
+}
