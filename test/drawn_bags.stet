@@ -1,7 +1,7 @@
 // Draws bags of the same kinds as plain_bags.stet, with other counts and in other orders. Each
 // answer has to be quick, and is checked against a method that only works for that kind.
 
-import best_pattern { BadItem, BadRules, Item, Link, Pattern, Rules, alike, numbered }
+import best_pattern { BadItem, BadRules, Item, Link, Pattern, Rules, alike, named, numbered }
 import random { Rng }
 import tasks { StopReport }
 import ./quick { Outcome, confirm, stock }
@@ -9,6 +9,7 @@ import ./quick { Outcome, confirm, stock }
 fn main() {
   draw("limited offers", 200, limited_offers)
   draw("several sets of alike cards", 100, alike_sets)
+  draw("a recipe with wilds", 200, recipe_with_wilds)
 }
 
 fn draw(
@@ -104,4 +105,31 @@ fn alike_sets(edit rng: Rng) -> Bool {
   rules = Rules([numbered("rank", 1, counts.size)], [pattern])
   bag = shuffled(stock("rank", counts), edit rng)
   quick.outcome(rules, bag) == Outcome { total: 10 * matches, matches }
+}
+
+// The bag has nearly enough for a few matches, and wilds that may or may not make up the rest.
+fn recipe_with_wilds(edit rng: Rng) -> Bool {
+  (material_count, most) = [(3, 30), (8, 12), (12, 5), (30, 1)][rng.below(4)]
+  needs = draw_counts(edit rng, material_count, most)
+  groups = List.filled_by(needs.size, at => named(needs[at], "material", "{at + 1}"))
+  var pattern = Pattern { name: "recipe", rank: 0, groups, points: 5 }
+  if rng.below(2) == 0 { pattern.max_wilds = Size(rng.below(16)) }
+
+  // This changes no answer, but gives the search a value to decide.
+  if rng.below(4) == 0 { pattern.groups[0].same = ["material"] }
+
+  batches = 1 + rng.below(4)
+  counts = needs.map(need => max(batches * need + 1 - rng.below(4), 0))
+  wilds = rng.below(31)
+  var best = Outcome {}
+  for matches in 1..=(counts.sum() + wilds) / needs.sum() {
+    lacking = List.filled_by(needs.size, at => max(matches * needs[at] - counts[at], 0)).sum()
+    if lacking <= min(wilds, matches * (pattern.max_wilds else wilds)) {
+      best = Outcome { total: 5 * matches, wilds: lacking, matches }
+    }
+  }
+
+  rules = Rules([numbered("material", 1, needs.size)], [pattern])
+  bag = stock("material", counts) + List.filled(wilds, Item.wild([]))
+  quick.outcome(rules, shuffled(bag, edit rng)) == best
 }
