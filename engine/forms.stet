@@ -12,14 +12,21 @@ import ./shortlist { values_for_split }
 import ./supply
 import ./twins { twins_of }
 
+pub const usual_max_mixes = 200
+
 pub data Form {
   plan: Size,
-  // What it scores if it gets each pool's best items. That's above 0, or it wouldn't be listed.
+  // What it scores if its slots get each pool's best items, before any openings are filled.
   score: Int,
   wild_count: Size = 0,
   slots: List<(Source, Size)> = [],    // How many items it takes from each source.
   stand_ins: List<(Need, Size)> = [],  // How many wilds it has for each need.
+  openings: List<Opening> = [],
+  spare_wilds: Size = 0,  // How many wilds its openings may take between them.
 }
+
+// Some places that may each take an ordinary item or a wild.
+pub data Opening { count: Size, ordinary: Source, wild: Source }
 
 // Returns how many items the form takes from each pool, in the pools' order.
 pub fn Form.demands(self) -> List<(Size, Size)> {
@@ -34,28 +41,43 @@ type Survey {
   choices: Choices,
   seating: Seating,
   max_wilds: Size,
+  max_mixes: Size,
   values: List<List<Size>>,  // For each variable that needs deciding, the ones to try.
   // For a group, and the decided values in one of its places.
   needs: Map<(Size, List<Size>), Need> = Map(),
   // The best form that's been found for each list of demands.
   forms: Map<List<(Size, Size)>, Form> = Map(),
+  open_forms: Set<Form> = Set(),
 }
 
-pub fn forms_of(plans: [Plan], bag: Bag, edit pools: Pools) -> List<Form> {
+// A mix is a way to share a pattern's places between ordinary items and wilds. Each gets a form,
+// unless there are more than about `max_mixes`. Then one form leaves the choice open.
+pub fn forms_of(
+  plans: [Plan],
+  bag: Bag,
+  edit pools: Pools,
+  max_mixes: Size = usual_max_mixes,
+) -> List<Form> {
   var forms = List<Form>(), seating = Seating(bag.items.size)
   for number, plan in plans {
     if not could_score(plan) or not has_right_size(plan, bag.items.size) { continue }
 
-    var survey = Survey(number, plan, bag, seating)
+    var survey = Survey(number, plan, bag, seating, max_mixes)
     if survey.seating.fill(survey.choices, survey.max_wilds) { _ = survey.visit(edit pools) }
-    forms += survey.forms.values()
+    forms += survey.forms.values() + survey.open_forms.keys()
     seating = take survey.seating
   }
 
   forms
 }
 
-fn Survey.new(number: Size, plan: Plan, bag: Bag, take seating: Seating) -> Survey {
+fn Survey.new(
+  number: Size,
+  plan: Plan,
+  bag: Bag,
+  take seating: Seating,
+  max_mixes: Size,
+) -> Survey {
   seating.reset(plan.places.size)
   choices = Choices(plan, bag)
   max_wilds = usable_wilds(plan, bag)
@@ -63,7 +85,7 @@ fn Survey.new(number: Size, plan: Plan, bag: Bag, take seating: Seating) -> Surv
     if plan.needs_deciding(variable) { values_for_split(variable, choices, max_wilds) } else { [] }
   })
 
-  Survey { number, choices, seating, max_wilds, values }
+  Survey { number, choices, seating, max_wilds, max_mixes, values }
 }
 
 fn could_score(plan: Plan) -> Bool {
@@ -114,13 +136,29 @@ fn Survey.next_variable(self) -> Size? {
   none
 }
 
-// Adds a form for each way to share the places between ordinary items and wilds.
 fn Survey.add_forms(edit self, edit pools: Pools) {
-  plan = @choices.plan
   var needs = Map<Need, Size>()
-  for place in 0..plan.places.size { needs.get_or_insert(@need_of(place, edit pools), 0) += 1 }
+  for place in 0..@choices.plan.places.size {
+    needs.get_or_insert(@need_of(place, edit pools), 0) += 1
+  }
 
-  var forms: List<Form> = [Form { plan: @number, score: plan.pattern.points }]
+  mixes = @mixes(needs, pools) else {
+    @open_forms.add(@open_form(needs, pools))
+    return
+  }
+
+  for form in take mixes {
+    demands = form.demands()
+    if form.score > (@forms.get(demands)?.score else 0) { @forms[demands] = form }
+  }
+}
+
+// Returns a form for each mix, or none if there are too many.
+fn Survey.mixes(self, needs: Map<Need, Size>, pools: Pools) -> List<Form>? {
+  // Open forms that only differ in their values are slower to choose among than their mixes are.
+  has_values = @choices.domains.any(domain => domain.is_decided)
+  limit = if has_values { 10 * @max_mixes } else { @max_mixes }
+  var forms: List<Form> = [Form { plan: @number, score: @choices.plan.pattern.points }]
   var reserved = needs.map((need, count) => fewest_wilds(need, count, pools)).sum()
   for need, count in needs {
     fewest = fewest_wilds(need, count, pools)
@@ -129,25 +167,43 @@ fn Survey.add_forms(edit self, edit pools: Pools) {
     for form in forms {
       spare = @max_wilds - reserved - form.wild_count
       for wilds in fewest..=min(min(count, spare), pools.size_of(need.wild)) {
-        var next = Form { ..form, wild_count: form.wild_count + wilds }
-        next.add_slot(need.ordinary, count - wilds)
-        next.add_slot(need.wild, wilds)
-        if wilds > 0 { next.stand_ins.push((need, wilds)) }
-        longer.push(next)
+        if longer.size == limit { return none }
+        longer.push(form.with_places(need, count - wilds, wilds))
       }
     }
 
     forms = longer
   }
 
-  for form in take forms {
-    demands = form.demands()
-    if form.score > (@forms.get(demands)?.score else 0) { @forms[demands] = form }
+  forms
+}
+
+// Its slots only have the ordinary items and the wilds that every mix would take.
+fn Survey.open_form(self, needs: Map<Need, Size>, pools: Pools) -> Form {
+  spare_wilds = @max_wilds - needs.map((need, count) => fewest_wilds(need, count, pools)).sum()
+  var form = Form { plan: @number, score: @choices.plan.pattern.points, spare_wilds }
+  for need, count in needs {
+    fewest = fewest_wilds(need, count, pools)
+    most = min(min(count, fewest + spare_wilds), pools.size_of(need.wild))
+    form = form.with_places(need, count - most, fewest)
+    if most > fewest and need.ordinary is some(ordinary) and need.wild is some(wild) {
+      form.openings.push(Opening { count: most - fewest, ordinary, wild })
+    }
   }
+
+  form
 }
 
 fn fewest_wilds(need: Need, count: Size, pools: Pools) -> Size {
   max(count - pools.size_of(need.ordinary), 0)
+}
+
+fn Form.with_places(take self, need: Need, ordinary: Size, wilds: Size) -> Form {
+  @add_slot(need.ordinary, ordinary)
+  @add_slot(need.wild, wilds)
+  @wild_count += wilds
+  if wilds > 0 { @stand_ins.push((need, wilds)) }
+  self
 }
 
 fn Form.add_slot(edit self, source: Source?, count: Size) {

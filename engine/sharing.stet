@@ -3,15 +3,16 @@
 //
 // It's put as an integer program. There's a column for how often each form is used, and one for how
 // many items of each kind go to each pool. A pool's row says that it gets as many as its forms
-// take.
+// take. A form's openings each have two more, for how many ordinary items and wilds they take in
+// all of its uses.
 
 import ../packing/counts { Program }
 import ../packing/simplex { Column, Range, Term }
 import ../packing/whole { Whole }
 import ./bag { Bag }
-import ./forms { Form }
+import ./forms { Form, usual_max_mixes }
 import ./plan { Plan }
-import ./pools { Entry, Need, Pools }
+import ./pools { Entry, Need, Pools, Source }
 
 // The items of one match, in ascending order, and the points that each of them earns.
 pub data Share { plan: Size, earnings: List<(Size, Int)> }
@@ -19,14 +20,32 @@ pub data Share { plan: Size, earnings: List<(Size, Int)> }
 // Items that are in just the same pools, with the same shortfalls, so that either would do.
 data Kind { items: List<Size>, pools: List<(Size, Int)> }
 
-pub fn best_shares(plans: [Plan], bag: Bag) -> List<Share> {
+// A match weighs 1.
+data Weights { wild: Whole, point: Whole }
+
+// A wild outweighs all the matches that there could be, and a point outweighs all the wilds too.
+fn Weights.new(bag: Bag) -> Weights {
+  wild = Whole(bag.items.size + 1)
+  Weights { wild, point: wild.times(Whole(bag.wild_count() + 1)) }
+}
+
+fn Weights.worth(self, points: Int, wilds: Int = 0, matches: Int = 0) -> Whole {
+  Whole(-matches).plus_times(@point, Whole(points)).plus_times(@wild, Whole(-wilds))
+}
+
+pub fn best_shares(plans: [Plan], bag: Bag, max_mixes: Size = usual_max_mixes) -> List<Share> {
   var pools = Pools()
-  all_forms = forms.forms_of(plans, bag, edit pools)
+  all_forms = forms.forms_of(plans, bag, edit pools, max_mixes)
   kinds = kinds_in(pools, bag)
   counts = program_for(all_forms, kinds, pools, plans, bag).best_counts()
   var stocks = stock_pools(kinds, counts[all_forms.size..], pools), shares = List<Share>()
+  var column = all_forms.size + kinds.sum(kind => kind.pools.size)
   for number, form in all_forms {
-    for _ in 0..counts[number] { shares.push(deal(form, edit stocks)) }
+    wilds = List.filled_by(form.openings.size, at => counts[column + 2 * at + 1])
+    column += 2 * form.openings.size
+    for turn in 0..counts[number] {
+      shares.push(deal(form.plan, slots_in_use(form, wilds, turn, counts[number]), edit stocks))
+    }
   }
 
   shares
@@ -44,12 +63,9 @@ fn kinds_in(pools: Pools, bag: Bag) -> List<Kind> {
   alike.map((own, items) => Kind { items, pools: own })
 }
 
-// The columns are the forms, and then each pool of each kind.
+// The columns are the forms, then each pool of each kind, and then each opening's two sources.
 fn program_for(all_forms: [Form], kinds: [Kind], pools: Pools, plans: [Plan], bag: Bag) -> Program {
-  // A wild outweighs all the matches that there could be, and a point outweighs all the wilds too.
-  wild = Whole(bag.items.size + 1)
-  point = wild.times(Whole(bag.wild_count() + 1))
-
+  weights = Weights(bag)
   var program = Program {}
 
   // The tallies say what to settle first. Once it's known what the wilds stand for, and how often
@@ -82,7 +98,7 @@ fn program_for(all_forms: [Form], kinds: [Kind], pools: Pools, plans: [Plan], ba
       most = min(most, pools.entries(pool).size / amount)
     }
 
-    worth = Whole(-1).plus_times(point, Whole(form.score)).plus_times(wild, Whole(-form.wild_count))
+    worth = weights.worth(form.score, form.wild_count, matches: 1)
     program.add_column(Column { worth, terms }, most)
   }
 
@@ -93,11 +109,41 @@ fn program_for(all_forms: [Form], kinds: [Kind], pools: Pools, plans: [Plan], ba
         Term { row: supply, amount: 1 },
         Term { row: balances[pool], amount: -1 },
       ]
-      program.add_column(Column { worth: point.times(Whole(-shortfall)), terms }, kind.items.size)
+      program.add_column(Column { worth: weights.worth(-shortfall), terms }, kind.items.size)
     }
   }
 
+  for number, form in all_forms { add_openings(edit program, number, form, balances, weights) }
+
   program
+}
+
+// Each use of the form brings places that have to be filled, and spare wilds that may be spent.
+fn add_openings(
+  edit program: Program,
+  column: Size,
+  form: Form,
+  balances: [Size],
+  weights: Weights,
+) {
+  if form.openings.is_empty() { return }
+
+  most_uses = program.counts[column].high
+  unspent = program.add_row(form.spare_wilds * most_uses)
+  program.columns[column].terms.push(Term { row: unspent, amount: form.spare_wilds })
+  for opening in form.openings {
+    places = program.add_balance()
+    program.columns[column].terms.push(Term { row: places, amount: opening.count })
+    for (source, wild_count) in [(opening.ordinary, 0), (opening.wild, 1)] {
+      terms: List<Term> = [
+        Term { row: places, amount: -1 },
+        Term { row: balances[source.pool], amount: 1 },
+        Term { row: unspent, amount: -wild_count },
+      ]
+      worth = weights.worth(source.points, wild_count)
+      program.add_column(Column { worth, terms }, opening.count * most_uses)
+    }
+  }
 }
 
 // Returns none if the bag is too small to reach the pattern's limit.
@@ -125,14 +171,29 @@ fn stock_pools(kinds: [Kind], counts: [Int], pools: Pools) -> List<List<Entry>> 
   stocks
 }
 
-fn deal(form: Form, edit stocks: [List<Entry>]) -> Share {
+// Returns what a form takes in one of its uses. `wilds` has how many each opening takes in all.
+// They're dealt round like cards, so no use gets more than its share of them, in one opening or in
+// all together.
+fn slots_in_use(form: Form, wilds: [Int], turn: Int, uses: Int) -> List<(Source, Size)> {
+  var slots = copy form.slots, dealt = turn
+  for at, opening in form.openings {
+    own = (dealt + wilds[at]) / uses - dealt / uses
+    slots.push((opening.ordinary, opening.count - own))
+    slots.push((opening.wild, own))
+    dealt += wilds[at]
+  }
+
+  slots
+}
+
+fn deal(plan: Size, slots: [(Source, Size)], edit stocks: [List<Entry>]) -> Share {
   var earnings = List<(Size, Int)>()
-  for (source, count) in form.slots {
+  for (source, count) in slots {
     for _ in 0..count {
       entry = stocks[source.pool].pop() else panic("a pool gets as many items as its forms take")
       earnings.push((entry.item, source.points - entry.shortfall))
     }
   }
 
-  Share { plan: form.plan, earnings: earnings.sorted() }
+  Share { plan, earnings: earnings.sorted() }
 }
