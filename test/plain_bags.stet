@@ -1,12 +1,13 @@
 // Each of these bags has an obvious answer, and a great many ways to get almost as much.
 
-import best_pattern { Item, Link, Pattern, Rules, alike, named, numbered }
+import best_pattern { Group, Item, Link, Pattern, Rules, alike, named, numbered }
 import ./quick { Outcome, between, confirm, stock }
 
 fn main() {
   limited_offer()
   two_pair()
   spare_wilds()
+  team()
 }
 
 fn limited_offer() {
@@ -68,4 +69,38 @@ fn recipe_of(each: Int, material_count: Size) -> Rules {
     [numbered("material", 1, material_count)],
     [Pattern { name: "recipe", rank: 0, groups, points: 5 }],
   )
+}
+
+fn team() {
+  eleven = Group { size: 11, different: ["position", "club"] }
+  attributes = [numbered("position", 1, 11), numbered("club", 1, 20)]
+  rules = Rules(attributes, [Pattern { name: "team", rank: 1, groups: [eleven] }])
+  for second in 1..=11 {
+    for first in 1..second {
+      confirm(
+        "{first} and {second} are scarce",
+        quick.best(rules, players([first, second])) is none,
+      )
+    }
+  }
+
+  found = quick.best(rules, players([1, 2]) + [player(2, 20)])
+  picked = found.map(it => it.groups[0].map(member => member.item)) else []
+  confirm("one more player", picked.has(0) and picked.has(182))
+}
+
+// A scarce position only has a player from club 1.
+fn players(scarce: [Int]) -> List<Item> {
+  var bag = List<Item>()
+  for position in 1..=11 {
+    for club in 1..=20 {
+      if club == 1 or not scarce.has(position) { bag.push(player(position, club)) }
+    }
+  }
+
+  bag
+}
+
+fn player(position: Int, club: Int) -> Item {
+  :ordinary([("position", "{position}"), ("club", "{club}")])
 }

@@ -1,6 +1,6 @@
 // Makes calls that fail with a StopReport if they take over two seconds or 200 MB.
 
-import best_pattern { Item, Member, Rules, Split }
+import best_pattern { Item, Match, Member, Rules, Split }
 import tasks { Limits }
 
 const limits = Limits { cpu: :total(2s), memory: 200_000_000 }
@@ -11,6 +11,10 @@ pub data Wrong { name: Text }
 
 pub fn split(rules: Rules, bag: [Item]) -> Split {
   tasks.isolated(limits: limits, () => rules.split(bag))
+}
+
+pub fn best(rules: Rules, bag: [Item]) -> Match? {
+  tasks.isolated(limits: limits, () => rules.best(bag))
 }
 
 pub fn outcome(rules: Rules, bag: [Item]) -> Outcome {
