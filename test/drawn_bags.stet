@@ -1,7 +1,7 @@
 // Draws bags of the same kinds as plain_bags.stet, with other counts and in other orders. Each
 // answer has to be quick, and is checked against a method that only works for that kind.
 
-import best_pattern { BadItem, BadRules, Item, Link, Pattern, Rules, alike, named, numbered }
+import best_pattern { BadItem, BadRules, Group, Item, Link, Pattern, Rules, alike, named, numbered }
 import random { Rng }
 import tasks { StopReport }
 import ./quick { Outcome, confirm, stock }
@@ -10,6 +10,7 @@ fn main() {
   draw("limited offers", 200, limited_offers)
   draw("several sets of alike cards", 100, alike_sets)
   draw("a recipe with wilds", 200, recipe_with_wilds)
+  draw("a team", 300, team)
 }
 
 fn draw(
@@ -132,4 +133,58 @@ fn recipe_with_wilds(edit rng: Rng) -> Bool {
   rules = Rules([numbered("material", 1, needs.size)], [pattern])
   bag = stock("material", counts) + List.filled(wilds, Item.wild([]))
   quick.outcome(rules, shuffled(bag, edit rng)) == best
+}
+
+// Some positions share one club too few, which another player or a wild may make up for.
+fn team(edit rng: Rng) -> Bool {
+  var clubs = List.filled_by(11 + rng.below(10), at => Size(at))
+  rng.shuffle(edit clubs)
+  scarce = 2 + rng.below(6)
+  var clubs_for =
+    List.filled_by(11, at => copy clubs[..if at < scarce { scarce - 1 } else { clubs.size }])
+  if rng.below(2) == 0 { clubs_for[0].push(clubs[rng.below(clubs.size)]) }
+  rng.shuffle(edit clubs_for)
+
+  wilds = rng.below(4) / 3
+  var bag = List.filled(wilds, Item.wild([])), holders = Map<Size, Size>(), unfilled = 0
+  for position, own in clubs_for {
+    bag += own.map(club => Item.ordinary([("position", "{position}"), ("club", "{club}")]))
+    var asked = Set<Size>()
+    if not find_club(position, clubs_for, edit holders, edit asked) { unfilled += 1 }
+  }
+
+  var attributes = [numbered("position", 0, 10), numbered("club", 0, clubs.size - 1)]
+  rng.shuffle(edit attributes)
+  ranked_by = attributes.filter(_ => rng.below(4) == 0).map(attribute => attribute.name)
+  eleven = Group { size: 11, different: ["position", "club"], ranked_by }
+  rules = Rules(attributes, [Pattern { name: "team", rank: 0, groups: [eleven] }])
+  used = quick.best(rules, shuffled(bag, edit rng)).map(found => quick.wilds_in(found.groups[0]))
+  if unfilled > wilds { return used is none }
+
+  // A ranked team may spend a wild that it doesn't need, for a higher key.
+  used == unfilled or (used == wilds and not ranked_by.is_empty())
+}
+
+// Gives the position a club of its own, by moving others along if it has to.
+// allow(may-not-terminate): each level asks for another club
+fn find_club(
+  position: Size,
+  clubs_for: [List<Size>],
+  edit holders: Map<Size, Size>,
+  edit asked: Set<Size>,
+) -> Bool {
+  for club in clubs_for[position] {
+    if asked.has(club) { continue }
+
+    asked.add(club)
+    if holders.get(club) is some(other)
+        and not find_club(other, clubs_for, edit holders, edit asked) {
+      continue
+    }
+
+    holders[club] = position
+    return true
+  }
+
+  false
 }

@@ -385,3 +385,33 @@ fn draw_loose_group(edit rng: Rng, attributes: [Attribute]) -> Group {
   rng.shuffle(edit group.ranked_by)
   group
 }
+
+// Has a group that's different in two or three attributes, and a bag that barely fills it.
+pub fn draw_team_game(edit rng: Rng) -> Game {
+  size = 4 + rng.below(2)
+  attributes = ["number", "color", "shape"].map(name => numbered(name, 1, size + rng.below(2)))
+  team = Group {
+    size,
+    different: attributes[..2 + rng.below(4) / 3].map(attribute => attribute.name),
+    ranked_by: attributes.filter(_ => rng.below(4) == 0).map(attribute => attribute.name),
+    run: if rng.below(6) == 0 { "number" } else { none },
+  }
+
+  var groups: List<Group> = [team]
+  if rng.below(3) == 0 {
+    groups.insert(rng.below(2), draw_group(edit rng, attributes, 1))
+  }
+
+  distinct = draw_links(edit rng, attributes, groups.size, 8)
+  var bag = List.filled_by(size + 2 + rng.below(6), _ => draw_ordinary(edit rng, attributes))
+  for _ in 0..rng.below(3) {
+    limited = attributes.filter(_ => rng.below(3) > 0)
+    bag.push(
+      :wild(
+        limited.map(it => (it.name, List.filled_by(2, _ => it.values[rng.below(it.values.size)])))
+      )
+    )
+  }
+
+  Game { attributes, patterns: [Pattern { name: "p", rank: 0, groups, distinct }], bag }
+}

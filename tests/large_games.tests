@@ -3,7 +3,7 @@
 import best_pattern { Item, Link, Match, Pattern, Rules }
 import random { Rng }
 import ./against_model { worth_of }
-import ./games { Game, draw_large_bag_game, draw_many_groups_game }
+import ./games { Game, draw_large_bag_game, draw_many_groups_game, draw_team_game }
 import ./group_model
 import ./model { Worth }
 
@@ -12,13 +12,19 @@ type Kind = large_bag | many_groups
 test "no better binding exists in a large bag" (seed: u64) {
   set_time_limit(120s)
   var rng = random.new(seed)
-  _ = compare_next(edit rng, :large_bag)
+  _ = compare_next(edit rng, draw_large_bag_game)
 }
 
 test "no better binding exists among many crowded groups" (seed: u64) {
   set_time_limit(120s)
   var rng = random.new(seed)
-  for _ in 0..3 { _ = compare_next(edit rng, :many_groups) }
+  for _ in 0..3 { _ = compare_next(edit rng, draw_many_groups_game) }
+}
+
+test "no better binding exists for a group that's different in two attributes" (seed: u64) {
+  set_time_limit(120s)
+  var rng = random.new(seed)
+  for _ in 0..3 { _ = compare_next(edit rng, draw_team_game) }
 }
 
 // These need no model, so they also cover the games that are too slow for one.
@@ -82,9 +88,9 @@ fn draw(edit rng: Rng, kind: Kind) -> Game {
 }
 
 // Returns the next game that the model can finish quickly, and the answer that they agreed on.
-fn compare_next(edit rng: Rng, kind: Kind) -> (Game, Match?) {
+fn compare_next(edit rng: Rng, draw_game: fn(edit Rng) -> Game) -> (Game, Match?) {
   loop {
-    game = draw(edit rng, kind)
+    game = draw_game(edit rng)
     best = group_model.best(game, 100_000) catch _ { continue }
     found = Rules(game.attributes, game.patterns).best(game.bag)
     expect found.map(it => (it.pattern, worth_of(it, game))) == best
@@ -98,7 +104,7 @@ test "the compared games have long indexes, many wilds and both outcomes" {
   kind = each(Kind.all)
   var rng = random.new(1), matches = 0, long_indexes = 0, most_groups = 0, wilds_used = List<Int>()
   for _ in 0..150 {
-    (game, found) = compare_next(edit rng, kind)
+    (game, found) = compare_next(edit rng, (edit it) => draw(edit it, kind))
     if game.bag.count(has_number) > 16 { long_indexes += 1 }
     if found is some(it) {
       matches += 1
