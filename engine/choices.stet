@@ -136,7 +136,7 @@ fn Choices.highest_admitted(self, cell: Cell, listed: [Size]) -> Size? {
   none
 }
 
-fn Choices.admits(self, cell: Cell, value: Size) -> Bool {
+pub fn Choices.admits(self, cell: Cell, value: Size) -> Bool {
   domain = @domains[cell.variable]
   domain.low <= cell.variable_value(value) <= domain.high
     and cell.allows(value)

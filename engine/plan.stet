@@ -24,8 +24,10 @@ pub data Plan {
 pub data Layout {
   start: Size,
   end: Size,
+  first_place: Size,
   // The first group that's described just as this one is, and is in the same links.
   first_twin: Size,
+  different: List<Size>,  // The attributes in which no two of its items are alike.
 }
 
 // Room for one item. Its cells are `plan.cells[start..end]`.
@@ -159,7 +161,14 @@ fn Plan.add_group(edit self, catalog: Catalog, number: Size, group: Group) fails
 
   start = @cells.size
   for step in 0..group.size { @add_place(catalog, number, step, demands) }
-  @layouts.push(Layout { start, end: @cells.size, first_twin: first_twin(@pattern, number) })
+  different = Set.of(group.different.map(name => catalog.attribute(name))).keys()
+  @layouts.push(Layout {
+    start,
+    end: @cells.size,
+    first_place: @places.size - group.size,
+    first_twin: first_twin(@pattern, number),
+    different,
+  })
 
   for name in group.different {
     @add_spread(@cells_of(number, catalog.attribute(name)).map(cell => [cell]))

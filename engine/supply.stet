@@ -4,6 +4,7 @@
 
 import ./bag { Holder }
 import ./choices { Choices }
+import ./pairing
 import ./plan { Plan, Spread }
 
 // Whether counting shows that the choices can't be completed with this many wilds.
@@ -13,6 +14,7 @@ pub fn falls_short(choices: Choices, max_wilds: Size) -> Bool {
   }
 
   choices.plan.spreads.any(spread => wilds_for_spread(choices, spread) > max_wilds)
+    or pairing.falls_short(choices, max_wilds)
 }
 
 // Returns a number of wilds that's never more than it takes to make items alike in the attribute.

@@ -36,7 +36,7 @@ pub fn twins_of(choices: Choices, variable: Size) -> List<Size> {
 }
 
 // Compares the `count` cells from `first` with those from `second`.
-fn have_same_domains(choices: Choices, first: Size, second: Size, count: Size) -> Bool {
+pub fn have_same_domains(choices: Choices, first: Size, second: Size, count: Size) -> Bool {
   cells = choices.plan.cells
   for at in 0..count {
     if choices.domains[cells[first + at].variable] != choices.domains[cells[second + at].variable] {
