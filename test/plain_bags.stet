@@ -1,6 +1,8 @@
 // Each of these bags has an obvious answer, and a great many ways to get almost as much.
 
-import best_pattern { Group, Item, Link, Pattern, Rules, alike, named, numbered }
+import best_pattern {
+  Attribute, Group, Item, Link, Pattern, Rules, alike, highest, named, numbered,
+}
 import ./quick { Outcome, between, confirm, stock }
 
 fn main() {
@@ -8,6 +10,8 @@ fn main() {
   two_pair()
   spare_wilds()
   team()
+  ranked_gem()
+  ranked_wilds()
 }
 
 fn limited_offer() {
@@ -103,4 +107,32 @@ fn players(scarce: [Int]) -> List<Item> {
 
 fn player(position: Int, club: Int) -> Item {
   :ordinary([("position", "{position}"), ("club", "{club}")])
+}
+
+fn ranked_gem() {
+  material = Attribute { name: "material", values: ["iron", "gem"] }
+  quality = Attribute { name: "quality", values: ["rusty", "plain", "fine"] }
+  gem = Group { ..named(1, "material", "gem"), ranked_by: ["quality"] }
+  recipe = Pattern {
+    name: "recipe",
+    rank: 0,
+    groups: [named(5_000, "material", "iron"), gem],
+    points: 5,
+  }
+
+  var bag = List.filled_by(15_000, at => {
+    Item.ordinary([("material", "iron"), ("quality", quality.values[at % 3])])
+  })
+
+  bag.push(:ordinary([("material", "gem"), ("quality", "plain")]))
+  split = quick.split(Rules([material, quality], [recipe]), bag)
+  confirm("5,000 iron and a gem", split.total == 5 and split.leftovers == between(5_000, 15_000))
+}
+
+fn ranked_wilds() {
+  groups: List<Group> = [highest(1, "number"), Group { size: 2 }]
+  pattern = Pattern { name: "three", rank: 0, groups, points: 1, max_uses: 500 }
+  bag = List.filled_by(10_000, at => Item.wild([("number", ["{10_000 - at}"])]))
+  outcome = quick.outcome(Rules([numbered("number", 1, 10_000)], [pattern]), bag)
+  confirm("10,000 wilds", outcome == Outcome { total: 500, wilds: 1_500, matches: 500 })
 }
