@@ -1,7 +1,9 @@
 // Draws bags of the same kinds as plain_bags.stet, with other counts and in other orders. Each
 // answer has to be quick, and is checked against a method that only works for that kind.
 
-import best_pattern { BadItem, BadRules, Group, Item, Link, Pattern, Rules, alike, named, numbered }
+import best_pattern {
+  BadItem, BadRules, Group, Item, Link, Pattern, PointTable, Rules, alike, highest, named, numbered,
+}
 import random { Rng }
 import tasks { StopReport }
 import ./quick { Outcome, confirm, stock }
@@ -11,6 +13,8 @@ fn main() {
   draw("several sets of alike cards", 100, alike_sets)
   draw("a recipe with wilds", 200, recipe_with_wilds)
   draw("a team", 300, team)
+  draw("a large recipe with a ranked gem", 20, ranked_gem)
+  draw("thousands of limited wilds", 20, ranked_wilds)
 }
 
 fn draw(
@@ -187,4 +191,58 @@ fn find_club(
   }
 
   false
+}
+
+// The material 1 is iron, and 2 is a gem. The ranked place may take either.
+fn ranked_gem(edit rng: Rng) -> Bool {
+  size = 2_000 + rng.below(500)
+  qualities = [3, 50, 6_000][rng.below(3)]
+  takes_iron = rng.below(2) == 0
+  var gem = highest(1, "quality")
+  if not takes_iron { gem.only = [("material", ["2"])] }
+  var groups: List<Group> = [named(size, "material", "1"), gem]
+  rng.shuffle(edit groups)
+
+  var bag = List.filled_by(3 * size, at => {
+    Item.ordinary([("material", "1"), ("quality", "{at % qualities}")])
+  })
+
+  jewel = Item.ordinary([("material", "2"), ("quality", "1")])
+  if not takes_iron or rng.below(2) == 0 { bag.push(jewel) }
+  bag = in_some_order(bag, edit rng)
+
+  attributes = [numbered("material", 1, 2), numbered("quality", 0, qualities - 1)]
+  recipe = Pattern { name: "recipe", rank: 0, groups, points: 5, max_uses: 1 }
+  split = quick.split(Rules(attributes, [recipe]), bag)
+
+  // If iron could change the key, some of it may have to be passed over.
+  first_spare = size + bag[..size + 1].count(item => item == jewel)
+  split.total == 5 and (takes_iron or split.leftovers[0] == first_spare)
+}
+
+// Each wild is limited to a number of its own, and perhaps one more.
+fn ranked_wilds(edit rng: Rng) -> Bool {
+  has_choice = rng.below(2) == 0
+  bag = List.filled_by(10_000, at => {
+    Item.wild([("number", ["{at}", "{if has_choice { rng.below(10_000) } else { at }}"])])
+  })
+
+  (others, max_uses) = (1 + rng.below(3), 200 + rng.below(1_500))
+  groups: List<Group> = [highest(1, "number"), Group { size: others }]
+  var pattern = Pattern { name: "some", rank: 0, groups, points: 1, max_uses }
+  if rng.below(3) == 0 {
+    pattern.table = PointTable { attribute: "number", points: [("7", -1)] }
+  }
+
+  rules = Rules([numbered("number", 0, 9_999)], [pattern])
+  quick.outcome(rules, in_some_order(bag, edit rng))
+    == Outcome { total: max_uses, wilds: max_uses * (1 + others), matches: max_uses }
+}
+
+fn in_some_order(take bag: List<Item>, edit rng: Rng) -> List<Item> {
+  match rng.below(3) {
+    0 => bag
+    1 => bag.reversed()
+    else => shuffled(bag, edit rng)
+  }
 }

@@ -4,7 +4,7 @@ import best_pattern { Rules }
 import random { Rng }
 import ./against_model { worth_of }
 import ./against_split_model { outcome_of, split_of }
-import ./games { draw_plentiful_game, draw_split_game }
+import ./games { draw_plentiful_game, draw_ranked_game, draw_split_game }
 import ./games { Game, draw_crowded_game, draw_game, draw_large_bag_game, draw_wild_game }
 import ./swap_model { missed_swaps, missed_swaps_in_split }
 
@@ -47,6 +47,13 @@ test "nor does a split whose matches share long queues" (seed: u64) {
   set_time_limit(120s)
   var rng = random.new(seed)
   expect_earliest_in_split(draw_plentiful_game(edit rng))
+}
+
+// Most trades are settled by what's known of other items, and not by trying them.
+test "nor does a split whose members could often change groups" (seed: u64) {
+  set_time_limit(120s)
+  var rng = random.new(seed)
+  expect_earliest_in_split(draw_ranked_game(edit rng))
 }
 
 fn expect_earliest_in_split(game: Game) {

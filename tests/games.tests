@@ -415,3 +415,30 @@ pub fn draw_team_game(edit rng: Rng) -> Game {
 
   Game { attributes, patterns: [Pattern { name: "p", rank: 0, groups, distinct }], bag }
 }
+
+// Has one pattern whose groups ask for little, and only some of which are ranked. The bag has more
+// than it needs, and may be mostly wilds with narrow limits.
+pub fn draw_ranked_game(edit rng: Rng) -> Game {
+  attributes = draw_three_attributes(edit rng, 3 + rng.below(3))
+  var groups = List.filled_by(2 + rng.below(2), _ => draw_loose_group(edit rng, attributes))
+  groups[0] = Group { ..groups[0], size: 1, ranked_by: ["number"] }
+  groups[1].ranked_by = []
+  rng.shuffle(edit groups)
+  distinct = draw_links(edit rng, attributes, groups.size, 12)
+  wild_share = rng.below(4)
+  bag = List.filled_by(12, _ => {
+    if rng.below(4) >= wild_share { return draw_ordinary(edit rng, attributes) }
+
+    numbers = attributes[0].values.filter(_ => rng.below(3) == 0)
+    var limits = draw_limits(edit rng, attributes[1..])
+    if not numbers.is_empty() { limits.push(("number", numbers)) }
+    Item.wild(limits)
+  })
+
+  patterns: List<Pattern> = [Pattern { name: "p", rank: 0, groups, distinct }]
+  var game = Game { attributes, patterns, bag }
+  if rng.below(2) == 0 { game = with_scores(game, edit rng) }
+  game.patterns[0].points = 20
+  game.patterns[0].max_uses = 1 + rng.below(2)
+  game
+}
