@@ -6,7 +6,7 @@ import ./catalog { Profile }
 pub data Spare { position: Size, item: Size }
 
 // Stands for some items. Its floor is an imaginary item with the lowest of their values, so if
-// that's too high for a match, they all are.
+// that's too high for a match, they all are. A wild's limits go by the highest that they allow.
 data Node { floor: Profile, first: Spare }
 
 pub type Pile {
@@ -52,7 +52,9 @@ fn joined(left: Node?, right: Node?) -> Node? {
   other = right else return node
   if other.first.position < node.first.position { node.first = other.first }
   for attribute, values in other.floor.values {
-    if values < node.floor.values[attribute] { node.floor.values[attribute] = values }
+    if values.last_items(1) < node.floor.values[attribute].last_items(1) {
+      node.floor.values[attribute] = values
+    }
   }
 
   node

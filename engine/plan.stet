@@ -81,6 +81,15 @@ pub fn Plan.cells_in(self, place: Size) -> [Cell] {
   @cells[@places[place].start..@places[place].end]
 }
 
+// Returns the start and the end of the places in this one's group.
+pub fn Plan.places_beside(self, place: Size) -> (Size, Size) {
+  group = @places[place].group
+  start = @layouts[group].first_place
+  (start, start + @pattern.groups[group].size)
+}
+
+pub fn Plan.is_ranked(self, place: Size) -> Bool { @cells_in(place).any(cell => cell.is_ranked) }
+
 // Whether the variable's cells have different values.
 pub fn Plan.is_run(self, variable: Size) -> Bool {
   cells = @variables[variable].cells

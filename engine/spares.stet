@@ -6,7 +6,7 @@
 
 import ./bag { Bag }
 import ./catalog { Profile }
-import ./likeness { traits_of }
+import ./likeness { Trait, covers, heights_of, traits_of }
 import ./pile { Pile, Spare }
 import ./plan { Plan }
 import ./vacancy { Lineup, Role, Span, Vacancy }
@@ -28,7 +28,7 @@ type Queue {
   next: Size,
   end: Size,
   // The items that suit the role but didn't serve in some match, by their traits.
-  passed_over: Map<List<Size>, Pile> = Map(),
+  passed_over: Map<List<Trait>, Pile> = Map(),
 }
 
 pub fn Spares.new(bag: Bag, positions: [Size], lineups: [Lineup]) -> Spares {
@@ -77,11 +77,17 @@ pub fn Spares.earliest(
     queue.earliest_passed_over(before, @is_used, item => vacancy.admits(item) and keeps_key(item))
   if waiting is some(spare) { return spare.item }
 
+  var refused: Size? = none
   while queue.next < queue.end and shelf[queue.next].position < before {
     entry = shelf[queue.next]
     item = bag.items[entry.item]
     if not @is_used[entry.position] and vacancy.suits_role(item) {
-      if vacancy.admits(item) and keeps_key(item) { return entry.item }
+      is_refused_too = refused is some(other) and covers(item, bag.items[other], vacancy.plan)
+      if not is_refused_too and vacancy.admits(item) {
+        if keeps_key(item) { return entry.item }
+        refused = entry.item
+      }
+
       queue.pass_over(entry, item, vacancy.plan)
     }
 
@@ -128,10 +134,9 @@ fn Queue.new(shelf: [Spare], vacancy: Vacancy, bag: Bag) -> Queue {
 }
 
 fn Queue.pass_over(edit self, spare: Spare, item: Profile, plan: Plan) {
-  ranked_values = plan.key_cells.map(cell => item.values[plan.cells[cell].attribute].first())
   @passed_over
     .get_or_insert_by(traits_of(item, plan), () => Pile())
-    .push(spare, item, ranked_values)
+    .push(spare, item, heights_of(item, plan))
 }
 
 fn Queue.earliest_passed_over(

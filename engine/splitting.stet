@@ -2,8 +2,8 @@
 
 import ./bag { Bag }
 import ./catalog { Catalog, Profile }
-import ./likeness { covers }
 import ./plan { Plan }
+import ./rearranging { raises_key }
 import ./scoring { Table }
 import ./search { Solution }
 import ./sharing { Share, best_shares }
@@ -147,31 +147,13 @@ fn keeps_key(
   catalog: Catalog,
 ) -> Bool {
   plan = plans[lineup.plan]
-  if plan.key_cells.is_empty() { return true }
+  if raises_key(item, lineup, place, plan, bag) is some(raises) { return not raises }
 
-  // One group of ordinary items has no other arrangement that it didn't have before.
-  if plan.layouts.size == 1 and not lineup.items.any(it => bag.is_wild(it)) { return true }
-
-  // These settle most cases without a search.
   member = lineup.items[place]
-  if covers(bag.items[member], item, plan) { return true }
-  if outranks_a_member(item, lineup, place, plan, bag) { return false }
-
   earnings = List
     .filled_by(lineup.items.size, at => (lineup.items[at], lineup.points.get(at) else 0))
     .sorted()
   profiles = earnings.map(((own, _)) => if own == member { item } else { bag.items[own] })
   highest = arranged(Share { plan: lineup.plan, earnings }, profiles, plans, catalog)
   highest.solution.key.tie_breaks == plan.key_cells.map(cell => lineup.values[cell])
-}
-
-// Whether the item could raise the key by changing places with a member that's like it, but lower.
-fn outranks_a_member(item: Profile, lineup: Lineup, place: Size, plan: Plan, bag: Bag) -> Bool {
-  if plan.cells_in(place).any(cell => cell.is_ranked) { return false }
-  plan.key_cells.any(number => {
-    cell = plan.cells[number]
-    item.values[cell.attribute].first() is some(value)
-      and value > lineup.values[number]
-      and covers(item, bag.items[lineup.items[cell.place]], plan)
-  })
 }

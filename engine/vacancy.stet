@@ -18,6 +18,10 @@ pub fn Lineup.values_in(self, place: Size, plan: Plan) -> [Size] {
   @values[plan.places[place].start..plan.places[place].end]
 }
 
+pub fn Lineup.earn_the_same(self, place: Size, other: Size) -> Bool {
+  @points.get(place) == @points.get(other)
+}
+
 pub fn Lineup.seat(edit self, place: Size, item: Size, values: [Size], plan: Plan) {
   @items[place] = item
   for at, value in values { @values[plan.places[place].start + at] = value }

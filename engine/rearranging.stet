@@ -1,0 +1,70 @@
+// Tells whether a trade would let a match's members be rearranged for a higher key. A search can
+// always tell, but a match may have thousands of trades, and one search may take a tenth of a
+// second.
+
+import ./bag { Bag }
+import ./catalog { Profile }
+import ./likeness { could_fill, counts_every_value, covers, covers_in, height_in }
+import ./plan { Plan }
+import ./vacancy { Lineup }
+
+// The item has to be one that the place's vacancy admits. Returns none if it takes a search to
+// tell.
+pub fn raises_key(item: Profile, lineup: Lineup, place: Size, plan: Plan, bag: Bag) -> Bool? {
+  if plan.key_cells.is_empty() { return false }
+
+  // One group of ordinary items has no other arrangement that it didn't have before.
+  if plan.layouts.size == 1 and not lineup.items.any(it => bag.is_wild(it)) { return false }
+
+  if covers(bag.items[lineup.items[place]], item, plan) { return false }
+  if outranks_a_member(item, lineup, place, plan, bag) { return true }
+  if must_stay(item, lineup, place, plan, bag) { return false }
+  if is_outnumbered(item, lineup, place, plan, bag) { return false }
+  none
+}
+
+// Whether the item could raise the key by changing places with a member that's like it, but lower.
+fn outranks_a_member(item: Profile, lineup: Lineup, place: Size, plan: Plan, bag: Bag) -> Bool {
+  if plan.is_ranked(place) { return false }
+  plan.key_cells.any(number => {
+    cell = plan.cells[number]
+    other = bag.items[lineup.items[cell.place]]
+    height_in(cell, item) is some(value)
+      and value > lineup.values[number]
+      and not counts_every_value(cell, item, plan)
+      and (not item.is_wild or lineup.earn_the_same(place, cell.place))
+      and covers_in(cell.place, item, other, plan)
+      and covers_in(place, other, item, plan)
+  })
+}
+
+// Whether the item is no better than the member in the place's group, and can't leave that group,
+// since no other member could come in.
+fn must_stay(item: Profile, lineup: Lineup, place: Size, plan: Plan, bag: Bag) -> Bool {
+  (start, end) = plan.places_beside(place)
+  covers_in(place, bag.items[lineup.items[place]], item, plan)
+    and not (lineup.items[..start] + lineup.items[end..]).any(
+      it => could_fill(bag.items[it], place, plan)
+    )
+}
+
+// Whether the place's group has a member that covers the item for every ranked place. If the item
+// had a ranked place, one of those wouldn't. It could take over, and leave its own place to the
+// member that the item replaces, so the old members made that key too.
+fn is_outnumbered(item: Profile, lineup: Lineup, place: Size, plan: Plan, bag: Bag) -> Bool {
+  member = bag.items[lineup.items[place]]
+  unranked = plan.layouts.map(layout => layout.first_place).filter(it => not plan.is_ranked(it))
+  (start, end) = plan.places_beside(place)
+  var wanted = plan.pattern.groups.sum(it => if it.ranked_by.is_empty() { 0 } else { it.size })
+  for at in start..end {
+    other = bag.items[lineup.items[at]]
+    if (not item.is_wild or lineup.earn_the_same(place, at))
+        and covers(other, item, plan)
+        and unranked.all(it => covers_in(it, member, other, plan)) {
+      wanted -= 1
+      if wanted == 0 { return true }
+    }
+  }
+
+  false
+}
