@@ -24,11 +24,7 @@ pub type Binding {
 
 // Returns a binding of the same plan that has other items, of which just as many are wilds.
 pub fn Binding.refilled(self, take items: List<Size>, take values: List<Size>) -> Binding {
-  var seen = Set<Size>()
-  for item in items {
-    if seen.has(item) { panic("an item was put in two places") }
-    seen.add(item)
-  }
+  proved require items.all_distinct(item => item)
 
   Binding { items, values, wild_count: @wild_count }
 }
