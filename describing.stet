@@ -3,7 +3,7 @@
 part of best_pattern
 
 // Returns where each item of `items.sorted()` came from.
-fn sorted_positions<T: Ordered>(items: [T]) -> List<Size> {
+internal fn sorted_positions<T: Ordered>(items: [T]) -> List<Size> {
   claim result.size == items.size and result.all_distinct(position => position)
 
   var positions = List.filled_by(items.size, position => Size(position))

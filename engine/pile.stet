@@ -60,7 +60,7 @@ fn joined(left: Node?, right: Node?) -> Node? {
   node
 }
 
-// Returns the earliest item before `limit` that serves, and whose position isn't used. If an item
+// Returns the earliest item before `limit` that serves, and isn't used. If an item
 // doesn't serve, a higher one mustn't.
 pub fn Pile.earliest(
   edit self,
@@ -68,12 +68,14 @@ pub fn Pile.earliest(
   is_used: [Bool],
   serves: fn(Profile) -> Bool,
 ) -> Spare? {
+  claim if result is some(spare) { is_used.get(spare.item) == false }
+
   loop {
     (number, spare) = try @earliest_under(@levels.size - 1, 0, limit, serves)
-    if not is_used[spare.position] { return spare }
+    if not is_used[spare.item] { return spare }
 
     edit line = @lines[number]
-    while line.first() is some(first) and is_used[first.position] { _ = line.pop_front() }
+    while line.first() is some(first) and is_used[first.item] { _ = line.pop_front() }
 
     floor = @levels[0][number]?.floor else panic("a line with an item has a node")
     @set(number, line.first().map(first => Node { floor, first }))

@@ -8,6 +8,8 @@ import ./vacancy { Lineup, earns, taken_values }
 // with the rest, and the place that it would then be in. It's none if that breaks a rule or changes
 // the key or the score.
 pub fn slid(plan: Plan, lineup: Lineup, place: Size) -> (Lineup, Size)? {
+  claim if result is some((moved, _)) { is_permutation(moved.items, lineup.items) }
+
   cell = try plan.cells_in(place).first_where(it => not it.is_ranked and plan.is_run(it.variable))
   run = plan.variables[cell.variable].cells
   end = try end_without(cell, lineup.values[run[0]], plan)
@@ -16,19 +18,19 @@ pub fn slid(plan: Plan, lineup: Lineup, place: Size) -> (Lineup, Size)? {
   top = place - cell.offset
   below = run.size - 1 - cell.offset
   var moved = copy lineup
-  for step in 0..run.size {
-    source = if step < below {
-      place + 1 + step
-    } else if step == below {
-      place
-    } else {
-      top + step - below - 1
-    }
-
-    moved.seat(top + step, lineup.items[source], lineup.values_in(source, plan), plan)
-    if lineup.points.get(source) is some(points) { moved.points[top + step] = points }
-    moved.values[run[step]] = plan.cells[run[step]].value_at(end)
+  first = plan.places[top]
+  width = first.end - first.start
+  swap_ends(edit moved.items[top..top + run.size], cell.offset, below)
+  swap_ends(
+    edit moved.values[first.start..first.start + run.size * width],
+    cell.offset * width,
+    below * width,
+  )
+  if not moved.points.is_empty() {
+    swap_ends(edit moved.points[top..top + run.size], cell.offset, below)
   }
+
+  for number in run { moved.values[number] = plan.cells[number].value_at(end) }
 
   value = moved.values[run[below]]
   if not cell.allows(value) or taken_values(cell, plan, lineup).has(value) { return none }
@@ -39,6 +41,17 @@ pub fn slid(plan: Plan, lineup: Lineup, place: Size) -> (Lineup, Size)? {
 
   if plan.key_cells.any(it => moved.values[it] != lineup.values[it]) { return none }
   (moved, top + below)
+}
+
+// Has the first `front` entries and the last `back` change places.
+fn swap_ends<T>(edit entries: [T], front: Size, back: Size) {
+  claim is_permutation(entries, old entries)
+
+  middle_end = entries.size - front
+  entries.reverse()
+  entries[..back].reverse()
+  entries[back..middle_end].reverse()
+  entries[middle_end..].reverse()
 }
 
 // Returns the other value that the run could end on, if it lost the one in this cell.

@@ -14,7 +14,8 @@ import ./vacancy { Lineup, Role, Span, Vacancy }
 pub type Spares {
   pub readonly bag: read Bag,
   positions: [Size],      // For each item, where it is in the user's bag.
-  is_used: List<Bool>,    // For each position.
+  item_at: List<Size>,    // For each position.
+  is_used: List<Bool>,    // For each item.
   first_spare: Size = 0,  // No position before this is spare, and trades can't change that.
   shelves: Map<Label, List<Spare>> = Map(),
   queues: Map<Role, Queue> = Map(),
@@ -31,20 +32,31 @@ type Queue {
   passed_over: Map<List<Trait>, Pile> = Map(),
 }
 
+// This is 1 for an item that's marked as used, and otherwise 0.
+pub spec fn Spares.marks(self, item: Size) -> Int {
+  if @is_used.get(item) == true { 1 } else { 0 }
+}
+
 pub fn Spares.new(bag: Bag, positions: [Size], lineups: [Lineup]) -> Spares {
   from bag, positions
+  claim every lineup in lineups {
+    every item in lineup.items { result.marks(item) == 1 }
+  }
 
   var is_used = List.filled(positions.size, false)
   for lineup in lineups {
-    for item in lineup.items { is_used[positions[item]] = true }
+    for item in lineup.items { is_used[item] = true }
   }
 
-  Spares { bag, positions, is_used }
+  var item_at = List.filled(positions.size, Size(0))
+  for item, position in positions { item_at[position] = item }
+
+  Spares { bag, positions, item_at, is_used }
 }
 
 pub fn Spares.start_round(edit self) {
   @queues = Map()
-  while @first_spare < @is_used.size and @is_used[@first_spare] { @first_spare += 1 }
+  while @first_spare < @item_at.size and @is_used[@item_at[@first_spare]] { @first_spare += 1 }
 }
 
 pub fn Spares.may_precede(self, member: Size) -> Bool { @first_spare < @positions[member] }
@@ -57,6 +69,9 @@ pub fn Spares.earliest(
   member: Size,
   keeps_key: fn(Profile) -> Bool,
 ) -> Size? {
+  claim @is_used == old @is_used
+  claim if result is some(item) { @marks(item) == 0 }
+
   bag = @bag
   role = vacancy.role
   before = @positions[member]
@@ -81,7 +96,7 @@ pub fn Spares.earliest(
   while queue.next < queue.end and shelf[queue.next].position < before {
     entry = shelf[queue.next]
     item = bag.items[entry.item]
-    if not @is_used[entry.position] and vacancy.suits_role(item) {
+    if not @is_used[entry.item] and vacancy.suits_role(item) {
       is_refused_too = refused is some(other) and covers(item, bag.items[other], vacancy.plan)
       if not is_refused_too and vacancy.admits(item) {
         if keeps_key(item) { return entry.item }
@@ -98,7 +113,7 @@ pub fn Spares.earliest(
 }
 
 fn Spares.is_spare_before(self, item: Size, position: Size) -> Bool {
-  @positions[item] < position and not @is_used[@positions[item]]
+  @positions[item] < position and not @is_used[item]
 }
 
 // The items are in the bag's order, except that ordinary ones are first sorted by each thing that a
@@ -145,6 +160,8 @@ fn Queue.earliest_passed_over(
   is_used: [Bool],
   serves: fn(Profile) -> Bool,
 ) -> Spare? {
+  claim if result is some(spare) { is_used.get(spare.item) == false }
+
   var earliest: Spare? = none
   for _, edit pile in @passed_over {
     earliest = pile.earliest(earliest?.position else before, is_used, serves) else earliest
@@ -155,6 +172,6 @@ fn Queue.earliest_passed_over(
 }
 
 pub fn Spares.exchange(edit self, spare: Size, member: Size) {
-  @is_used[@positions[spare]] = true
-  @is_used[@positions[member]] = false
+  @is_used[member] = false
+  @is_used[spare] = true
 }

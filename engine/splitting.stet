@@ -1,5 +1,6 @@
 // Finds a bag's best split, in the search's numbers and sorted order.
 
+import ../best_pattern { sorted_positions }
 import ./bag { Bag }
 import ./catalog { Catalog, Profile }
 import ./plan { Plan }
@@ -123,7 +124,7 @@ fn Portion.refill(edit self, lineup: Lineup, plan: Plan, bag: Bag, catalog: Cata
   if lineup.items == @solution.binding.items.map(own => @items[own]) { return }
 
   @items = lineup.items.sorted()
-  owns: List<Size> = lineup.items.map(item => @items.partition_point(other => other < item))
+  owns = sorted_positions(sorted_positions(lineup.items))  // Where each has been sorted to.
   for place, item in lineup.items {
     @scored_values[owns[place]] = if bag.is_wild(item) and plan.table is some(table) {
       limits = bag.items[item].values[table.attribute]

@@ -24,6 +24,11 @@ pub fn with_earliest_items(
   // No items make a higher key than this one, however they're arranged.
   trade(edit lineups, plans, bag, positions, (_, _, _) => true)
   if lineups[0].items != binding.items {
+    prove every item in lineups[0].items { lineups[0].items.count_of(item) <= 1 } by {
+      prove binding.items.count_of(item) <= 1
+      prove uses_of(item, lineups) <= 1
+    }
+
     solution.binding = binding.refilled(lineups[0].items, lineups[0].values)
   }
 
@@ -43,8 +48,14 @@ pub fn trade(
   positions: [Size],
   keeps_key: fn(Lineup, Size, Profile) -> Bool,
 ) {
+  claim every item: Size { uses_of(item, lineups) <= max(uses_of(item, old lineups), 1) }
+
   var spares = Spares(bag, positions, lineups), has_changed = true
   while has_changed {
+    invariant every item: Size {
+      uses_of(item, lineups) - spares.marks(item) < max(uses_of(item, old lineups), 1)
+    }
+
     has_changed = false
     spares.start_round()
     for edit lineup in lineups {
@@ -57,6 +68,15 @@ pub fn trade(
   }
 }
 
+spec fn uses_of(item: Size, lineups: [Lineup]) -> Int {
+  lineups.sum(lineup => lineup.items.count_of(item))
+}
+
+// A trade never raises this, since an item only gains a place when it goes from spare to used.
+spec fn unmarked(item: Size, lineup: Lineup, spares: Spares) -> Int {
+  lineup.items.count_of(item) - spares.marks(item)
+}
+
 // Returns false if nothing earlier can take the place.
 fn trade_member(
   edit lineup: Lineup,
@@ -65,6 +85,10 @@ fn trade_member(
   edit spares: Spares,
   keeps_key: fn(Lineup, Size, Profile) -> Bool,
 ) -> Bool {
+  claim every item: Size {
+    unmarked(item, lineup, spares) <= unmarked(item, old lineup, old spares)
+  }
+
   bag = spares.bag
   member = lineup.items[place]
   if not spares.may_precede(member) { return false }
@@ -84,6 +108,10 @@ fn slide_run(
   edit spares: Spares,
   keeps_key: fn(Lineup, Size, Profile) -> Bool,
 ) -> Bool {
+  claim every item: Size {
+    unmarked(item, lineup, spares) <= unmarked(item, old lineup, old spares)
+  }
+
   (after, new_place) = slid(plan, lineup, place) else return false
   var moved = after
   if not trade_member(edit moved, new_place, plan, edit spares, keeps_key) { return false }
