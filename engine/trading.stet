@@ -26,7 +26,6 @@ pub fn with_earliest_items(
   if lineups[0].items != binding.items {
     prove every item in lineups[0].items { lineups[0].items.count_of(item) <= 1 } by {
       prove binding.items.count_of(item) <= 1
-      prove uses_of(item, lineups) <= 1
     }
 
     solution.binding = binding.refilled(lineups[0].items, lineups[0].values)
