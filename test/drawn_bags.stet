@@ -161,8 +161,16 @@ fn team(edit rng: Rng) -> Bool {
   rng.shuffle(edit attributes)
   ranked_by = attributes.filter(_ => rng.below(4) == 0).map(attribute => attribute.name)
   eleven = Group { size: 11, different: ["position", "club"], ranked_by }
-  rules = Rules(attributes, [Pattern { name: "team", rank: 0, groups: [eleven] }])
-  used = quick.best(rules, shuffled(bag, edit rng)).map(found => quick.wilds_in(found.groups[0]))
+  var pattern = Pattern { name: "team", rank: 0, groups: [eleven] }
+  if ranked_by.is_empty() and rng.below(3) == 0 {
+    everyone = List.filled_by(11, at => Int(at))
+    pattern.groups = List.filled(11, Group { size: 1 })
+    pattern.distinct = eleven.different.map(attribute => Link { attribute, groups: everyone })
+  }
+
+  rules = Rules(attributes, [pattern])
+  used = quick.best(rules, shuffled(bag, edit rng))
+    .map(found => found.groups.sum(group => quick.wilds_in(group)))
   if unfilled > wilds { return used is none }
 
   // A ranked team may spend a wild that it doesn't need, for a higher key.

@@ -386,7 +386,7 @@ fn draw_loose_group(edit rng: Rng, attributes: [Attribute]) -> Group {
   group
 }
 
-// Has a group that's different in two or three attributes, and a bag that barely fills it.
+// Has a team that's different in two or three attributes, and a bag that barely fills it.
 pub fn draw_team_game(edit rng: Rng) -> Game {
   size = 4 + rng.below(2)
   attributes = ["number", "color", "shape"].map(name => numbered(name, 1, size + rng.below(2)))
@@ -402,7 +402,13 @@ pub fn draw_team_game(edit rng: Rng) -> Game {
     groups.insert(rng.below(2), draw_group(edit rng, attributes, 1))
   }
 
-  distinct = draw_links(edit rng, attributes, groups.size, 8)
+  var distinct = draw_links(edit rng, attributes, groups.size, 8)
+  if rng.below(4) == 0 {
+    groups = List.filled_by(size, _ => draw_group(edit rng, attributes, 1))
+    everyone = List.filled_by(size, at => Int(at))
+    distinct = team.different.map(attribute => Link { attribute, groups: everyone })
+  }
+
   var bag = List.filled_by(size + 2 + rng.below(6), _ => draw_ordinary(edit rng, attributes))
   for _ in 0..rng.below(3) {
     limited = attributes.filter(_ => rng.below(3) > 0)
