@@ -1,4 +1,4 @@
-// Notices when a group that's different in two attributes can't be filled, as when two of a team's
+// Notices when places that differ in two attributes can't be filled, as when two of a team's
 // positions only have players from one club. Each attribute has enough values by itself, so the
 // search would try every way to fill the other positions first.
 //
@@ -7,7 +7,7 @@
 
 import graph { Network }
 import ./choices { Choices, Domain }
-import ./plan { Cell, up_to }
+import ./plan { Cell, Team, up_to }
 import ./twins { have_same_domains }
 
 // The flow goes from one side's end to the other's. Members whose value there is undecided pass
@@ -18,37 +18,28 @@ type Side = first | second
 
 data Pairing { capacities: Map<(Node, Node), Size> = Map() }
 
-// A smaller group is quicker to search.
+// A smaller team is quicker to search.
 const min_size = 4
 
-// Whether some group can't be completed with this many wilds.
+// Whether some team can't be completed with this many wilds.
 pub fn falls_short(choices: Choices, max_wilds: Size) -> Bool {
-  for number, layout in choices.plan.layouts {
-    size = choices.plan.pattern.groups[number].size
-    if size < min_size { continue }
+  for team in choices.plan.teams {
+    if team.places.size < min_size { continue }
 
-    for at, second in layout.different {
-      for first in layout.different[..at] {
-        pairing = Pairing(choices, number, [first, second])
-        needed = pairing.fewest_wilds(size) else return true
-        if needed > max_wilds { return true }
-      }
-    }
+    needed = Pairing(choices, team).fewest_wilds(team.places.size) else return true
+    if needed > max_wilds { return true }
   }
 
   false
 }
 
-fn Pairing.new(choices: Choices, group: Size, attributes: [Size; 2]) -> Pairing {
+fn Pairing.new(choices: Choices, team: Team) -> Pairing {
   plan = choices.plan
-  start = plan.layouts[group].first_place
-  size = plan.pattern.groups[group].size
-  is_run = plan.pattern.groups[group].run is not none
   var pairing = Pairing {}
-  for number in start..start + size {
-    cells = attributes.map(attribute => {
+  for at, number in team.places {
+    cells = team.attributes.map(attribute => {
       plan.cells_in(number).first_where(cell => cell.attribute == attribute)
-        else panic("the attribute matters to the group")
+        else panic("the attribute matters to the team")
     })
 
     for side in Side.all {
@@ -56,17 +47,21 @@ fn Pairing.new(choices: Choices, group: Size, attributes: [Size; 2]) -> Pairing 
       pairing.capacities.get_or_insert(edge(side, :end(side), inner), 0) += 1
     }
 
-    // Most places fit the same items as the one before, but each of a run's has its own step.
-    place = plan.places[number]
-    width = place.end - place.start
-    if number == start
-        or is_run
-        or not have_same_domains(choices, place.start - width, place.start, width) {
-      pairing.add_items(choices, number, cells, size)
+    if at == 0 or not fit_the_same_items(choices, team.places[at - 1], number) {
+      pairing.add_items(choices, number, cells, team.places.size)
     }
   }
 
   pairing
+}
+
+// A run's places never do, since each has its own step.
+fn fit_the_same_items(choices: Choices, first: Size, second: Size) -> Bool {
+  plan = choices.plan
+  (one, other) = (plan.places[first], plan.places[second])
+  plan.layouts[one.group].first_twin == plan.layouts[other.group].first_twin
+    and plan.pattern.groups[one.group].run is none
+    and have_same_domains(choices, one.start, other.start, one.end - one.start)
 }
 
 // Adds the items that fit a place. It has one of the cells on each side.
@@ -95,7 +90,7 @@ fn Pairing.add_items(edit self, choices: Choices, place: Size, cells: [Cell], si
   }
 }
 
-// Returns the values of ordinary items that fit the place. The group's other members can't block
+// Returns the values of ordinary items that fit the place. The team's other members can't block
 // `size` of one value's pairs, or `2 * size * size` of the pairs that leaves, so no more are
 // needed.
 fn enough_pairs(choices: Choices, place: Size, cells: [Cell], size: Size) -> Set<(Size, Size)> {

@@ -16,6 +16,7 @@ pub data Plan {
   cells: List<Cell> = [],
   variables: List<Variable> = [],
   spreads: List<Spread> = [],
+  teams: List<Team> = [],
   // The cells whose values make up the key, from the most significant to the least.
   key_cells: List<Size> = [],
 }
@@ -27,7 +28,6 @@ pub data Layout {
   first_place: Size,
   // The first group that's described just as this one is, and is in the same links.
   first_twin: Size,
-  different: List<Size>,  // The attributes in which no two of its items are alike.
 }
 
 // Room for one item. Its cells are `plan.cells[start..end]`.
@@ -50,6 +50,9 @@ pub data Cell {
 
 // No value may appear in two of its parts, each of which is a list of cells.
 pub data Spread { parts: List<List<Size>> }
+
+// Some places whose items all differ in each of two attributes.
+pub data Team { places: List<Size>, attributes: [Size; 2] }
 
 // Says that a cell is in `plan.spreads[spread].parts[part]`.
 pub data Membership { spread: Size, part: Size }
@@ -117,6 +120,7 @@ pub fn Plan.new(catalog: Catalog, pattern: Pattern, position: Size) -> Plan fail
     plan.add_spread(parts)
   }
 
+  plan.add_teams(catalog)
   plan
 }
 
@@ -147,6 +151,28 @@ fn Plan.add_spread(edit self, take parts: List<List<Size>>) {
   @spreads.push(Spread { parts })
 }
 
+fn Plan.add_teams(edit self, catalog: Catalog) fails Problem {
+  for number, group in @pattern.groups {
+    different = Set.of(group.different.map(name => catalog.attribute(name))).keys()
+    for at, second in different {
+      for first in different[..at] {
+        places = List.filled_by(group.size, step => Size(@layouts[number].first_place + step))
+        @teams.push(Team { places, attributes: [first, second] })
+      }
+    }
+  }
+
+  for at, second in @pattern.distinct {
+    for first in @pattern.distinct[..at] {
+      groups = first.groups.filter(group => second.groups.has(group))
+      if first.attribute == second.attribute or groups.size < 2 { continue }
+
+      attributes = [catalog.attribute(first.attribute), catalog.attribute(second.attribute)]
+      @teams.push(Team { places: groups.map(group => @layouts[group].first_place), attributes })
+    }
+  }
+}
+
 // What a group asks of one attribute.
 data Demand {
   attribute: Size,
@@ -170,13 +196,11 @@ fn Plan.add_group(edit self, catalog: Catalog, number: Size, group: Group) fails
 
   start = @cells.size
   for step in 0..group.size { @add_place(catalog, number, step, demands) }
-  different = Set.of(group.different.map(name => catalog.attribute(name))).keys()
   @layouts.push(Layout {
     start,
     end: @cells.size,
     first_place: @places.size - group.size,
     first_twin: first_twin(@pattern, number),
-    different,
   })
 
   for name in group.different {
