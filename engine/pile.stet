@@ -60,8 +60,8 @@ fn joined(left: Node?, right: Node?) -> Node? {
   node
 }
 
-// Returns the earliest item before `limit` that serves, and isn't used. If an item
-// doesn't serve, a higher one mustn't.
+// Returns the earliest item before `limit` that serves, and isn't used. If an item doesn't serve, a
+// higher one mustn't.
 pub fn Pile.earliest(
   edit self,
   limit: Size,

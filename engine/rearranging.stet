@@ -42,15 +42,14 @@ fn outranks_a_member(item: Profile, lineup: Lineup, place: Size, plan: Plan, bag
 // since no other member could come in.
 fn must_stay(item: Profile, lineup: Lineup, place: Size, plan: Plan, bag: Bag) -> Bool {
   (start, end) = plan.places_beside(place)
+  outsiders = lineup.items[..start] + lineup.items[end..]
   covers_in(place, bag.items[lineup.items[place]], item, plan)
-    and not (lineup.items[..start] + lineup.items[end..]).any(
-      it => could_fill(bag.items[it], place, plan)
-    )
+    and not outsiders.any(it => could_fill(bag.items[it], place, plan))
 }
 
-// Whether the place's group has a member that covers the item for every ranked place. If the item
-// had a ranked place, one of those wouldn't. It could take over, and leave its own place to the
-// member that the item replaces, so the old members made that key too.
+// Whether as many members of the place's group cover the item as there are ranked places. If the
+// item had a ranked place, one of those wouldn't. It could take over, and leave its own place to
+// the member that the item replaces, so the old members made that key too.
 fn is_outnumbered(item: Profile, lineup: Lineup, place: Size, plan: Plan, bag: Bag) -> Bool {
   member = bag.items[lineup.items[place]]
   unranked = plan.layouts.map(layout => layout.first_place).filter(it => not plan.is_ranked(it))
