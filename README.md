@@ -149,24 +149,26 @@ fn main() {
 - **It's one item for one,** while the other members stay as they are. An earlier item may be left over if using it would mean changing several, or changing what another wild stood for. Which place or match an item goes to isn't promised.
 
 ## Speed
-On one core, the best five of seven cards takes about 10 µs, and a mahjong hand from 0.1 ms with no jokers to 3 ms with four. A bag of 100,000 items takes about 50 ms, or 4 s to pick its 1,000 highest. A cart of 15 items with a few wilds usually takes milliseconds, even if the catalog has 100,000 products.
+On one core, the best five of seven cards takes about 10 µs, and a mahjong hand from 0.1 ms with no jokers to 3 ms with four. A bag of 100,000 items takes about 50 ms, or 4 s to pick its 1,000 highest. A cart of 15 items with a few wilds usually takes milliseconds, even if the catalog has 100,000 products. So does picking a team of 11, all different in position and club, from 200 players.
 
 The search is exact and has no time limit, so these can be slow:
 - **Many groups.** The worst case is exponential in the size of a *pattern*. Random patterns of 14 to 20 places took a few milliseconds on average, but the worst of 6,000 took 6 s. Eighteen triples of one product each, ranked by price, took 7 s.
 - **Several groups that each tie two attributes together,** such as one product in different brands, when a bag of hundreds of items has wilds and only just makes or misses the pattern. Among random patterns of up to 12 places, with 300 items, 1 in 100 took over 5 s.
-- **A very large group.** The time grows at least with the square of its size, so 10,000 of one ingredient take about a second, and 100,000 take minutes.
+- **A large group that's different in three or more attributes,** or in two and ranked by a third, if the bag only just fills it. Of 600 teams of 11 that were ranked by skill, the worst took 0.8 s.
+- **A very large group.** The time grows at least with the square of its size, so 10,000 of one ingredient take about a second, and 100,000 take minutes. If its items must be `different`, the memory grows that way too. 2,000 different stickers take 0.2 s, but 20,000 passed 4 GB.
 
 `Rules` takes memory for each place in each pattern, and each place has its own copy of its group's `only` lists. If strangers can write patterns, limit their size and the time that a call gets.
 
 ### Splits
-A gin hand takes under a millisecond, or up to 3 ms with two jokers. 300 iron and 200 wood take under a millisecond with two recipes. A cart of 30 products, with an "any three" offer and five bundles, takes about 1 ms, and a cart of 100,000 takes 0.5 s. Twenty rummy tiles with two jokers usually take a few milliseconds. Hands that are all one color are the hardest. Of 10,000 of those under random scoring, the worst took about a second, and the next half that.
+A gin hand takes under a millisecond, or up to 3 ms with two jokers. 300 iron and 200 wood take under a millisecond with two recipes. A cart of 30 products, with an "any three" offer and five bundles, takes about 1 ms, and a cart of 100,000 takes 0.5 s. Several each of 60 products, with a limited offer on three alike and another on two, take up to about 30 ms, and so do 39 cards for "two pair". A recipe of 80 items with 20 spare wilds takes under a millisecond, and one of 5,000 iron and a ranked gem takes 0.25 s. Twenty rummy tiles with two jokers usually take a few milliseconds. Hands that are all one color are the hardest. Of 10,000 of those under random scoring, the worst took about a second, and the next half that.
 
 A split is exact too, and has no time limit. Its worst case is exponential in the size of the *bag*, and its memory grows as it searches, so limit the time of a call whose bag comes from a stranger. Whatever is slow for `best` is slow here, and so are these:
-- **A pattern with many ways to choose its values.** Each way is listed, for the values that are alike, different, linked or in a run. "Any ten" of 30 products takes 1 ms, but three that must be `different` take 0.2 s, and four take about a second. Several such groups in one pattern multiply, and so do wilds. Splitting a 52-card deck into poker hands took over 20 s.
-- **Many patterns that compete for the same plentiful items.** With 1,000 items or so, 10 recipes of 5 materials take milliseconds, 20 recipes of 10 take up to 2 s, and 30 recipes of 20 can take minutes. A roll of 100 dice with two wilds, under five patterns, took 3 s on average and 28 s at worst.
-- **Patterns that all score the same for each item,** when the bag is large and doesn't come out even. Recipes of two, four and six iron, at a point for each, took a second on 1,001 iron.
-- **Many small choices that are tied together** by a wild or a limit on uses. A deck splits into sets of three in different suits in 1 ms, but with two jokers it took over 20 s. One chain of 3,000 overlapping runs takes 2 s.
-- **Thousands of different leftovers that would each raise a key,** if they fit a group that isn't ranked, and differ in an attribute that the pattern ties together, as `same` does. Each is tried for each match. 200 uses of "the highest, any other, and two of one product" took up to 2.5 s on 5,000 mostly different products.
+- **A pattern with many ways to choose its values.** Each way is listed, for the values that are alike, different, linked or in a run. "Any ten" of 30 products takes 1 ms, but three that must be `different` take 0.2 s, and four take a second or more. Several such groups in one pattern multiply, and so do wilds. Splitting a 52-card deck into poker hands takes from milliseconds to many seconds, depending on the scores.
+- **A large group of `different` items,** even if there's only one way to choose them. Two full sets of 200 different stickers took over a minute.
+- **Many patterns that compete for the same plentiful items.** With 1,000 items or so, 10 recipes of 5 materials take milliseconds, 20 recipes of 10 take up to 2 s, and 30 recipes of 20 can take a minute or more.
+- **Patterns that all score the same for each item,** when the bag is large and doesn't come out even. Recipes of 6, 10 and 14 iron, at a point for each, took half a second on 3,001 iron.
+- **Many small choices that are tied together** by a wild or a limit on uses. A deck splits into sets of three in different suits in 1 ms, but with just one joker it took over a minute. So did four each of 30 products, with a limited offer whose table scored a product's items differently by their quality. Without a table, a limited offer on three each of 1,000 products takes 2 s. One chain of 3,000 overlapping runs takes 2 s.
+- **Thousands of different leftovers that would each raise a key,** if they fit a group that isn't ranked, and differ in an attribute that the pattern ties together, as `same` does. Each is tried for each match. 200 uses of "the highest, any other, and two of one product" took up to 2.5 s on 5,000 mostly different products. The same goes for wilds whose limits allow values that a table scores differently, where 500 matches from 10,000 wilds took 7 s.
 
 ## What's proved, checked and tested
 The proofs and checks say that an answer is valid. **That it's the best answer is only tested,** and so is that a call finds one at all, and doesn't panic.
@@ -177,13 +179,13 @@ The claims are on `Rules.best` and `Rules.split`, and promises.stet defines thei
 
 ### The best pattern
 **Proved:**
+- No item fills two places, even after earlier items are swapped in.
 - No item goes missing. The leftovers are exactly the items that aren't in a place, in the bag's order.
 - Shuffling a bag never changes its rank or its key, or whether it has a pattern.
 - Every wild in a place is reported as standing in, and no ordinary item is. What it stood for is checked on every call.
 - A bag is refused exactly when one of its items has an undeclared name, gives an attribute twice, or is a wild that's limited to no values. The position and the problem that it's refused with are only tested.
 
 **Checked on every call:**
-- No item fills two places. That's proved of the search, but only checked after earlier items are swapped in.
 - The answer names one of the patterns that you gave, and its items form that pattern, with the wilds as reported. That covers the groups' sizes, `same`, `different`, `run` and `only`, the `shared` links, and the limits on wilds and leftovers.
 - Groups declared distinct don't share a value.
 - A wild has one declared value for each attribute that matters in its place, and no others. Each is within the wild's limits.
@@ -197,6 +199,7 @@ So a bag is never awarded a pattern with more places than it has items, or with 
   - Larger ones, with three attributes and up to four wilds, are compared with a quicker model. Some have up to 38 items, and some up to seven crowded groups. A game that's too slow for that model is skipped.
   - Games of those sizes, slow or not, are also compared with changed copies of themselves, such as one with an item added.
   - Small patterns are tried against thousands of values, and up to 52 groups against bags that only just fit, within a time limit (tests/scale.tests).
+  - Teams of 11 are compared with matching positions to clubs, within two seconds and 200 MB (test/drawn_bags.stet).
   - Still larger bags and near misses have answers that were worked out by hand (test/large.stet).
   - All 2,869,685 five-card poker hands from a deck with a joker are counted against the published totals (slow/poker_census.stet).
 - That no leftover would have served as well as a member behind it. In random games, a model tries every leftover in place of every later member (tests/swap_model.tests). Bags of 100,000 have answers that were worked out by hand (test/large_trades.stet).
@@ -221,6 +224,7 @@ So a split never uses a pattern whose `max_uses` is 0, or one with an ingredient
 - That no other split has a higher total, or fewer wilds or matches, and that a call ends without a panic. A split with no matches would meet every claim.
   - Random games of up to 10 items are compared with a model that scores every set of items.
   - Totals for 20 rummy tiles, carts of 30 and 100,000 products, large inventories and 100,000 dice are compared with methods that only work for those games, within time limits (test/large_splits.stet).
+  - Carts with a limited offer, deals of alike sets, recipes with wilds and large matches with a ranked group are checked in the same way, within two seconds and 200 MB (test/plain_bags.stet and test/drawn_bags.stet).
   - The integer programs behind a split are solved in exact arithmetic, and small random ones are compared with trying every count (packing/counts.tests).
 - That no leftover would have served as well as a member behind it, in the same ways as for `best`.
 - The order of the matches, and that `best` ignores scores.
