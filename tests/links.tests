@@ -1,5 +1,6 @@
-import best_pattern { Group, Link, Pattern, alike, highest, named, run }
-import ./cards { bind, pattern_of }
+import best_pattern { Attribute, Group, Item, Link, Pattern, Rules }
+import best_pattern { alike, highest, named, numbered, run }
+import ./cards { bind, hand, pattern_of, ranks, suits }
 
 const first_two_ranks = Link { attribute: "rank", groups: [0, 1] }
 
@@ -83,4 +84,35 @@ test "distinct pairs can each need a wild, after a wrong first guess" {
   expect bind(pattern, cards + " *".repeat(count))
     == "{singles.map(rank => "{rank} *={rank}").join(" | ")} | A K"
   expect bind(pattern, cards + " *".repeat(count - 1)) == "none"
+}
+
+test "three distinct groups over two values are accepted, and never match" {
+  side = Attribute { name: "side", values: ["heads", "tails"] }
+  link = Link { attribute: "side", groups: [0, 1, 2] }
+  pattern = Pattern { ..pattern_of(List.filled(3, Group { size: 1 })), distinct: [link] }
+  coins = side.values.map(value => Item.ordinary([("side", value)]))
+  expect Rules([side], [pattern]).best(coins + List.filled(2, Item.wild([]))) is none
+}
+
+test "an item that lacks a link's attribute can't be in its groups" {
+  link = Link { attribute: "suit", groups: [0, 1] }
+  pattern = Pattern { ..pattern_of(List.filled(2, Group { size: 1 })), distinct: [link] }
+  rules = Rules([ranks, suits], [pattern])
+  expect rules.best(hand("K Qh")) is none
+  expect rules.best(hand("K Qh 2c"))?.leftovers == [0]
+}
+
+test "a limited wild completes a team only if it can have the club that's missing" {
+  team = pattern_of([Group { size: 4, different: ["position", "club"] }])
+  rules = Rules([numbered("position", 1, 4), numbered("club", 1, 4)], [team])
+  players = [(1, 1), (2, 1), (3, 2), (4, 3)].map(((position, club)) => {
+    Item.ordinary([("position", "{position}"), ("club", "{club}")])
+  })
+
+  expect rules.best(players + [Item.wild([("club", ["1"])])]) is none
+
+  found = rules.best(players + [Item.wild([("position", ["2"])])]) else panic("no team")
+  expect found.groups[0].filter_map(member => member.stood_for)
+    == [[("position", "2"), ("club", "4")]]
+  expect found.leftovers == [1]
 }

@@ -1,10 +1,5 @@
 import best_pattern { BadItem, BadRules, Group, Item, Link, Pattern, Rules, named, numbered }
-
-// Returns the message that the pattern is refused with.
-fn refusal(pattern: Pattern) -> Text {
-  _ = Rules([numbered("face", 1, 6)], [pattern]) catch e { return "{e}" }
-  "accepted"
-}
+import ./dice { die, faces, refusal }
 
 fn group_refusal(group: Group) -> Text {
   refusal(Pattern { name: "p", rank: 1, groups: [group] }).trim_prefix("in the pattern 'p', ")
@@ -60,7 +55,7 @@ test "one item is both alike and different, so a group of one is no contradictio
 
   expect refusal(pattern) == "accepted"
   bag = List.filled(3, Item.ordinary([("face", "4")]))
-  expect Rules([numbered("face", 1, 6)], [pattern]).best(bag)?.pattern == "p"
+  expect Rules([faces], [pattern]).best(bag)?.pattern == "p"
 }
 
 test "a link has to name real groups, once each" {
@@ -91,7 +86,7 @@ test "groups can't both share a value and differ in it" {
 
 test "a bad item is refused with its position, even if no pattern would use it" {
   bag = ["1", "7"].map(face => Item.ordinary([("face", face)]))
-  expect Rules([numbered("face", 1, 6)], []).best(bag) fails BadItem {
+  expect Rules([faces], []).best(bag) fails BadItem {
     position: 1,
     problem: :unknown_value("face", "7"),
   }
@@ -101,11 +96,20 @@ test "a refusal says which item, or which value, is at fault" {
   bag = [Item.wild([]), Item.wild([("face", ["2", "9"])])]
   message = "{BadItem { position: 1, problem: :unknown_value("face", "9") }}"
   expect message == "in the item at position 1, '9' isn't a value of 'face'"
-  expect Rules([numbered("face", 1, 6)], []).best(bag) fails BadItem {
+  expect Rules([faces], []).best(bag) fails BadItem {
     position: 1,
     problem: :unknown_value("face", "9"),
   }
 
   expect "{BadRules { pattern: none, problem: :repeated_value("face", "1") }}"
     == "'face' has the value '1' twice"
+}
+
+test "a bag is refused for its first bad item" {
+  rules = Rules([faces], [])
+  bag = [die(1), Item.wild([("face", [])]), die(7)]
+  expect rules.best(bag) fails BadItem { position: 1, problem: :no_values("face") }
+  expect rules.split(bag) fails BadItem { position: 1, problem: :no_values("face") }
+  expect "{BadItem { position: 1, problem: :no_values("face") }}"
+    == "in the item at position 1, no values are listed for 'face'"
 }

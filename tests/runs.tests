@@ -1,5 +1,6 @@
 import best_pattern { Attribute, Ends, Group, Key, Rules, alike, named, run }
 import ./cards { bind, hand, pattern_of, ranks, show, suits }
+import ./dice { die, faces }
 
 fn rules_for_run(size: Int, ends: Ends) -> Rules {
   Rules([Attribute { ..ranks, ends }, suits], [pattern_of([run(size, "rank")])])
@@ -55,4 +56,15 @@ test "a run doesn't take an item that another group needs" {
 test "one item that another group needs can rule out as many runs as a run has steps" {
   pattern = pattern_of([run(3, "rank"), named(1, "rank", "Q")])
   expect bind(pattern, "A K Q J T 9 8 7") == "J T 9 | Q"
+}
+
+test "a run that wraps is ranked by the value that it ends on" {
+  rules = Rules([Attribute { ..faces, ends: :wrap }], [pattern_of([run(3, "face")])])
+  keys = [[5, 6, 1], [6, 1, 2], [1, 2, 3]].map(roll => {
+    rules.best(roll.map(die))?.key else panic("no run")
+  })
+
+  expect keys.map(key => key.tie_breaks) == [[0, 5, 4], [1, 0, 5], [2, 1, 0]]
+  expect keys[0] < keys[1] < keys[2]
+  expect rules.best([5, 6, 1, 2].map(die))?.leftovers == [0]
 }

@@ -1,15 +1,11 @@
 // What a pattern may say about scores, and that the single best pattern takes no notice of it.
 
-import best_pattern { BadRules, Pattern, PointTable, Problem, Rules, alike, numbered }
+import best_pattern { BadRules, Pattern, PointTable, Problem, Rules, alike }
 import random
+import ./dice { faces, refusal }
 import ./games { draw_game, with_scores }
 
 const pair = Pattern { name: "pair", rank: 1, groups: [alike(2, "face")] }
-
-fn refusal(pattern: Pattern) -> Text {
-  _ = Rules([numbered("face", 1, 6)], [pattern]) catch e { return "{e}" }
-  "accepted"
-}
 
 fn with_table(attribute: Str, points: [(Text, Int)]) -> Pattern {
   Pattern { ..pair, table: PointTable { attribute, points: copy points } }
@@ -30,7 +26,7 @@ test "points that are out of range are refused" {
 }
 
 test "a negative limit on uses is refused" {
-  expect Rules([numbered("face", 1, 6)], [Pattern { ..pair, max_uses: -1 }]) fails BadRules {
+  expect Rules([faces], [Pattern { ..pair, max_uses: -1 }]) fails BadRules {
     pattern: "pair",
     problem: :unknown_value("max_uses", "-1"),
   }

@@ -4,6 +4,7 @@ import best_pattern { Attribute, BadItem, Group, Item, Link, Member, Pattern, Po
 import best_pattern { Split, alike, named, numbered }
 import ../demo/gin
 import ../demo/poker { card }
+import ./dice { die, faces }
 
 // Returns a line for each match, as in "run 24: 9♥ 8♥ joker=7♥", and then the total and leftovers.
 fn shown(split: Split, names: Str) -> List<Text> {
@@ -62,8 +63,6 @@ test "a joker stands for the card that scores most" {
   expect shown(gin.rules().split(hand.words().map(card)), hand)
     == ["run 29: joker=J♥ 10♥ 9♥", "29, leaving [2♠ 2♦]"]
 }
-
-const faces = numbered("face", 1, 6)
 
 const three = Pattern {
   name: "three",
@@ -175,4 +174,42 @@ test "a bad item is refused as it is for the best pattern" {
     position: 1,
     problem: :unknown_value("face", "7"),
   }
+}
+
+test "of splits with the same total, fewer wilds count first, and then fewer matches" {
+  pair = Pattern { name: "pair", rank: 0, groups: [alike(2, "face")], points: 3 }
+  four = Pattern { name: "four", rank: 0, groups: [alike(4, "face")], points: 6 }
+  five = Pattern { name: "five", rank: 0, groups: [alike(5, "face")], points: 6 }
+  expect split_of(faces, [pair, four], "4 4 4 4") == ["four 6: 4 4 4 4", "6, leaving []"]
+  expect split_of(faces, [pair, five], "4 4 4 4 *")
+    == ["pair 3: 4 4", "pair 3: 4 4", "6, leaving [*]"]
+}
+
+test "an empty table's attribute matters to a wild in a split, but not in the best pattern" {
+  table = PointTable { attribute: "face", points: [] }
+  two = Pattern { name: "two", rank: 0, groups: [Group { size: 2 }], points: 5, table }
+  rules = Rules([faces], [two])
+  bag = [die(1), Item.wild([("face", ["3"])])]
+  expect shown(rules.split(bag), "1 *") == ["two 5: 1 *=3", "5, leaving []"]
+  expect rules.best(bag)?.groups
+    == [[Member { item: 0, stood_for: none }, Member { item: 1, stood_for: some([]) }]]
+}
+
+test "a large recipe is made twice only if each match may use enough wilds" {
+  materials = numbered("material", 1, 8)
+  groups = materials.values.map(material => named(10, "material", material))
+  bag = bag_of("material", "1 2 3 4 5 6 7 8 ".repeat(18) + "* ".repeat(20))
+  recipe = Pattern { name: "recipe", rank: 0, groups, points: 5 }
+
+  twice = Rules([materials], [Pattern { ..recipe, max_wilds: 8 }]).split(bag)
+  expect twice.total == 10 and wilds_in_each_match(twice) == [8, 8]
+
+  once = Rules([materials], [Pattern { ..recipe, max_wilds: 7 }]).split(bag)
+  expect once.total == 5 and wilds_in_each_match(once) == [0]
+}
+
+fn wilds_in_each_match(split: Split) -> List<Int> {
+  split.matches.map(found => {
+    found.groups.sum(group => group.count(member => member.stood_for is not none))
+  })
 }
