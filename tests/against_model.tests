@@ -1,10 +1,11 @@
 // Compares the package with the models, on random rules and bags.
 
-import best_pattern { Group, Item, Match, Member, Rules }
+import best_pattern { Item, Rules }
 import random
 import ./games { Game, draw_crowded_game, draw_game, draw_odd_game }
 import ./group_model
-import ./model { Face, Model, Worth }
+import ./judging { worth_of }
+import ./model { Model }
 
 test "the answer is a true binding, and none is better" (seed: u64) {
   set_time_limit(120s)
@@ -59,59 +60,6 @@ test "shuffling changes no pattern, key or number of wilds" (seed: u64) {
   expect first?.key == second?.key and first?.pattern == second?.pattern
   expect first.map(it => worth_of(it, game))
     == second.map(it => worth_of(it, Game { ..game, bag: shuffled }))
-}
-
-// Checks a match by the model's rules, and returns what the model says it's worth.
-pub fn worth_of(found: Match, game: Game) -> Worth {
-  model = Model { attributes: game.attributes }
-  pattern = game.patterns.first_where(it => it.name == found.pattern) else panic("no such pattern")
-  members = found.groups.flat_map(group => group)
-  expect (members.map(member => member.item) + found.leftovers).sorted()
-    == List.filled_by(game.bag.size, at => Size(at))
-
-  for number, group in found.groups {
-    expect_listing_order(group, pattern.groups[number], game)
-    for member in group {
-      item = game.bag[member.item]
-      expect (member.stood_for is not none) == (item is :wild(_))
-      pairs = member.stood_for else continue
-      expect pattern.groups[number].allows_wilds
-      expect model.faces(item).any(face => pairs.all(((name, value)) => face[name] == value))
-    }
-  }
-
-  wild_count = members.count(member => member.stood_for is not none)
-  worth = model.worth(pattern, faces_in(found, game.bag), wild_count, found.leftovers.size)
-    else panic("not the pattern")
-  expect worth.key == found.key
-  worth
-}
-
-// Apart from a run, a group is listed from its highest item down, and then with its wilds last.
-fn expect_listing_order(members: [Member], group: Group, game: Game) {
-  if group.run is not none { return }
-
-  model = Model { attributes: game.attributes }
-  standings = members.map(member => {
-    heights = group.ranked_by.flat_map(name => {
-      model.numbers([face_of(member, game.bag)], name) else panic("no value to rank by")
-    })
-
-    (heights, member.stood_for is none)
-  })
-
-  expect standings.reversed().is_sorted()
-}
-
-pub fn faces_in(found: Match, bag: [Item]) -> List<List<Face>> {
-  found.groups.map(group => group.map(member => face_of(member, bag)))
-}
-
-fn face_of(member: Member, bag: [Item]) -> Face {
-  match bag[member.item] {
-    :ordinary(pairs) => Map.of_pairs(pairs)
-    :wild(_) => Map.of_pairs(member.stood_for else panic("a wild wasn't reported"))
-  }
 }
 
 test "the random games are neither too easy nor too hard" {

@@ -2,10 +2,9 @@
 
 import best_pattern { Rules }
 import random { Rng }
-import ./against_model { worth_of }
-import ./against_split_model { outcome_of, split_of }
 import ./games { draw_plentiful_game, draw_ranked_game, draw_split_game }
 import ./games { Game, draw_crowded_game, draw_game, draw_large_bag_game, draw_wild_game }
+import ./judging { outcome_of, split_of, worth_of }
 import ./swap_model { missed_swaps, missed_swaps_in_split }
 
 test "the best pattern leaves no earlier item that would serve equally well" (seed: u64) {

@@ -2,10 +2,9 @@
 
 import best_pattern { Item, Link, Match, Pattern, Rules }
 import random { Rng }
-import ./against_model { worth_of }
 import ./games { Game, draw_large_bag_game, draw_many_groups_game, draw_team_game }
 import ./group_model
-import ./model { Worth }
+import ./judging { best_worth, worth_of }
 
 type Kind = large_bag | many_groups
 
@@ -50,10 +49,6 @@ test "a bag is never worth less for having more, or for how its pattern is writt
     used = it.groups.flat_map(group => group.map(member => game.bag[member.item]))
     expect best_worth(Game { ..game, bag: used }) == worth
   }
-}
-
-fn best_worth(game: Game) -> Worth? {
-  Rules(game.attributes, game.patterns).best(game.bag).map(it => worth_of(it, game))
 }
 
 // A link with one group only asks that it has the attribute, which the group asked already.

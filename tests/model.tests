@@ -1,7 +1,7 @@
 // A slow and obvious version, which tries every item in every place, and every meaning of a wild.
 // It calls none of the package's code.
 
-import best_pattern { Attribute, Group, Item, Key, Pattern }
+import best_pattern { Attribute, Group, Item, Key, Match, Member, Pattern }
 
 // An item as it's used: its value of each attribute that it has, or that it's standing in for.
 pub type Face = Map<Text, Text>
@@ -155,4 +155,16 @@ pub fn Model.numbers(self, faces: [Face], name: Str) -> List<Size>? {
 
 fn Model.attribute(self, name: Str) -> read Attribute {
   @attributes.first_where(attribute => attribute.name == name) else panic("no attribute {name}")
+}
+
+// Returns what each group's members were used as.
+pub fn faces_in(found: Match, bag: [Item]) -> List<List<Face>> {
+  found.groups.map(group => group.map(member => face_of(member, bag)))
+}
+
+pub fn face_of(member: Member, bag: [Item]) -> Face {
+  match bag[member.item] {
+    :ordinary(pairs) => Map.of_pairs(pairs)
+    :wild(_) => Map.of_pairs(member.stood_for else panic("a wild wasn't reported"))
+  }
 }

@@ -3,10 +3,10 @@
 
 import best_pattern { Attribute, Group, Item, Link, Match, Pattern, Rules, alike, numbered, run }
 import random
-import ./against_model { worth_of }
 import ./cards { pattern_of }
 import ./games { Game, draw_wild_game }
 import ./group_model
+import ./judging { best_worth }
 import ./model { Worth }
 
 const pair = alike(2, "product")
@@ -130,10 +130,6 @@ test "thousands of numbers that make no difference don't change or hold up an an
 fn expect_model_agrees(game: Game, worth: Worth?) {
   best = group_model.best(game, 300_000) catch _ { return }
   expect best.map(((_, it)) => it) == worth
-}
-
-fn best_worth(game: Game) -> Worth? {
-  Rules(game.attributes, game.patterns).best(game.bag).map(it => worth_of(it, game))
 }
 
 // Adds higher numbers, which are allowed wherever the highest one was. If they're stocked, the bag

@@ -2,10 +2,9 @@
 // every leftover in place of every later member. It calls none of the package's code.
 
 import best_pattern { Item, Key, Match, Pattern, ScoredMatch }
-import ./against_model { faces_in }
 import ./games { Game }
 import ./group_model
-import ./model { Face, Model }
+import ./model { Face, Model, faces_in }
 import ./split_model { points_of }
 
 // A leftover that could replace a member, and what it would be used as.
