@@ -2,6 +2,7 @@
 // the promises themselves say enough.
 
 import ../best_pattern { Attribute, Ends, Key, named, numbered }
+import ../tests/shorthand { pattern_of }
 
 const bag: List<Item> = [
   :ordinary([("face", "1")]),
@@ -27,10 +28,8 @@ fn ordinary(item: Size) -> Member { Member { item, stood_for: none } }
 
 fn wild_as(face: Str) -> Member { Member { item: 4, stood_for: [("face", face)] } }
 
-fn pattern_of(groups: [Group]) -> Pattern { Pattern { name: "p", rank: 1, groups: copy groups } }
-
 fn answer(groups: [List<Member>]) -> Match {
-  Match { pattern: "p", groups: copy groups, leftovers: [], key: Key { rank: 1, tie_breaks: [] } }
+  Match { pattern: "it", groups: copy groups, leftovers: [], key: Key { rank: 1, tie_breaks: [] } }
 }
 
 fn accepts(pattern: Pattern, found: Match, ends: Ends = :stop) -> Bool {

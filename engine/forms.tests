@@ -1,5 +1,6 @@
 import ../best_pattern { Group, Pattern, PointTable, alike, run }
-import ../tests/cards { hand, pattern_of, ranks, suits }
+import ../tests/cards { hand, ranks, suits }
+import ../tests/shorthand { pattern_of }
 import ./catalog { Catalog }
 
 const pips = PointTable { attribute: "rank", points: [("2", 2), ("3", 3), ("4", 4), ("5", 5)] }

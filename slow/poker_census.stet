@@ -3,6 +3,7 @@
 
 import best_pattern { Item, Key }
 import ../demo/poker
+import ../test/quick { Wrong }
 
 // Each has a pattern's name, and how many hands have it from 52 cards, and then from 53.
 const published: List<(Text, Int, Int)> = [
@@ -32,35 +33,33 @@ fn deal(deck: [Item], edit hand: List<Item>, visit: fn([Item]) fails Wrong) fail
   }
 }
 
-data Wrong { what: Text }
-
 fn main() {
   rules = poker.rules()
   deck =
     poker.ranks.values.flat_map(rank => poker.suits.values.map(suit => poker.card("{rank}{suit}")))
   var counts = Map<Text, Int>(), keys = Set<Key>(), hand = List<Item>()
   deal(deck, edit hand, cards => {
-    found = (rules.best(cards) catch e { fail Wrong { what: "{e}" } })
-      else fail Wrong { what: "no pattern" }
+    found = (rules.best(cards) catch e { fail Wrong { name: "{e}" } })
+      else fail Wrong { name: "no pattern" }
     counts.increment(found.pattern)
     keys.add(found.key)
   })
 
-  if keys.size != published_key_count { fail Wrong { what: "{keys.size} keys" } }
+  if keys.size != published_key_count { fail Wrong { name: "{keys.size} keys" } }
   for (name, count, _) in published {
-    if (counts.get(name) else 0) != count { fail Wrong { what: "{name} in {counts}" } }
+    if (counts.get(name) else 0) != count { fail Wrong { name: "{name} in {counts}" } }
   }
 
   hand.push(poker.card("joker"))
   deal(deck, edit hand, cards => {
-    found = (rules.best(cards) catch e { fail Wrong { what: "{e}" } })
-      else fail Wrong { what: "no pattern" }
+    found = (rules.best(cards) catch e { fail Wrong { name: "{e}" } })
+      else fail Wrong { name: "no pattern" }
     counts.increment(found.pattern)
   })
 
   for (name, _, count) in published {
     if (counts.get(name) else 0) != count {
-      fail Wrong { what: "{name} in {counts}, with a joker" }
+      fail Wrong { name: "{name} in {counts}, with a joker" }
     }
   }
 

@@ -6,47 +6,45 @@ import best_pattern { alike, named, numbered, run }
 import random { Rng }
 import ../demo/gin
 import ../demo/poker
+import ./quick
 
 data Case { rules: Rules, bag: List<Item>, total: Int }
 
-data Wrong { name: Text, seed: Int }
-data TooSlow { name: Text, seed: Int }
-
 fn main() {
-  timed("a gin hand", 1, 100ms, _ => gin_hand())
+  check_cases("a gin hand", 1, 100ms, _ => gin_hand())
 
   // The fewer kinds of tile there are, the more melds they make.
   for (numbers, colors) in [(13, 4), (13, 1), (10, 2), (5, 4)] {
     name = "20 rummy tiles, of {numbers} numbers in {colors.with_noun("color", "colors")}"
-    timed(name, 15, 1s, (edit rng) => rummy(edit rng, numbers, colors))
+    check_cases(name, 15, 1s, (edit rng) => rummy(edit rng, numbers, colors))
   }
 
   any_three = Group { size: 3 }
-  timed("a cart of 30", 100, 1s, (edit rng) => cart(edit rng, 30, any_three))
-  timed("a cart of 100,000", 1, 30s, (edit rng) => cart(edit rng, 100_000, any_three))
+  check_cases("a cart of 30", 100, 1s, (edit rng) => cart(edit rng, 30, any_three))
+  check_cases("a cart of 100,000", 1, 30s, (edit rng) => cart(edit rng, 100_000, any_three))
   all_different = Group { ..any_three, different: ["product"] }
-  timed(
+  check_cases(
     "a cart of 30, for three different",
     3,
     10s,
     (edit rng) => cart(edit rng, 30, all_different),
   )
 
-  timed("300 iron and 200 wood", 1, 1s, _ => smithy(300, 200))
-  timed("60,001 iron and 40,000 wood", 1, 30s, _ => smithy(60_001, 40_000))
-  timed("50,010 dice and 50,000 wilds", 1, 30s, _ => dice(8_335, 50_000))
+  check_cases("300 iron and 200 wood", 1, 1s, _ => smithy(300, 200))
+  check_cases("60,001 iron and 40,000 wood", 1, 30s, _ => smithy(60_001, 40_000))
+  check_cases("50,010 dice and 50,000 wilds", 1, 30s, _ => dice(8_335, 50_000))
 }
 
-fn timed(name: Str, count: Int, limit: Duration, draw: fn(edit Rng) -> Case fails BadRules) {
+fn check_cases(name: Str, count: Int, limit: Duration, draw: fn(edit Rng) -> Case fails BadRules) {
   var slowest = 0s
   for seed in 0..count {
     var rng = random.new(u64(seed))
     case = draw(edit rng)
-    start = Clock.monotonic()
-    split = case.rules.split(case.bag)
-    slowest = max(slowest, Clock.monotonic() - start)
-    if split.total != case.total { fail Wrong { name, seed } }
-    if slowest > limit { fail TooSlow { name, seed } }
+    took = quick.confirm_within("{name}, seed {seed}", limit, () => {
+      case.rules.split(case.bag).total == case.total
+    })
+
+    slowest = max(slowest, took)
   }
 
   Log.line("{name}: {slowest}")

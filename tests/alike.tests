@@ -1,5 +1,6 @@
 import best_pattern { Group, alike }
-import ./cards { bind, pattern_of }
+import ./cards { bind }
+import ./shorthand { pattern_of }
 
 test "alike items share a value, whichever that is" {
   three = pattern_of([alike(3, "rank")])

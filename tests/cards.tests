@@ -1,6 +1,6 @@
 // Helpers for the tests that use playing cards.
 
-import best_pattern { Attribute, Group, Item, Key, Match, Member, Pattern, Rules }
+import best_pattern { Attribute, Item, Key, Match, Member, Pattern, Rules }
 
 pub const ranks = Attribute {
   name: "rank",
@@ -22,10 +22,6 @@ fn card(name: Str) -> Item {
   if name.strip_prefix("?") is some(rank) { return :wild([("rank", [rank])]) }
   if name.size == 1 { return :ordinary([("rank", name)]) }
   :ordinary([("rank", name[..1]), ("suit", name[1..])])
-}
-
-pub fn pattern_of(groups: [Group]) -> Pattern {
-  Pattern { name: "it", rank: 1, groups: copy groups }
 }
 
 // Returns what one pattern makes of the cards, as in "Kh Kc | 2d", or else "none". A wild is shown

@@ -3,7 +3,8 @@
 import best_pattern { Attribute, Group, Item, Link, Member, Pattern, PointTable, Rules, Split }
 import best_pattern { alike, highest, named, numbered, run }
 import random
-import ./cards { bind, hand, pattern_of, ranks, suits }
+import ./cards { bind, hand, ranks, suits }
+import ./shorthand { pattern_of }
 
 fn positions_in(groups: [List<Member>]) -> List<Size> {
   groups.flat_map(group => group.map(member => member.item)).sorted()

@@ -1,5 +1,6 @@
 import best_pattern { Group, Key, Pattern, Rules, alike, highest }
-import ./cards { bind, hand, key_of, pattern_of, ranks, suits }
+import ./cards { bind, hand, key_of, ranks, suits }
+import ./shorthand { pattern_of }
 
 const two_pair = pattern_of([alike(2, "rank"), alike(2, "rank"), highest(1, "rank")])
 

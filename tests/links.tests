@@ -1,6 +1,7 @@
 import best_pattern { Attribute, Group, Item, Link, Pattern, Rules }
 import best_pattern { alike, highest, named, numbered, run }
-import ./cards { bind, hand, pattern_of, ranks, suits }
+import ./cards { bind, hand, ranks, suits }
+import ./shorthand { pattern_of }
 
 const first_two_ranks = Link { attribute: "rank", groups: [0, 1] }
 

@@ -1,6 +1,7 @@
 import best_pattern { Attribute, Ends, Group, Key, Rules, alike, named, run }
-import ./cards { bind, hand, pattern_of, ranks, show, suits }
+import ./cards { bind, hand, ranks, show, suits }
 import ./dice { die, faces }
+import ./shorthand { pattern_of }
 
 fn rules_for_run(size: Int, ends: Ends) -> Rules {
   Rules([Attribute { ..ranks, ends }, suits], [pattern_of([run(size, "rank")])])

@@ -3,11 +3,11 @@
 
 import best_pattern { Attribute, Group, Item, Link, Match, Pattern, Rules, alike, numbered, run }
 import random
-import ./cards { pattern_of }
 import ./games { Game, draw_wild_game }
 import ./group_model
 import ./judging { best_worth }
 import ./model { Worth }
+import ./shorthand { pattern_of }
 
 const pair = alike(2, "product")
 

@@ -1,7 +1,7 @@
 // Splits that have a quick answer, though trying every combination would take hours.
 
 import best_pattern { Group, Item, Pattern, PointTable, Rules, alike, numbered, run }
-import ./cards { pattern_of }
+import ./shorthand { pattern_of }
 
 fn worth(points: Int, groups: [Group]) -> Pattern { Pattern { ..pattern_of(groups), points } }
 

@@ -1,5 +1,6 @@
 import best_pattern { Group, Member, Pattern, Rules, alike, highest, named, run }
-import ./cards { bind, hand, pattern_of, ranks, suits }
+import ./cards { bind, hand, ranks, suits }
+import ./shorthand { pattern_of }
 
 test "a wild is reported with what it stood for, and an ordinary item isn't" {
   rules = Rules([ranks, suits], [pattern_of([Group { ..run(2, "rank"), same: ["suit"] }])])
