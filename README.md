@@ -199,8 +199,8 @@ So a bag is never awarded a pattern with more places than it has items, or with 
   - Larger ones, with three attributes and up to four wilds, are compared with a quicker model. Some have up to 38 items, and some up to seven crowded groups. A game that's too slow for that model is skipped.
   - Games of those sizes, slow or not, are also compared with changed copies of themselves, such as one with an item added.
   - Small patterns are tried against thousands of values, and up to 52 groups against bags that only just fit, within a time limit (tests/scale.tests).
-  - Teams of 11 are compared with matching positions to clubs, within two seconds and 200 MB (test/drawn_bags.stet).
-  - Still larger bags and near misses have answers that were worked out by hand (test/large.stet).
+  - Teams of 11 are compared with matching positions to clubs, within two seconds and 200 MB (test/time_and_memory.stet).
+  - Still larger bags and near misses have answers that were worked out by hand (test/large_best_patterns.stet).
   - All 2,869,685 five-card poker hands from a deck with a joker are counted against the published totals (slow/poker_census.stet).
 - That no leftover would have served as well as a member behind it. In random games, a model tries every leftover in place of every later member (tests/swap_model.tests). Bags of 100,000 have answers that were worked out by hand (test/large_trades.stet).
 - The order of the members in a group that isn't a run, and which of two patterns wins a tie.
@@ -224,7 +224,7 @@ So a split never uses a pattern whose `max_uses` is 0, or one with an ingredient
 - That no other split has a higher total, or fewer wilds or matches, and that a call ends without a panic. A split with no matches would meet every claim.
   - Random games of up to 10 items are compared with a model that scores every set of items.
   - Totals for 20 rummy tiles, carts of 30 and 100,000 products, large inventories and 100,000 dice are compared with methods that only work for those games, within time limits (test/large_splits.stet).
-  - Carts with a limited offer, deals of alike sets, recipes with wilds and large matches with a ranked group are checked in the same way, within two seconds and 200 MB (test/plain_bags.stet and test/drawn_bags.stet).
+  - Carts with a limited offer, deals of alike sets, recipes with wilds and large matches with a ranked group are checked in the same way, within two seconds and 200 MB (test/time_and_memory.stet).
   - The integer programs behind a split are solved in exact arithmetic, and small random ones are compared with trying every count (packing/counts.tests).
 - That no leftover would have served as well as a member behind it, in the same ways as for `best`.
 - The order of the matches, and that `best` ignores scores.
