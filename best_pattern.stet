@@ -6,12 +6,12 @@ pub module
 part items, patterns, answers, promises, problems, describing, proofs/harm, proofs/shuffling
 
 import ./engine/audit { Checklist }
-import ./engine/bag { Bag }
-import ./engine/catalog { Catalog, Profile }
-import ./engine/plan { Place, Plan }
-import ./engine/search { Binding, Solution }
-import ./engine/splitting { Portion }
-import ./engine/trading
+import ./engine/input/bag { Bag }
+import ./engine/input/catalog { Catalog, Profile }
+import ./engine/input/plan { Place, Plan }
+import ./engine/search/search { Binding, Solution }
+import ./engine/split/splitting { Portion }
+import ./engine/trades/trading
 
 // Attributes and patterns that have been checked. Make them once, and use them for many bags.
 pub type Rules {

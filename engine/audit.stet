@@ -6,7 +6,7 @@ import ../best_pattern {
   all_differ, are_alike, are_among, explains, fills, height_of, heights, is_run, is_step,
   listed_points,
 }
-import ./catalog { Catalog }
+import ./input/catalog { Catalog }
 
 // What an answer that names this pattern is checked against.
 pub type Checklist {

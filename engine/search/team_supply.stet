@@ -6,8 +6,8 @@
 // first's values through the items to the second's, in which each value carries one member.
 
 import graph { Network }
+import ../input/plan { Cell, Team, up_to }
 import ./choices { Choices, Domain }
-import ./plan { Cell, Team, up_to }
 import ./twins { have_same_domains }
 
 // The flow goes from one side's end to the other's. Members whose value there is undecided pass

@@ -3,7 +3,7 @@
 // same variable. So do the cells of a run, whose variable is the value that it ends on. Cells
 // that must differ belong to different parts of a spread.
 
-import ../best_pattern { Attribute, Ends, Group, Link, Pattern, Problem }
+import ../../best_pattern { Attribute, Ends, Group, Link, Pattern, Problem }
 import ./catalog { Catalog }
 import ./scoring { Table }
 

@@ -6,12 +6,12 @@
 // take. A form's openings each have two more, for how many ordinary items and wilds they take in
 // all of its uses.
 
-import ../packing/counts { Program }
-import ../packing/simplex { Column, Range, Term }
-import ../packing/whole { Whole }
-import ./bag { Bag }
+import ../../packing/counts { Program }
+import ../../packing/simplex { Column, Range, Term }
+import ../../packing/whole { Whole }
+import ../input/bag { Bag }
+import ../input/plan { Plan }
 import ./forms { Form, usual_max_mixes }
-import ./plan { Plan }
 import ./pools { Entry, Need, Pools, Source }
 
 // The items of one match, in ascending order, and the points that each of them earns.

@@ -1,15 +1,15 @@
 // Finds a bag's best split, in the search's numbers and sorted order.
 
-import ../best_pattern { sorted_positions }
-import ./bag { Bag }
-import ./catalog { Catalog, Profile }
-import ./plan { Plan }
-import ./rearranging { raises_key }
-import ./scoring { Table }
-import ./search { Solution }
-import ./sharing { Share, best_shares }
-import ./trading
-import ./vacancy { Lineup }
+import ../../best_pattern { sorted_positions }
+import ../input/bag { Bag }
+import ../input/catalog { Catalog, Profile }
+import ../input/plan { Plan }
+import ../input/scoring { Table }
+import ../search/search { Solution }
+import ../trades/rearranging { raises_key }
+import ../trades/trading
+import ../trades/vacancy { Lineup }
+import ./allotting { Share, best_shares }
 
 // One match of a split. Its solution is for a bag of just its own items.
 pub data Portion {

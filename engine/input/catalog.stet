@@ -1,7 +1,7 @@
 // Turns the names of attributes and values into numbers, which are all that the search works with.
 
-import ../best_pattern { Attribute, Item, Problem }
-import ../best_pattern { are_valid_limits, are_valid_values, height_of }
+import ../../best_pattern { Attribute, Item, Problem }
+import ../../best_pattern { are_valid_limits, are_valid_values, height_of }
 
 // An attribute's number is its position in the list. So is a value's, so higher values have higher
 // numbers.

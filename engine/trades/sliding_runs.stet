@@ -1,7 +1,7 @@
 // A run that isn't ranked can give up a member for an item with another value, as 3-4-5 can give up
 // its 5 for a 2. The other members keep their values, but move to other places.
 
-import ./plan { Cell, Plan }
+import ../input/plan { Cell, Plan }
 import ./vacancy { Lineup, earns, taken_values }
 
 // Returns the lineup as it would be if this place's member had the one other value that makes a run

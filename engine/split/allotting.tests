@@ -1,7 +1,7 @@
 import random
-import ../tests/games { draw_split_game }
-import ./catalog { Catalog }
-import ./search
+import ../../tests/games { draw_split_game }
+import ../input/catalog { Catalog }
+import ../search/search
 
 // Returns the total, and the numbers of wilds and matches.
 fn outcome_of(shares: [Share], plans: [Plan], bag: Bag) -> (Int, Int, Int) {

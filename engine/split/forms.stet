@@ -2,15 +2,15 @@
 // wild". A form says how many items it takes from each pool, and not which. So "any three products"
 // is one form, however many products there are.
 
-import ./bag { Bag }
-import ./choices { Choices, Domain }
-import ./plan { Plan }
+import ../input/bag { Bag }
+import ../input/plan { Plan }
+import ../search/choices { Choices, Domain }
+import ../search/search { has_right_size, usable_wilds }
+import ../search/seating { Seating }
+import ../search/shortlist { values_for_split }
+import ../search/supply
+import ../search/twins { twins_of }
 import ./pools { Need, Pools, Source }
-import ./search { has_right_size, usable_wilds }
-import ./seating { Seating }
-import ./shortlist { values_for_split }
-import ./supply
-import ./twins { twins_of }
 
 pub const usual_max_mixes = 200
 

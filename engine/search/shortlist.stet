@@ -6,9 +6,9 @@
 // look have been listed, a binding that used a lower one could move up to one of those, with no
 // more wilds and no loss of key. The lower ones are left out.
 
-import ./bag { Bag }
+import ../input/bag { Bag }
+import ../input/plan { Plan, up_to }
 import ./choices { Choices }
-import ./plan { Plan, up_to }
 
 // It's made from the highest value down, and only as far as the search asks. It has to be started
 // again when a cell of the variable's places that needs no deciding gets a new domain.

@@ -1,11 +1,11 @@
 // Trades the members of an answer for leftovers that come before them in the bag and serve equally
 // well, until there are none. It's kept apart from the search, which never sees the bag's order.
 
-import ./bag { Bag }
-import ./catalog { Profile }
-import ./plan { Plan }
-import ./search { Solution }
-import ./sliding { slid }
+import ../input/bag { Bag }
+import ../input/catalog { Profile }
+import ../input/plan { Plan }
+import ../search/search { Solution }
+import ./sliding_runs { slid }
 import ./spares { Spares }
 import ./vacancy { Lineup, Vacancy }
 

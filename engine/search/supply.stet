@@ -2,10 +2,10 @@
 // differ. The seating can't see that until the values are decided, and 30 groups can choose among
 // 29 values in a great many ways.
 
-import ./bag { Holder }
+import ../input/bag { Holder }
+import ../input/plan { Plan, Spread }
 import ./choices { Choices }
-import ./pairing
-import ./plan { Plan, Spread }
+import ./team_supply
 
 // Whether counting shows that the choices can't be completed with this many wilds.
 pub fn falls_short(choices: Choices, max_wilds: Size) -> Bool {
@@ -14,7 +14,7 @@ pub fn falls_short(choices: Choices, max_wilds: Size) -> Bool {
   }
 
   choices.plan.spreads.any(spread => wilds_for_spread(choices, spread) > max_wilds)
-    or pairing.falls_short(choices, max_wilds)
+    or team_supply.falls_short(choices, max_wilds)
 }
 
 // Returns a number of wilds that's never more than it takes to make items alike in the attribute.

@@ -1,7 +1,7 @@
 // Items with the same traits. It finds the earliest that's low enough for a match, without trying
 // each one.
 
-import ./catalog { Profile }
+import ../input/catalog { Profile }
 
 pub data Spare { position: Size, item: Size }
 

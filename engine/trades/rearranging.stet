@@ -2,10 +2,10 @@
 // always tell, but a match may have thousands of trades, and one search may take a tenth of a
 // second.
 
-import ./bag { Bag }
-import ./catalog { Profile }
+import ../input/bag { Bag }
+import ../input/catalog { Profile }
+import ../input/plan { Plan }
 import ./likeness { could_fill, counts_every_value, covers, covers_in, height_in }
-import ./plan { Plan }
 import ./vacancy { Lineup }
 
 // The item has to be one that the place's vacancy admits. Returns none if it takes a search to

@@ -4,10 +4,10 @@
 // the seating says whether there are still items for every place. So the work grows with the
 // number of values, and not with the number of ways to pick items from the bag.
 
-import ../best_pattern { Key }
-import ./bag { Bag }
+import ../../best_pattern { Key }
+import ../input/bag { Bag }
+import ../input/plan { Plan }
 import ./choices { Choices, Domain }
-import ./plan { Plan }
 import ./seating { Seating }
 import ./shortlist { Shortlist }
 import ./supply

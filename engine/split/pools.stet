@@ -1,8 +1,8 @@
 // Once a pattern's variables are decided, each of its places can take any item from some pool,
 // whatever the other places take. Places often have the same pool, even in different patterns.
 
-import ./choices { Choices }
-import ./scoring { Table }
+import ../input/scoring { Table }
+import ../search/choices { Choices }
 
 // An item in a pool, and how many points it earns less than the pool's best item does.
 pub data Entry { item: Size, shortfall: Int }

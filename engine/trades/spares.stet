@@ -4,11 +4,11 @@
 // however many matches there are. A queue misses an item that's freed after it has gone by, so its
 // answers are only sure in a round that has had no trades.
 
-import ./bag { Bag }
-import ./catalog { Profile }
+import ../input/bag { Bag }
+import ../input/catalog { Profile }
+import ../input/plan { Plan }
 import ./likeness { Trait, covers, heights_of, traits_of }
 import ./pile { Pile, Spare }
-import ./plan { Plan }
 import ./vacancy { Lineup, Role, Span, Vacancy }
 
 pub type Spares {

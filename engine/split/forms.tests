@@ -1,7 +1,7 @@
-import ../best_pattern { Group, Pattern, PointTable, alike, run }
-import ../tests/cards { hand, ranks, suits }
-import ../tests/shorthand { pattern_of }
-import ./catalog { Catalog }
+import ../../best_pattern { Group, Pattern, PointTable, alike, run }
+import ../../tests/cards { hand, ranks, suits }
+import ../../tests/shorthand { pattern_of }
+import ../input/catalog { Catalog }
 
 const pips = PointTable { attribute: "rank", points: [("2", 2), ("3", 3), ("4", 4), ("5", 5)] }
 

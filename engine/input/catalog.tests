@@ -1,4 +1,4 @@
-import ../best_pattern { numbered }
+import ../../best_pattern { numbered }
 
 fn dice() -> Catalog {
   Catalog([numbered("face", 1, 6), Attribute { name: "color", values: ["red", "blue"] }])

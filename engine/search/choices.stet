@@ -1,7 +1,7 @@
 // What the search has settled so far, and which items that leaves for each place.
 
-import ./bag { Bag, Holder }
-import ./plan { Cell, Membership, Plan, up_to }
+import ../input/bag { Bag, Holder }
+import ../input/plan { Cell, Membership, Plan, up_to }
 
 // The values that a variable may still take.
 pub data Domain { low: Size, high: Size, is_decided: Bool = false }

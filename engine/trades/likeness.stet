@@ -1,8 +1,8 @@
 // Sums up what a pattern can tell about an item, so that one item can be tried on behalf of many.
 // Wilds can only be compared if they earn the same points.
 
-import ./catalog { Profile }
-import ./plan { Cell, Plan }
+import ../input/catalog { Profile }
+import ../input/plan { Cell, Plan }
 
 // What an item brings to one of a group's cells.
 pub type Trait =

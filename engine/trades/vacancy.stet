@@ -1,9 +1,9 @@
 // Says which items could replace one member of a match, while the others stay as they are.
 
-import ./bag { Bag }
-import ./catalog { Profile }
-import ./plan { Cell, Plan, up_to }
-import ./scoring { Table }
+import ../input/bag { Bag }
+import ../input/catalog { Profile }
+import ../input/plan { Cell, Plan, up_to }
+import ../input/scoring { Table }
 
 // A match whose items may still be traded.
 pub data Lineup {

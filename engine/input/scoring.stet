@@ -1,6 +1,6 @@
 // Checks what a pattern says about scores, and turns its table into numbers.
 
-import ../best_pattern { Pattern, PointTable, Problem }
+import ../../best_pattern { Pattern, PointTable, Problem }
 import ./catalog { Catalog }
 
 const max_points = 1_000_000_000
