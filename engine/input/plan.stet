@@ -1,10 +1,12 @@
 // A pattern, laid out for the search. Each of its places has a cell for every attribute that
 // matters there, and each cell gets its value from a variable. Cells that must be alike have the
 // same variable. So do the cells of a run, whose variable is the value that it ends on. Cells
-// that must differ belong to different parts of a spread.
+// that must differ belong to different parts of a spread. Places that must all differ in each of
+// two attributes are also listed as a team, since neither spread shows by itself that they compete.
 
-import ../../best_pattern { Attribute, Ends, Group, Link, Pattern, Problem }
+import ../../best_pattern { Attribute, Ends, Pattern, Problem }
 import ./catalog { Catalog }
+import ./checking { CheckedGroup, CheckedPattern, Demand }
 import ./scoring { Table }
 
 pub data Plan {
@@ -107,29 +109,15 @@ pub fn Plan.needs_deciding(self, variable: Size) -> Bool {
 }
 
 pub fn Plan.new(catalog: Catalog, pattern: Pattern, position: Size) -> Plan fails Problem {
-  for link in pattern.distinct + pattern.shared { check_link(catalog, link, pattern.groups.size) }
-  scoring.check_points_and_uses(pattern)
-
-  var plan = Plan { pattern, position, table: pattern.table.map(table => Table(catalog, table)) }
-  for number, group in pattern.groups { plan.add_group(catalog, number, group) }
-  for link in pattern.distinct {
-    attribute = catalog.attribute(link.attribute)
-    parts = link.groups.map(group => plan.cells_of(group, attribute))
-    variables = Set.of(parts.map(cells => plan.cells[cells[0]].variable))
-    if variables.size < parts.size { fail :alike_and_different(link.attribute) }
-    plan.add_spread(parts)
+  CheckedPattern { groups, distinct, table } = CheckedPattern(catalog, pattern)
+  var plan = Plan { pattern, position, table }
+  for number, group in groups { plan.add_group(catalog.attributes, number, group) }
+  for at, link in pattern.distinct {
+    plan.add_spread(link.groups.map(group => plan.cells_of(group, distinct[at])))
   }
 
-  plan.add_teams(catalog)
+  plan.add_teams(groups, distinct)
   plan
-}
-
-fn check_link(catalog: Catalog, link: Link, group_count: Size) fails Problem {
-  _ = catalog.attribute(link.attribute)
-  for at, group in link.groups {
-    if not 0 <= group < group_count { fail :unknown_group(group) }
-    if link.groups[..at].has(group) { fail :repeated_group(group) }
-  }
 }
 
 fn Plan.cells_of(self, group: Int, attribute: Size) -> List<Size> {
@@ -151,63 +139,51 @@ fn Plan.add_spread(edit self, take parts: List<List<Size>>) {
   @spreads.push(Spread { parts })
 }
 
-fn Plan.add_teams(edit self, catalog: Catalog) fails Problem {
-  for number, group in @pattern.groups {
-    different = Set.of(group.different.map(name => catalog.attribute(name))).keys()
+// `distinct` has the attribute of each of those links.
+fn Plan.add_teams(edit self, groups: [CheckedGroup], distinct: [Size]) {
+  for number, group in groups {
+    different = Set.of(group.different).keys()
+    (start, end) = @places_beside(@layouts[number].first_place)
     for at, second in different {
       for first in different[..at] {
-        places = List.filled_by(group.size, step => Size(@layouts[number].first_place + step))
+        places = List.filled_by(end - start, step => Size(start + step))
         @teams.push(Team { places, attributes: [first, second] })
       }
     }
   }
 
   for at, second in @pattern.distinct {
-    for first in @pattern.distinct[..at] {
-      groups = first.groups.filter(group => second.groups.has(group))
-      if first.attribute == second.attribute or groups.size < 2 { continue }
+    for before, first in @pattern.distinct[..at] {
+      in_both = first.groups.filter(group => second.groups.has(group))
+      if first.attribute == second.attribute or in_both.size < 2 { continue }
 
-      attributes = [catalog.attribute(first.attribute), catalog.attribute(second.attribute)]
-      @teams.push(Team { places: groups.map(group => @layouts[group].first_place), attributes })
+      places = in_both.map(group => @layouts[group].first_place)
+      @teams.push(Team { places, attributes: [distinct[before], distinct[at]] })
     }
   }
 }
 
-// What a group asks of one attribute.
-data Demand {
-  attribute: Size,
-  only: List<Size>,
-  // The variable that all of the group's places use. If it's none, each place gets its own.
-  variable: Size? = none,
-  is_run: Bool,
-  is_ranked: Bool,
-}
-
-fn Plan.add_group(edit self, catalog: Catalog, number: Size, group: Group) fails Problem {
-  if group.size < 1 { fail :size_below_one(group.size) }
-
-  for name in group.same + group.different + group.ranked_by { _ = catalog.attribute(name) }
-  if group.run is some(name) { _ = catalog.attribute(name) }
-
-  var demands = List<Demand>()
-  for attribute, only in catalog.limits(group.only) {
-    if @demand(catalog, number, group, attribute, only) is some(demand) { demands.push(demand) }
+fn Plan.add_group(edit self, attributes: [Attribute], number: Size, group: CheckedGroup) {
+  size = @pattern.groups[number].size
+  variables =
+    group.demands.map(demand => @group_variable(attributes[demand.attribute], number, demand))
+  start = @cells.size
+  for step in 0..size {
+    @add_place(attributes, number, step, group.demands, variables)
   }
 
-  start = @cells.size
-  for step in 0..group.size { @add_place(catalog, number, step, demands) }
   @layouts.push(Layout {
     start,
     end: @cells.size,
-    first_place: @places.size - group.size,
+    first_place: @places.size - size,
     first_twin: first_twin(@pattern, number),
   })
 
-  for name in group.different {
-    @add_spread(@cells_of(number, catalog.attribute(name)).map(cell => [cell]))
+  for attribute in group.different {
+    @add_spread(@cells_of(number, attribute).map(cell => [cell]))
   }
 
-  for name in group.ranked_by { @key_cells += @cells_of(number, catalog.attribute(name)) }
+  for attribute in group.ranked_by { @key_cells += @cells_of(number, attribute) }
 }
 
 fn first_twin(pattern: Pattern, group: Size) -> Size {
@@ -222,61 +198,16 @@ fn first_twin(pattern: Pattern, group: Size) -> Size {
   group
 }
 
-// Returns none if the attribute doesn't matter to the group.
-fn Plan.demand(
-  edit self,
-  catalog: Catalog,
-  number: Size,
-  group: Group,
-  attribute: Size,
-  only: [Size],
-) -> Demand? fails Problem {
-  declared = catalog.attributes[attribute]
-  name = declared.name
-  is_run = group.run == name
-  is_alike = group.same.has(name) or is_linked(@pattern.shared, number, name)
-  must_differ = is_run or group.different.has(name)
-
-  // One item has no other to differ from.
-  if is_alike and must_differ and group.size > 1 { fail :alike_and_different(name) }
-  if must_differ and group.size > declared.values.size { fail :too_few_values(name) }
-
-  var demand = Demand { attribute, only, is_run, is_ranked: group.ranked_by.has(name) }
-  if is_alike {
-    first = first_to_share(@pattern.shared, number, name)
-    demand.variable = if first == number {
-      @add_variable(declared)
-    } else {
-      @cells[@cells_of(first, attribute)[0]].variable
-    }
-  } else if is_run {
-    demand.variable = @add_variable(declared, lowest_end(declared.ends, group.size))
+// Returns the variable that all of a group's places use, after adding it if it's new. It's none if
+// each place gets its own.
+fn Plan.group_variable(edit self, declared: Attribute, group: Size, demand: Demand) -> Size? {
+  if demand.first_alike is some(first) {
+    if first == group { return @add_variable(declared) }
+    return @cells[@cells_of(first, demand.attribute)[0]].variable
   }
 
-  matters = is_alike
-    or must_differ
-    or not only.is_empty()
-    or demand.is_ranked
-    or is_linked(@pattern.distinct, number, name)
-  if matters { demand } else { none }
-}
-
-fn is_linked(links: [Link], group: Size, attribute: Str) -> Bool {
-  links.any(link => link.attribute == attribute and link.groups.has(group))
-}
-
-// Returns the first group that has to have the same value as this one, through any chain of links.
-fn first_to_share(links: [Link], group: Size, attribute: Str) -> Int {
-  var reached = Set.of([Int(group)])
-  for _ in links {
-    for link in links {
-      if link.attribute == attribute and link.groups.any(other => reached.has(other)) {
-        reached.extend(link.groups)
-      }
-    }
-  }
-
-  reached.keys().min() else panic("a group shares with itself")
+  if not demand.is_run { return none }
+  @add_variable(declared, lowest_end(declared.ends, @pattern.groups[group].size))
 }
 
 // Returns the lowest value that a run of this size can end on.
@@ -293,12 +224,20 @@ fn Plan.add_variable(edit self, attribute: Attribute, low: Size = 0) -> Size {
   @variables.size - 1
 }
 
-// Adds the group's place that comes `step` places after its first.
-fn Plan.add_place(edit self, catalog: Catalog, group: Size, step: Size, demands: [Demand]) {
+// Adds the group's place that comes `step` places after its first. `variables` has the group's
+// variable for each demand.
+fn Plan.add_place(
+  edit self,
+  attributes: [Attribute],
+  group: Size,
+  step: Size,
+  demands: [Demand],
+  variables: [Size?],
+) {
   start = @cells.size
-  for demand in demands {
-    declared = catalog.attributes[demand.attribute]
-    variable = demand.variable else { @add_variable(declared) }
+  for at, demand in demands {
+    declared = attributes[demand.attribute]
+    variable = variables[at] else { @add_variable(declared) }
     @add_cell(Cell {
       place: @places.size,
       attribute: demand.attribute,

@@ -1,9 +1,4 @@
-// Checks what a pattern says about scores, and turns its table into numbers.
-
-import ../../best_pattern { Pattern, PointTable, Problem }
-import ./catalog { Catalog }
-
-const max_points = 1_000_000_000
+// A pattern's table of points, in numbers.
 
 pub type Table {
   pub readonly attribute: Size,
@@ -11,27 +6,10 @@ pub type Table {
   listed: Map<Size, Int>,
 }
 
-pub fn check_points_and_uses(pattern: Pattern) fails Problem {
-  check_points("points", pattern.points)
-  if pattern.max_uses is some(limit) and limit < 0 { fail :unknown_value("max_uses", "{limit}") }
-}
-
-fn check_points(field: Str, points: Int) fails Problem {
-  if not -max_points <= points <= max_points { fail :unknown_value(field, "{points}") }
-}
-
-pub fn Table.new(catalog: Catalog, given: PointTable) -> Table fails Problem {
-  attribute = catalog.attribute(given.attribute)
-  var listed = Map<Size, Int>()
-  for (name, points) in given.points {
-    value = catalog.value(attribute, name)
-    if listed.has(value) { fail :repeated_value(given.attribute, name) }
-    check_points("table", points)
-    listed[value] = points
-  }
-
+// `listed` has the points of some of the attribute's values, and the rest are worth 0.
+pub fn Table.new(attribute: Size, value_count: Size, take listed: Map<Size, Int>) -> Table {
   var worths = listed.values()
-  if listed.size < catalog.attributes[attribute].values.size { worths.push(0) }
+  if listed.size < value_count { worths.push(0) }
 
   Table { attribute, highest: worths.max() else panic("an attribute has a value"), listed }
 }
