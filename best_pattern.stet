@@ -7,8 +7,9 @@ part items, patterns, answers, promises, problems, describing, proofs/harm, proo
 
 import ./engine/audit { Checklist }
 import ./engine/input/bag { Bag }
-import ./engine/input/catalog { Catalog, Profile }
+import ./engine/input/catalog { Catalog }
 import ./engine/input/plan { Place, Plan }
+import ./engine/input/profile { Profile }
 import ./engine/search/search { Binding, Solution }
 import ./engine/split/splitting { Portion }
 import ./engine/trades/trading

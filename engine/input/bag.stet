@@ -1,6 +1,6 @@
 // The items, in the order that the search sees them, with an index for each attribute.
 
-import ./catalog { Profile }
+import ./profile { Profile }
 
 // The items are sorted, so the ordinary ones come before `first_wild`.
 pub type Bag {
@@ -31,7 +31,7 @@ fn index(items: [Profile], attribute: Size) -> List<Holder> {
   var holders = List<Holder>()
   holders.reserve(items.size)
   for item, profile in items {
-    for value in profile.values[attribute] { holders.push(Holder { value, item }) }
+    if profile.value(attribute) is some(value) { holders.push(Holder { value, item }) }
   }
 
   holders.sort_by_int(holder => holder.value)

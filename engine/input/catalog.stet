@@ -2,6 +2,7 @@
 
 import ../../best_pattern { Attribute, Item, Problem }
 import ../../best_pattern { are_valid_limits, are_valid_values, height_of }
+import ./profile { Profile, Values }
 
 // An attribute's number is its position in the list. So is a value's, so higher values have higher
 // numbers.
@@ -23,13 +24,6 @@ spec fn is_numbering_of(values: [Text], numbers: Map<Text, Size>) -> Bool {
     numbers.get(value) == values.find_where(declared => declared == value)
   }
 }
-
-// An item in numbers. It has a list for each attribute, of the values that it may have there, in
-// ascending order. An empty list means no value for an ordinary item, and any value for a wild.
-pub data Profile { is_wild: Bool, values: List<List<Size>> }
-
-// The wilds sort last.
-Profile is Ordered
 
 pub fn Catalog.new(take attributes: List<Attribute>) -> Catalog fails Problem {
   claim if succeeds { identical(result.attributes, old attributes) }
@@ -76,22 +70,22 @@ pub fn Catalog.height(self, attribute: Str, value: Str) -> Size? {
   @value_numbers[try @attribute_numbers.get(attribute)].get(value)
 }
 
-// Returns a list for each attribute, which has its listed values in ascending order, or is empty
-// if the attribute isn't mentioned.
-pub fn Catalog.limits(self, limits: [(Text, List<Text>)]) -> List<List<Size>> fails Problem {
+// Returns what the limits allow of each attribute.
+pub fn Catalog.limits(self, limits: [(Text, List<Text>)]) -> List<Values> fails Problem {
   claim succeeds == are_valid_limits(limits, @attributes)
 
-  var values = List.filled(@attributes.size, List<Size>())
+  var values = List.filled(@attributes.size, Values.unlimited())
   for at, (name, listed) in limits {
     invariant are_valid_limits(limits[..at], @attributes)
     invariant values.size == @attributes.size and every number, given in values {
-      (given.size > 0) == any limit in limits[..at] { @attribute_numbers.get(limit.0) == number }
+      (not given.is_unlimited)
+        == any limit in limits[..at] { @attribute_numbers.get(limit.0) == number }
     }
 
     attribute = @attribute(name)
-    if not values[attribute].is_empty() { fail :repeated_attribute(name) }
+    if not values[attribute].is_unlimited { fail :repeated_attribute(name) }
     if listed.is_empty() { fail :no_values(name) }
-    values[attribute] = listed.map(value => @value(attribute, value)).sorted()
+    values[attribute] = Values.of(listed.map(value => @value(attribute, value)).sorted())
   }
 
   values
@@ -106,19 +100,20 @@ pub fn Catalog.profile(self, item: Item) -> Profile fails Problem {
   }
 }
 
-fn Catalog.values(self, pairs: [(Text, Text)]) -> List<List<Size>> fails Problem {
+fn Catalog.values(self, pairs: [(Text, Text)]) -> List<Values> fails Problem {
   claim succeeds == are_valid_values(pairs, @attributes)
 
-  var values = List.filled(@attributes.size, List<Size>())
+  var values = List.filled(@attributes.size, Values.of([]))
   for at, (name, value) in pairs {
     invariant are_valid_values(pairs[..at], @attributes)
     invariant values.size == @attributes.size and every number, given in values {
-      (given.size > 0) == any pair in pairs[..at] { @attribute_numbers.get(pair.0) == number }
+      (given.listed.size > 0)
+        == any pair in pairs[..at] { @attribute_numbers.get(pair.0) == number }
     }
 
     attribute = @attribute(name)
-    if not values[attribute].is_empty() { fail :repeated_attribute(name) }
-    values[attribute].push(@value(attribute, value))
+    if not values[attribute].listed.is_empty() { fail :repeated_attribute(name) }
+    values[attribute] = Values.of([@value(attribute, value)])
   }
 
   values

@@ -4,6 +4,7 @@
 
 import ../../best_pattern { Link, Pattern, PointTable, Problem }
 import ./catalog { Catalog }
+import ./profile { Values }
 import ./scoring { Table }
 
 const max_points = 1_000_000_000
@@ -23,7 +24,7 @@ pub data CheckedGroup {
 // What a group asks of one attribute.
 pub data Demand {
   attribute: Size,
-  only: List<Size>,
+  only: Values,
   // If its items are all alike, the first group that has to have the same value. That may be
   // itself.
   first_alike: Size?,
@@ -100,7 +101,7 @@ fn demand_of(
   pattern: Pattern,
   number: Size,
   attribute: Size,
-  only: [Size],
+  only: Values,
 ) -> Demand? fails Problem {
   group = pattern.groups[number]
   declared = catalog.attributes[attribute]
@@ -116,7 +117,7 @@ fn demand_of(
 
   matters = is_alike
     or must_differ
-    or not only.is_empty()
+    or not only.is_unlimited
     or is_ranked
     or is_linked(pattern.distinct, number, name)
   if not matters { return none }

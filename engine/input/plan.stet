@@ -7,6 +7,7 @@
 import ../../best_pattern { Attribute, Ends, Pattern, Problem }
 import ./catalog { Catalog }
 import ./checking { CheckedGroup, CheckedPattern, Demand }
+import ./profile { Profile, Values }
 import ./scoring { Table }
 
 pub data Plan {
@@ -42,8 +43,7 @@ pub data Cell {
   variable: Size,
   // In a run, how many steps the cell is below its variable. Otherwise it's 0.
   offset: Size,
-  // The values that it's limited to, in ascending order. It's empty if there's no limit.
-  only: List<Size>,
+  only: Values,
   is_ranked: Bool,
   // Whether its value fixes the order of its group's members, as in a run or a ranked group.
   sets_order: Bool,
@@ -73,13 +73,13 @@ pub fn Cell.value_at(self, variable_value: Size) -> Size {
   if lowered >= 0 { lowered } else { lowered + @value_count }
 }
 
-pub fn Cell.allows(self, value: Size) -> Bool {
-  @only.is_empty() or up_to(@only, value).last() == value
-}
+pub fn Cell.allows(self, value: Size) -> Bool { @only.has(value) }
 
-// Returns the start of an ascending list, as far as `high`.
-pub fn up_to(values: [Size], high: Size) -> [Size] {
-  values[..values.partition_point(value => value <= high)]
+// Returns the item's values, or the cell's if the item is unlimited. Either includes all that
+// the item could be in the cell.
+pub fn Cell.values_to_try(self, item: Profile) -> read Values {
+  own = item.values[@attribute]
+  if own.is_unlimited { @only } else { own }
 }
 
 pub fn Plan.cells_in(self, place: Size) -> [Cell] {
@@ -261,7 +261,9 @@ fn Plan.add_place(
 fn Plan.add_cell(edit self, take cell: Cell) {
   edit variable = @variables[cell.variable]
   variable.cells.push(@cells.size)
-  if cell.offset == 0 and cell.only.first() is some(lowest) and cell.only.last() is some(highest) {
+  if cell.offset == 0
+      and cell.only.listed.first() is some(lowest)
+      and cell.only.listed.last() is some(highest) {
     variable.low = max(variable.low, lowest)
     variable.high = min(variable.high, highest)
   }

@@ -1,8 +1,12 @@
-// A pattern's table of points, in numbers.
+// What an item earns from a pattern's table. An ordinary item earns the same in every place, and a
+// wild earns the points of the value that it stands for.
+
+import ./profile { Profile, Values }
 
 pub type Table {
   pub readonly attribute: Size,
   pub readonly highest: Int,  // The most that any of the attribute's values is worth.
+  value_count: Size,
   listed: Map<Size, Int>,
 }
 
@@ -11,7 +15,42 @@ pub fn Table.new(attribute: Size, value_count: Size, take listed: Map<Size, Int>
   var worths = listed.values()
   if listed.size < value_count { worths.push(0) }
 
-  Table { attribute, highest: worths.max() else panic("an attribute has a value"), listed }
+  highest = worths.max() else panic("an attribute has a value")
+  Table { attribute, highest, value_count, listed }
 }
 
 pub fn Table.points(self, value: Size) -> Int { @listed.get(value) else 0 }
+
+// Returns what an ordinary item earns.
+pub fn Table.points_of(self, item: Profile) -> Int {
+  if item.value(@attribute) is some(value) { @points(value) } else { 0 }
+}
+
+// Returns the most that a wild earns in a place that allows these values. It has to fit there.
+pub fn Table.most_for(self, wild: Profile, only: Values) -> Int {
+  own = wild.values[@attribute]
+  if own.is_unlimited and only.is_unlimited { return @highest }
+
+  allowed = if own.is_unlimited { only.listed } else { own.listed.filter(it => only.has(it)) }
+  allowed.map(value => @points(value)).max() else panic("the wild fits its place")
+}
+
+// Whether the item could earn just these points. For a wild, they have to be some value's.
+pub fn Table.could_earn(self, item: Profile, points: Int) -> Bool {
+  if not item.is_wild { return @points_of(item) == points }
+
+  own = item.values[@attribute]
+  own.is_unlimited or own.listed.any(value => @points(value) == points)
+}
+
+// Whether what the item earns may depend on what it's used as.
+pub fn Table.may_vary_for(self, item: Profile) -> Bool {
+  own = item.values[@attribute]
+  item.is_wild
+    and (own.is_unlimited or own.listed.any(value => @points(value) != @points(own.listed[0])))
+}
+
+// Returns the values that the wild could earn these points with.
+pub fn Table.values_worth(self, points: Int, wild: Profile) -> Values {
+  wild.values[@attribute].filter(@value_count, value => @points(value) == points)
+}

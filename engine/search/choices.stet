@@ -1,7 +1,8 @@
 // What the search has settled so far, and which items that leaves for each place.
 
 import ../input/bag { Bag, Holder }
-import ../input/plan { Cell, Membership, Plan, up_to }
+import ../input/plan { Cell, Membership, Plan }
+import ../input/profile { Values }
 
 // The values that a variable may still take.
 pub data Domain { low: Size, high: Size, is_decided: Bool = false }
@@ -111,11 +112,17 @@ pub fn Choices.fits(self, number: Size, item: Size) -> Bool {
 // Returns the value that the item would have in the cell, or none if it can't go there. A wild
 // takes the highest that it can.
 pub fn Choices.value_in(self, cell: Cell, item: Size) -> Size? {
-  values = @bag.items[item].values[cell.attribute]
-  if not @bag.is_wild(item) { return values.last_where(value => @admits(cell, value)) }
-  if not values.is_empty() { return @highest_admitted(cell, values) }
-  if not cell.only.is_empty() { return @highest_admitted(cell, cell.only) }
+  profile = @bag.items[item]
+  if not profile.is_wild {
+    value = try profile.value(cell.attribute)
+    return if @admits(cell, value) { value } else { none }
+  }
 
+  values = cell.values_to_try(profile)
+  if values.is_unlimited { @highest_in_domain(cell) } else { @highest_admitted(cell, values) }
+}
+
+fn Choices.highest_in_domain(self, cell: Cell) -> Size? {
   domain = @domains[cell.variable]
   for variable_value in reverse domain.low..=domain.high {
     value = cell.value_at(variable_value)
@@ -126,9 +133,9 @@ pub fn Choices.value_in(self, cell: Cell, item: Size) -> Size? {
 }
 
 // The list may have thousands of values, so this only looks at those that are in range.
-fn Choices.highest_admitted(self, cell: Cell, listed: [Size]) -> Size? {
+fn Choices.highest_admitted(self, cell: Cell, values: Values) -> Size? {
   (low, high) = @range_of(cell)
-  for value in reverse up_to(listed, high) {
+  for value in reverse values.listed_up_to(high) {
     if value < low { break }
     if @admits(cell, value) { return value }
   }

@@ -6,8 +6,7 @@
 // look have been listed, a binding that used a lower one could move up to one of those, with no
 // more wilds and no loss of key. The lower ones are left out.
 
-import ../input/bag { Bag }
-import ../input/plan { Plan, up_to }
+import ../input/plan { Plan }
 import ./choices { Choices }
 
 // It's made from the highest value down, and only as far as the search asks. It has to be started
@@ -105,7 +104,7 @@ fn offer(variable_value: Size, cells: [Size], choices: Choices) -> Offer {
   value = first.value_at(variable_value)
   var wilds = List<Size>()
   for wild in bag.first_wild..bag.items.size {
-    if up_to(bag.items[wild].values[first.attribute], value).last() == value { wilds.push(wild) }
+    if bag.items[wild].values[first.attribute].lists(value) { wilds.push(wild) }
   }
 
   kinds = bag.holders(first.attribute, value, value)
@@ -127,7 +126,7 @@ fn kind_of(item: Size, cells: [Size], choices: Choices) -> List<Int> {
 
       cell = plan.cells[number]
       if plan.needs_deciding(cell.variable) {
-        kind.push(choices.bag.items[item].values[cell.attribute].first() else -1)
+        kind.push(choices.bag.items[item].value(cell.attribute) else -1)
       } else {
         kind.push(if choices.value_in(cell, item) is none { -1 } else { 0 })
       }
@@ -147,7 +146,7 @@ fn blanks_below(value: Size, variable: Size, choices: Choices) -> Size {
     own = cell.value_at(value)
     var mentioned: Int = bag.holders(cell.attribute, 0, own).last()?.value else -1
     for wild in bag.items[bag.first_wild..] {
-      mentioned = max(mentioned, up_to(wild.values[cell.attribute], own).last() else -1)
+      mentioned = max(mentioned, wild.values[cell.attribute].listed_up_to(own).last() else -1)
     }
 
     count = min(count, own - mentioned - 1)
@@ -176,7 +175,7 @@ pub fn values_for_split(variable: Size, choices: Choices, max_wilds: Size) -> Li
     } else {
       look = steps.flat_map(cell => {
         own = cell.value_at(value)
-        limits.map(listed => up_to(listed, own).last() == own)
+        limits.map(limit => limit.lists(own))
       })
 
       blanks.get_or_insert(look, []).push(value)

@@ -6,7 +6,7 @@
 // first's values through the items to the second's, in which each value carries one member.
 
 import graph { Network }
-import ../input/plan { Cell, Team, up_to }
+import ../input/plan { Cell, Team }
 import ./choices { Choices, Domain }
 import ./twins { have_same_domains }
 
@@ -97,9 +97,9 @@ fn enough_pairs(choices: Choices, place: Size, cells: [Cell], size: Size) -> Set
   var pairs = Set<(Size, Size)>(), firsts = Map<Size, Int>(), seconds = Map<Size, Int>()
   holders = choices.candidates(place) else panic("the place has cells")
   for holder in holders {
-    values = choices.bag.items[holder.item].values
-    first = values[cells[0].attribute].first() else continue
-    second = values[cells[1].attribute].first() else continue
+    item = choices.bag.items[holder.item]
+    first = item.value(cells[0].attribute) else continue
+    second = item.value(cells[1].attribute) else continue
     if firsts.get(first) == size or seconds.get(second) == size { continue }
     if pairs.has((first, second)) or not choices.fits(place, holder.item) { continue }
 
@@ -116,14 +116,13 @@ fn enough_pairs(choices: Choices, place: Size, cells: [Cell], size: Size) -> Set
 // than `most`. Then it's assumed that one of them is free.
 fn few_values(choices: Choices, cell: Cell, wild: Size, most: Int) -> List<Size>? {
   domain = choices.domains[cell.variable]
-  limits = choices.bag.items[wild].values[cell.attribute]
-  listed = if limits.is_empty() { cell.only } else { limits }
+  to_try = cell.values_to_try(choices.bag.items[wild])
   values = if domain.high - domain.low < most {
     List
       .filled_by(domain.high - domain.low + 1, at => cell.value_at(domain.low + at))
-      .filter(value => limits.is_empty() or up_to(limits, value).last() == value)
-  } else if 0 < listed.size <= most {
-    copy listed
+      .filter(value => to_try.has(value))
+  } else if not to_try.is_unlimited and to_try.listed.size <= most {
+    copy to_try.listed
   } else {
     return none
   }

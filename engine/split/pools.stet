@@ -1,7 +1,7 @@
 // Once a pattern's variables are decided, each of its places can take any item from some pool,
 // whatever the other places take. Places often have the same pool, even in different patterns.
 
-import ../input/scoring { Table }
+import ../input/profile { Values }
 import ../search/choices { Choices }
 
 // An item in a pool, and how many points it earns less than the pool's best item does.
@@ -54,23 +54,14 @@ fn Pools.source(edit self, items: [Size], choices: Choices, place: Size) -> Sour
 }
 
 // Returns the most that an item can earn in a place that it fits.
-fn earning(choices: Choices, number: Size, item: Size) -> Int {
+fn earning(choices: Choices, place: Size, number: Size) -> Int {
   plan = choices.plan
   table = plan.table else return 0
-  own = choices.bag.items[item].values[table.attribute]
-  if not choices.bag.is_wild(item) { return own.sum(value => table.points(value)) }
+  item = choices.bag.items[number]
+  if not item.is_wild { return table.points_of(item) }
 
-  place = plan.places[number]
-  cell = plan.cells[place.start..place.end].first_where(it => it.attribute == table.attribute)
-    else return most_among(own, table)
-  if plan.needs_deciding(cell.variable) {
-    return table.points(cell.value_at(choices.domains[cell.variable].low))
-  }
-
-  most_among(if own.is_empty() { cell.only } else { own.filter(it => cell.allows(it)) }, table)
-}
-
-// An empty list stands for all of the attribute's values.
-fn most_among(values: [Size], table: Table) -> Int {
-  values.map(value => table.points(value)).max() else table.highest
+  cell = plan.cells_in(place).first_where(it => it.attribute == table.attribute)
+    else return table.most_for(item, Values.unlimited())
+  if not plan.needs_deciding(cell.variable) { return table.most_for(item, cell.only) }
+  table.points(cell.value_at(choices.domains[cell.variable].low))
 }

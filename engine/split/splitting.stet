@@ -2,9 +2,9 @@
 
 import ../../best_pattern { sorted_positions }
 import ../input/bag { Bag }
-import ../input/catalog { Catalog, Profile }
+import ../input/catalog { Catalog }
 import ../input/plan { Plan }
-import ../input/scoring { Table }
+import ../input/profile { Profile }
 import ../search/search { Solution }
 import ../trades/rearranging { raises_key }
 import ../trades/trading
@@ -43,9 +43,9 @@ fn arranged(
   var scored_values: List<Size?> = List.filled(profiles.size, none)
   for at, edit profile in profiles {
     if profile.is_wild and plan.table is some(table) {
-      edit values = profile.values[table.attribute]
-      values = values_worth(share.earnings[at].1, values, table, catalog)
-      scored_values[at] = values.last()
+      values = table.values_worth(share.earnings[at].1, profile)
+      scored_values[at] = values.listed.last()
+      profile.values[table.attribute] = values
     }
   }
 
@@ -57,18 +57,6 @@ fn arranged(
     solution: Solution { ..found, plan: share.plan },
     score: plan.pattern.points + share.earnings.sum(((_, points)) => points),
   }
-}
-
-// An empty list of limits allows every value.
-fn values_worth(points: Int, limits: [Size], table: Table, catalog: Catalog) -> List<Size> {
-  count = catalog.attributes[table.attribute].values.size
-  allowed = if limits.is_empty() {
-    List.filled_by(count, value => Size(value))
-  } else {
-    copy limits
-  }
-
-  allowed.filter(value => table.points(value) == points)
 }
 
 // Trades the matches' members for equally good items that are nearer the front of the user's bag.
@@ -92,7 +80,7 @@ pub fn with_earliest_items(
   })
 
   for at, edit portion in portions {
-    portion.refill(lineups[at], plans[portion.solution.plan], bag, catalog)
+    portion.refill(lineups[at], plans[portion.solution.plan], bag)
   }
 
   portions
@@ -108,15 +96,14 @@ fn Portion.lineup(self, plan: Plan, bag: Bag) -> Lineup {
 
   if plan.table is some(table) {
     lineup.points = binding.items.map(own => {
-      value = @scored_values[own] else bag.items[@items[own]].values[table.attribute].first()
-      value.map(it => table.points(it)) else 0
+      @scored_values[own].map(it => table.points(it)) else table.points_of(bag.items[@items[own]])
     })
   }
 
   lineup
 }
 
-fn Portion.refill(edit self, lineup: Lineup, plan: Plan, bag: Bag, catalog: Catalog) {
+fn Portion.refill(edit self, lineup: Lineup, plan: Plan, bag: Bag) {
   claim @solution.plan == old @solution.plan
     and @solution.key == old @solution.key
     and @score == old @score
@@ -127,8 +114,7 @@ fn Portion.refill(edit self, lineup: Lineup, plan: Plan, bag: Bag, catalog: Cata
   owns = sorted_positions(sorted_positions(lineup.items))  // Where each has been sorted to.
   for place, item in lineup.items {
     @scored_values[owns[place]] = if bag.is_wild(item) and plan.table is some(table) {
-      limits = bag.items[item].values[table.attribute]
-      values_worth(lineup.points[place], limits, table, catalog).last()
+      table.values_worth(lineup.points[place], bag.items[item]).listed.last()
     } else {
       none
     }

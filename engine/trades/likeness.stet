@@ -1,15 +1,15 @@
 // Sums up what a pattern can tell about an item, so that one item can be tried on behalf of many.
 // Wilds can only be compared if they earn the same points.
 
-import ../input/catalog { Profile }
 import ../input/plan { Cell, Plan }
+import ../input/profile { Profile, Values }
 
 // What an item brings to one of a group's cells.
 pub type Trait =
   | unfit
   | fit           // Any value that it puts in the key is its highest.
   | capped(Size)  // It's a wild that puts this one in the key instead.
-  | exactly(List<Size>)
+  | exactly(Values)
 
 // Items of one kind, wild or ordinary, that have the same traits can fill the same places,
 // alongside the same other items. One covers another if its highest value of each attribute is as
@@ -23,7 +23,8 @@ pub fn traits_of(item: Profile, plan: Plan) -> List<Trait> {
       traits.push(match height_in(cell, item) {
         none => :unfit
         some(_) if could_join and counts_every_value(cell, item, plan) => :exactly(own)
-        some(height) if could_join and cell.is_ranked and height != own.last() => :capped(height)
+        some(height) if could_join and cell.is_ranked and height != own.listed.last() =>
+          :capped(height)
         some(_) => :fit
       })
     }
@@ -71,9 +72,7 @@ pub fn could_fill(item: Profile, place: Size, plan: Plan) -> Bool {
 
 // Returns the highest value that the item could have in the cell, or none if it can't go there.
 pub fn height_in(cell: Cell, item: Profile) -> Size? {
-  own = item.values[cell.attribute]
-  if item.is_wild and own.is_empty() { return cell.only.last() else (cell.value_count - 1) }
-  own.last_where(value => cell.allows(value))
+  cell.values_to_try(item).highest_where(cell.value_count, value => cell.allows(value))
 }
 
 // Whether more than the item's height matters in the cell, since other members or a wild's points
@@ -81,9 +80,5 @@ pub fn height_in(cell: Cell, item: Profile) -> Size? {
 pub fn counts_every_value(cell: Cell, item: Profile, plan: Plan) -> Bool {
   if plan.needs_deciding(cell.variable) { return true }
 
-  table = plan.table else return false
-  own = item.values[cell.attribute]
-  item.is_wild
-    and table.attribute == cell.attribute
-    and (own.is_empty() or own.any(value => table.points(value) != table.points(own[0])))
+  plan.table is some(table) and table.attribute == cell.attribute and table.may_vary_for(item)
 }

@@ -1,7 +1,7 @@
 // Items with the same traits. It finds the earliest that's low enough for a match, without trying
 // each one.
 
-import ../input/catalog { Profile }
+import ../input/profile { Profile }
 
 pub data Spare { position: Size, item: Size }
 
@@ -52,7 +52,7 @@ fn joined(left: Node?, right: Node?) -> Node? {
   other = right else return node
   if other.first.position < node.first.position { node.first = other.first }
   for attribute, values in other.floor.values {
-    if values.last_items(1) < node.floor.values[attribute].last_items(1) {
+    if values.listed.last_items(1) < node.floor.values[attribute].listed.last_items(1) {
       node.floor.values[attribute] = values
     }
   }

@@ -3,8 +3,8 @@
 // second.
 
 import ../input/bag { Bag }
-import ../input/catalog { Profile }
 import ../input/plan { Plan }
+import ../input/profile { Profile }
 import ./likeness { could_fill, counts_every_value, covers, covers_in, height_in }
 import ./vacancy { Lineup }
 

@@ -5,8 +5,8 @@
 // answers are only sure in a round that has had no trades.
 
 import ../input/bag { Bag }
-import ../input/catalog { Profile }
 import ../input/plan { Plan }
+import ../input/profile { Profile }
 import ./likeness { Trait, covers, heights_of, traits_of }
 import ./pile { Pile, Spare }
 import ./vacancy { Lineup, Role, Span, Vacancy }

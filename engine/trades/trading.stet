@@ -2,8 +2,8 @@
 // well, until there are none. It's kept apart from the search, which never sees the bag's order.
 
 import ../input/bag { Bag }
-import ../input/catalog { Profile }
 import ../input/plan { Plan }
+import ../input/profile { Profile }
 import ../search/search { Solution }
 import ./sliding_runs { slid }
 import ./spares { Spares }

@@ -1,8 +1,8 @@
 // Says which items could replace one member of a match, while the others stay as they are.
 
 import ../input/bag { Bag }
-import ../input/catalog { Profile }
-import ../input/plan { Cell, Plan, up_to }
+import ../input/plan { Cell, Plan }
+import ../input/profile { Profile }
 import ../input/scoring { Table }
 
 // A match whose items may still be traded.
@@ -98,8 +98,8 @@ pub fn taken_values(cell: Cell, plan: Plan, lineup: Lineup) -> List<Size> {
 pub fn Vacancy.span(self, bag: Bag) -> Span? {
   var smallest: Span? = none, fewest = Int.max_value()
   for at, cell in @cells {
-    low = @role.fixed[at] else cell.only.first() else 0
-    high = @role.fixed[at] else cell.only.last() else cell.value_count
+    low = @role.fixed[at] else cell.only.listed.first() else 0
+    high = @role.fixed[at] else cell.only.listed.last() else cell.value_count
     count = bag.holders(cell.attribute, low, high).size
     if count < fewest {
       (smallest, fewest) = (Span { attribute: cell.attribute, low, high }, count)
@@ -129,9 +129,9 @@ pub fn Vacancy.measure(self, item: Profile, measure: Measure) -> Int {
   match measure {
     :points => {
       table = @table else return 0
-      item.values[table.attribute].sum(value => table.points(value))
+      table.points_of(item)
     }
-    :value_of(attribute) => item.values[attribute].first() else -1
+    :value_of(attribute) => item.value(attribute) else -1
   }
 }
 
@@ -142,20 +142,13 @@ pub fn Vacancy.suits_role(self, item: Profile) -> Bool { @fits(item, []) }
 pub fn Vacancy.admits(self, item: Profile) -> Bool { @fits(item, @taken) }
 
 fn Vacancy.fits(self, item: Profile, taken: [(Size, Size)]) -> Bool {
-  if item.is_wild != @role.is_wild or not @could_earn_the_same(item) { return false }
+  if item.is_wild != @role.is_wild { return false }
+  if @table is some(table) and not table.could_earn(item, @role.points) { return false }
   for at in 0..@cells.size {
     if @value_in(at, item, taken) is none { return false }
   }
 
   true
-}
-
-// A wild with no limits can earn whatever the wild that it replaces did.
-fn Vacancy.could_earn_the_same(self, item: Profile) -> Bool {
-  table = @table else return true
-  own = item.values[table.attribute]
-  if own.is_empty() { return item.is_wild or @role.points == 0 }
-  own.any(value => table.points(value) == @role.points)
 }
 
 // Returns what an item that's admitted would be used as.
@@ -169,9 +162,9 @@ fn Vacancy.value_in(self, at: Size, item: Profile, taken: [(Size, Size)]) -> Siz
   cell = @cells[at]
   own = item.values[cell.attribute]
   current = @values[at]
-  if (item.is_wild and own.is_empty()) or up_to(own, current).last() == current { return current }
+  if own.has(current) { return current }
   if @role.fixed[at] is not none { return none }
-  own.last_where(value => {
+  own.highest_where(cell.value_count, value => {
     cell.allows(value)
       and not taken.has((cell.attribute, value))
       and earns(@role.points, cell.attribute, value, @table)
