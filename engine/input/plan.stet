@@ -101,6 +101,18 @@ pub fn Plan.is_run(self, variable: Size) -> Bool {
   @cells[cells[cells.size - 1]].offset > 0
 }
 
+// Returns a cell for each value that the variable gives out: all of a run's, or else just the
+// first.
+pub fn Plan.steps_of(self, variable: Size) -> [Size] {
+  cells = @variables[variable].cells
+  if @is_run(variable) { cells[..] } else { cells[..1] }
+}
+
+// Whether each of the variable's cells allows what it would get from this value.
+pub fn Plan.allows(self, variable: Size, value: Size) -> Bool {
+  @variables[variable].cells.all(cell => @cells[cell].allows(@cells[cell].value_at(value)))
+}
+
 // Whether the search has to try the variable's values in turn. If it doesn't, the variable affects
 // only one place, and takes its value from whichever item ends up there.
 pub fn Plan.needs_deciding(self, variable: Size) -> Bool {

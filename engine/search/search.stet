@@ -1,17 +1,13 @@
-// Finds the best way to fill a pattern's places.
-//
-// It tries values, and not items: first "three kings", and then "three queens". After each decision
-// the seating says whether there are still items for every place. So the work grows with the
-// number of values, and not with the number of ways to pick items from the bag.
+// Finds the best way to fill a pattern's places. It walks to any way at all, and then asks for
+// better ones, with a higher key or fewer wilds, until there are none.
 
 import ../../best_pattern { Key }
 import ../input/bag { Bag }
 import ../input/plan { Plan }
-import ./choices { Choices, Domain }
+import ./choices { Domain }
 import ./seating { Seating }
 import ./shortlist { Shortlist }
-import ./supply
-import ./twins { twins_of }
+import ./walk { Guide, Walk, has_right_size }
 
 pub data Solution { plan: Size, key: Key, binding: Binding }
 
@@ -29,15 +25,14 @@ pub fn Binding.refilled(self, take items: List<Size>, take values: List<Size>) -
   Binding { items, values, wild_count: @wild_count }
 }
 
-type Search {
-  plan: read Plan,
-  bag: read Bag,
-  choices: Choices,
-  seating: Seating,
-  max_wilds: Size,
+type Search { plan: read Plan, walk: Walk, seeker: Seeker }
+
+// Guides a walk to one binding.
+type Seeker {
   shortlists: List<Shortlist>,  // For each variable.
   // For each variable, how often every one of its values has failed at once.
   dead_ends: List<Int>,
+  found: Binding? = none,
 }
 
 pub spec fn is_ranked(plans: [Plan]) -> Bool {
@@ -56,7 +51,7 @@ pub fn best(plans: [Plan], bag: Bag) -> Solution? {
 
     var search = Search(plan, bag, seating)
     found = search.best_binding()
-    seating = take search.seating
+    seating = take search.walk.seating
     binding = found else continue
     key = Key { rank, tie_breaks: plan.key_cells.map(cell => binding.values[cell]) }
     solution = Solution { plan: number, key, binding }
@@ -71,30 +66,13 @@ fn Solution.beats(self, other: Solution) -> Bool {
   if @key == other.key { @binding.wild_count < other.binding.wild_count } else { @key > other.key }
 }
 
-pub fn has_right_size(plan: Plan, bag_size: Size) -> Bool {
-  needed = plan.places.size
-  if plan.pattern.allows_leftovers { bag_size >= needed } else { bag_size == needed }
-}
-
-pub fn usable_wilds(plan: Plan, bag: Bag) -> Size {
-  if plan.pattern.max_wilds is some(limit) {
-    min(limit, bag.wild_count())
-  } else {
-    bag.wild_count()
-  }
-}
-
 fn Search.new(plan: Plan, bag: Bag, take seating: Seating) -> Search {
-  seating.reset(plan.places.size)
-  Search {
-    plan,
-    bag,
-    choices: Choices(plan, bag),
-    seating,
-    max_wilds: usable_wilds(plan, bag),
+  seeker = Seeker {
     shortlists: List.filled_by(plan.variables.size, at => Shortlist(at, plan)),
     dead_ends: List.filled(plan.variables.size, 0),
   }
+
+  Search { plan, walk: Walk(plan, bag, seating), seeker }
 }
 
 // Returns a binding with the highest key, and the fewest wilds for that key.
@@ -106,7 +84,7 @@ fn Search.best_binding(edit self) -> Binding? {
   for cell in @plan.key_cells { @raise_and_hold(cell, edit binding) }
 
   while binding.wild_count > 0 {
-    @max_wilds = binding.wild_count - 1
+    @walk.max_wilds = binding.wild_count - 1
     binding = @any_binding() else break
   }
 
@@ -115,7 +93,7 @@ fn Search.best_binding(edit self) -> Binding? {
 
 fn Search.raise_and_hold(edit self, cell: Size, edit binding: Binding) {
   variable = @plan.cells[cell].variable
-  domain = @choices.domains[variable]
+  domain = @walk.choices.domains[variable]
 
   // This skips all but the first cell of a run, so below, a cell's value is its variable's.
   if domain.low == domain.high { return }
@@ -137,72 +115,54 @@ fn Search.raise_and_hold(edit self, cell: Size, edit binding: Binding) {
 fn Search.confine(edit self, number: Size, low: Size, high: Size) {
   plan = @plan
   cell = plan.cells[number]
-  @choices.set_domain(cell.variable, Domain { low, high })
+  @walk.choices.set_domain(cell.variable, Domain { low, high })
   if plan.needs_deciding(cell.variable) { return }
 
   // This changes which items fit the cell's place, and so which values look alike there.
   place = plan.places[cell.place]
   for other in plan.cells[place.start..place.end] {
-    @shortlists[other.variable] = Shortlist(other.variable, plan)
+    @seeker.shortlists[other.variable] = Shortlist(other.variable, plan)
   }
 }
 
 // Returns some way to fill the places that agrees with the choices, and leaves those as they were.
 fn Search.any_binding(edit self) -> Binding? {
-  if @seating.fill(@choices, @max_wilds) { @decide_the_rest() } else { none }
+  if @walk.explore(edit @seeker) { @seeker.found.take() } else { none }
 }
 
-// Does the same, once every place has been seated.
-// allow(may-not-terminate): each level decides one more of the pattern's variables
-fn Search.decide_the_rest(edit self) -> Binding? {
-  variable = @next_variable() else return @seated_binding()
-  twins = twins_of(@choices, variable)
-  domain = @choices.domains[variable]
-  var found: Binding? = none, high: Int = domain.high, is_dead_end = true
-  while found is none and @shortlists[variable].highest(high, @choices, @max_wilds) is some(value) {
-    // No higher value works for this variable, so none works for its twins.
-    for twin in twins { @choices.set_domain(twin, Domain { ..domain, high: value }) }
-
-    undo = @choices.decide(variable, value)
-    is_seated = @seating.fill(@choices, @max_wilds)
-    if is_seated { found = @decide_the_rest() }
-    @choices.undo(undo)
-    high = value - 1
-
-    if is_seated and is_dead_end {
-      is_dead_end = false
-
-      // Counting the supply is slow, so it's only done once the first likely value has failed.
-      if found is none and supply.falls_short(@choices, @max_wilds) { break }
+Seeker is Guide {
+  // A variable with only one value left goes first, since deciding it isn't a guess. Next is the
+  // one with the most dead ends. Otherwise a last group that can't be made would be tried again for
+  // every way to make the groups before it.
+  fn next_variable(self, walk: Walk) -> Size? {
+    var next: Size? = none
+    for variable, domain in walk.choices.domains {
+      if domain.is_decided or not walk.choices.plan.needs_deciding(variable) { continue }
+      if domain.low == domain.high { return variable }
+      if next is some(other) and @dead_ends[other] >= @dead_ends[variable] { continue }
+      next = variable
     }
+
+    next
   }
 
-  for twin in twins { @choices.set_domain(twin, domain) }
-  if is_dead_end { @dead_ends[variable] += 1 }
-
-  found
-}
-
-// A variable with only one value left goes first, since deciding it isn't a guess. Next is the one
-// with the most dead ends. Otherwise a last group that can't be made would be tried again for every
-// way to make the groups before it.
-fn Search.next_variable(self) -> Size? {
-  var next: Size? = none
-  for variable, domain in @choices.domains {
-    if domain.is_decided or not @plan.needs_deciding(variable) { continue }
-    if domain.low == domain.high { return variable }
-    if next is some(other) and @dead_ends[other] >= @dead_ends[variable] { continue }
-    next = variable
+  fn next_value(edit self, variable: Size, high: Int, walk: Walk) -> Size? {
+    @shortlists[variable].highest(high, walk.choices, walk.max_wilds)
   }
 
-  next
+  fn arrive(edit self, walk: Walk) { @found = seated_binding(walk) }
+
+  fn note_dead_end(edit self, variable: Size) { @dead_ends[variable] += 1 }
+
+  fn has_enough(self) -> Bool { @found is not none }
 }
 
-fn Search.seated_binding(self) -> Binding {
-  items = @seating.items()
-  values = @plan.cells.map(cell => {
-    @choices.value_in(cell, items[cell.place]) else panic("a seated item fits its place")
+fn seated_binding(walk: Walk) -> Binding {
+  choices = walk.choices
+  items = walk.seating.items()
+  values = choices.plan.cells.map(cell => {
+    choices.value_in(cell, items[cell.place]) else panic("a seated item fits its place")
   })
 
-  Binding { items, values, wild_count: items.count(item => @bag.is_wild(item)) }
+  Binding { items, values, wild_count: items.count(item => choices.bag.is_wild(item)) }
 }

@@ -53,8 +53,7 @@ pub fn Shortlist.highest(edit self, high: Int, choices: Choices, max_wilds: Size
 fn Shortlist.consider(edit self, value: Size, choices: Choices) {
   @next = value - 1
   plan = choices.plan
-  cells = plan.variables[@variable].cells
-  if not cells.all(cell => plan.cells[cell].allows(plan.cells[cell].value_at(value))) { return }
+  if not plan.allows(@variable, value) { return }
 
   quota = quota_of(@variable, plan)
   if @values.size >= quota {
@@ -74,18 +73,11 @@ fn Shortlist.consider(edit self, value: Size, choices: Choices) {
   @values.push(value)
 }
 
-// Returns a cell for each value that the variable gives out: all of a run's, or else just the
-// first.
-fn steps_of(variable: Size, plan: Plan) -> [Size] {
-  cells = plan.variables[variable].cells
-  if plan.is_run(variable) { cells[..] } else { cells[..1] }
-}
-
 // How many values it takes to be sure that one is clear of all the other places. Each of those has
 // one value, which is in as many runs as a run has steps.
-fn quota_of(variable: Size, plan: Plan) -> Int {
+pub fn quota_of(variable: Size, plan: Plan) -> Int {
   other_places = plan.places.size - plan.variables[variable].cells.size
-  other_places * steps_of(variable, plan).size + 1
+  other_places * plan.steps_of(variable).size + 1
 }
 
 fn look_at(value: Size, variable: Size, choices: Choices) -> List<Offer> {
@@ -141,7 +133,7 @@ fn kind_of(item: Size, cells: [Size], choices: Choices) -> List<Int> {
 fn blanks_below(value: Size, variable: Size, choices: Choices) -> Size {
   bag = choices.bag
   var count: Int = value
-  for step in steps_of(variable, choices.plan) {
+  for step in choices.plan.steps_of(variable) {
     cell = choices.plan.cells[step]
     own = cell.value_at(value)
     var mentioned: Int = bag.holders(cell.attribute, 0, own).last()?.value else -1
@@ -153,43 +145,4 @@ fn blanks_below(value: Size, variable: Size, choices: Choices) -> Size {
   }
 
   max(count, 0)
-}
-
-// Returns the values that a split has to try for a variable, in descending order. Those that an
-// ordinary item has are all listed, since another match may need any of those items. The rest can
-// only be filled by wilds, so of those that suit the same wilds, the few that earn most will do.
-pub fn values_for_split(variable: Size, choices: Choices, max_wilds: Size) -> List<Size> {
-  plan = choices.plan
-  steps = steps_of(variable, plan).map(cell => plan.cells[cell])
-  cells = plan.variables[variable].cells
-  limits =
-    Set.of(choices.bag.items[choices.bag.first_wild..].map(it => it.values[steps[0].attribute]))
-  var values = List<Size>(), blanks = Map<List<Bool>, List<Size>>()
-  var high: Int = plan.variables[variable].high
-  while choices.next_value(variable, high, max_wilds) is some(value) {
-    high = value - 1
-    if not cells.all(cell => plan.cells[cell].allows(plan.cells[cell].value_at(value))) { continue }
-
-    if steps.any(cell => choices.is_held(cell, value)) {
-      values.push(value)
-    } else {
-      look = steps.flat_map(cell => {
-        own = cell.value_at(value)
-        limits.map(limit => limit.lists(own))
-      })
-
-      blanks.get_or_insert(look, []).push(value)
-    }
-  }
-
-  can_clash = cells.any(cell => not plan.cells[cell].memberships.is_empty())
-  for _, edit alike in blanks {
-    if plan.table is some(table) and table.attribute == steps[0].attribute {
-      alike.sort_by_int(value => -steps.sum(cell => table.points(cell.value_at(value))))
-    }
-
-    values.extend(alike.first_items(if can_clash { quota_of(variable, plan) } else { 1 }))
-  }
-
-  values.sorted().reversed()
 }

@@ -34,8 +34,7 @@ fn Weights.worth(self, points: Int, wilds: Int = 0, matches: Int = 0) -> Whole {
 }
 
 pub fn best_shares(plans: [Plan], bag: Bag, max_mixes: Size = usual_max_mixes) -> List<Share> {
-  var pools = Pools()
-  all_forms = forms.forms_of(plans, bag, edit pools, max_mixes)
+  (all_forms, pools) = forms.forms_of(plans, bag, max_mixes)
   kinds = kinds_in(pools, bag)
   counts = program_for(all_forms, kinds, pools, plans, bag).best_counts()
   var stocks = stock_pools(kinds, counts[all_forms.size..], pools), shares = List<Share>()

@@ -4,13 +4,11 @@
 
 import ../input/bag { Bag }
 import ../input/plan { Plan }
-import ../search/choices { Choices, Domain }
-import ../search/search { has_right_size, usable_wilds }
+import ../search/choices { Choices }
 import ../search/seating { Seating }
-import ../search/shortlist { values_for_split }
-import ../search/supply
-import ../search/twins { twins_of }
+import ../search/walk { Guide, Walk, has_right_size }
 import ./pools { Need, Pools, Source }
+import ./wanted_values { wanted_values }
 
 pub const usual_max_mixes = 200
 
@@ -36,13 +34,13 @@ pub fn Form.demands(self) -> List<(Size, Size)> {
   counts.map((pool, count) => (pool, count)).sorted()
 }
 
+// Guides a walk through every way to decide one plan's variables, and collects their forms.
 type Survey {
   number: Size,
-  choices: Choices,
-  seating: Seating,
-  max_wilds: Size,
   max_mixes: Size,
-  values: List<List<Size>>,  // For each variable that needs deciding, the ones to try.
+  pools: Pools,
+  // For each variable that needs deciding, the ones to try, in descending order.
+  values: List<List<Size>>,
   // For a group, and the decided values in one of its places.
   needs: Map<(Size, List<Size>), Need> = Map(),
   // The best form that's been found for each list of demands.
@@ -52,40 +50,33 @@ type Survey {
 
 // A mix is a way to share a pattern's places between ordinary items and wilds. Each gets a form,
 // unless there are more than about `max_mixes`. Then one form leaves the choice open.
-pub fn forms_of(
-  plans: [Plan],
-  bag: Bag,
-  edit pools: Pools,
-  max_mixes: Size = usual_max_mixes,
-) -> List<Form> {
-  var forms = List<Form>(), seating = Seating(bag.items.size)
+pub fn forms_of(plans: [Plan], bag: Bag, max_mixes: Size = usual_max_mixes) -> (List<Form>, Pools) {
+  var forms = List<Form>(), pools = Pools(), seating = Seating(bag.items.size)
   for number, plan in plans {
     if not could_score(plan) or not has_right_size(plan, bag.items.size) { continue }
 
-    var survey = Survey(number, plan, bag, seating, max_mixes)
-    if survey.seating.fill(survey.choices, survey.max_wilds) { _ = survey.visit(edit pools) }
+    var walk = Walk(plan, bag, seating)
+    var survey = Survey(number, walk, pools, max_mixes)
+    _ = walk.explore(edit survey)
     forms += survey.forms.values() + survey.open_forms.keys()
-    seating = take survey.seating
+    seating = take walk.seating
+    pools = take survey.pools
   }
 
-  forms
+  (forms, pools)
 }
 
-fn Survey.new(
-  number: Size,
-  plan: Plan,
-  bag: Bag,
-  take seating: Seating,
-  max_mixes: Size,
-) -> Survey {
-  seating.reset(plan.places.size)
-  choices = Choices(plan, bag)
-  max_wilds = usable_wilds(plan, bag)
+fn Survey.new(number: Size, walk: Walk, take pools: Pools, max_mixes: Size) -> Survey {
+  plan = walk.choices.plan
   values = List.filled_by(plan.variables.size, variable => {
-    if plan.needs_deciding(variable) { values_for_split(variable, choices, max_wilds) } else { [] }
+    if plan.needs_deciding(variable) {
+      wanted_values(variable, walk.choices, walk.max_wilds)
+    } else {
+      []
+    }
   })
 
-  Survey { number, choices, seating, max_wilds, max_mixes, values }
+  Survey { number, max_mixes, pools, values }
 }
 
 fn could_score(plan: Plan) -> Bool {
@@ -93,57 +84,36 @@ fn could_score(plan: Plan) -> Bool {
   most > 0 and plan.places.size > 0 and plan.pattern.max_uses != 0
 }
 
-// Tries every way to decide the rest of the variables, and returns whether any of them fits the
-// bag.
-// allow(may-not-terminate): each level decides one more of the pattern's variables
-fn Survey.visit(edit self, edit pools: Pools) -> Bool {
-  variable = @next_variable() else {
-    @add_forms(edit pools)
-    return true
-  }
-
-  twins = twins_of(@choices, variable)
-  domain = @choices.domains[variable]
-  var has_fitted = false, is_promising = false
-  for value in copy @values[variable] {
-    if value > domain.high { continue }
-
-    // Twins could swap their values, so this one may as well have the highest.
-    for twin in twins { @choices.set_domain(twin, Domain { ..domain, high: value }) }
-
-    undo = @choices.decide(variable, value)
-    is_seated = @seating.fill(@choices, @max_wilds)
-    if is_seated and @visit(edit pools) { has_fitted = true }
-    @choices.undo(undo)
-
-    // Counting the supply is slow, so it's only done if the first likely value has failed.
-    if is_seated and not is_promising {
-      is_promising = has_fitted or not supply.falls_short(@choices, @max_wilds)
-      if not is_promising { break }
+Survey is Guide {
+  fn next_variable(self, walk: Walk) -> Size? {
+    for variable, domain in walk.choices.domains {
+      if not domain.is_decided and walk.choices.plan.needs_deciding(variable) { return variable }
     }
+
+    none
   }
 
-  for twin in twins { @choices.set_domain(twin, domain) }
-
-  has_fitted
-}
-
-fn Survey.next_variable(self) -> Size? {
-  for variable, domain in @choices.domains {
-    if not domain.is_decided and @choices.plan.needs_deciding(variable) { return variable }
+  fn next_value(edit self, variable: Size, high: Int, _walk: Walk) -> Size? {
+    values = @values[variable]
+    values.get(values.partition_point(value => value > high))
   }
 
-  none
+  fn arrive(edit self, walk: Walk) { @add_forms(walk) }
+
+  // Every way is wanted, and their order decides among splits that tie, so it's never changed.
+  fn note_dead_end(edit self, _variable: Size) {}
+
+  fn has_enough(self) -> Bool { false }
 }
 
-fn Survey.add_forms(edit self, edit pools: Pools) {
+fn Survey.add_forms(edit self, walk: Walk) {
   var needs = Map<Need, Size>()
-  for place in 0..@choices.plan.places.size {
-    needs.get_or_insert(@need_of(place, edit pools), 0) += 1
+  for place in 0..walk.choices.plan.places.size {
+    needs.get_or_insert(@need_of(place, walk.choices), 0) += 1
   }
 
-  mixes = @mixes(needs, pools) else {
-    @open_forms.add(@open_form(needs, pools))
+  mixes = @mixes(needs, walk) else {
+    @open_forms.add(@open_form(needs, walk))
     return
   }
 
@@ -154,19 +124,19 @@ fn Survey.add_forms(edit self, edit pools: Pools) {
 }
 
 // Returns a form for each mix, or none if there are too many.
-fn Survey.mixes(self, needs: Map<Need, Size>, pools: Pools) -> List<Form>? {
+fn Survey.mixes(self, needs: Map<Need, Size>, walk: Walk) -> List<Form>? {
   // Open forms that only differ in their values are slower to choose among than their mixes are.
-  has_values = @choices.domains.any(domain => domain.is_decided)
+  has_values = walk.choices.domains.any(domain => domain.is_decided)
   limit = if has_values { 10 * @max_mixes } else { @max_mixes }
-  var forms: List<Form> = [Form { plan: @number, score: @choices.plan.pattern.points }]
-  var reserved = needs.map((need, count) => fewest_wilds(need, count, pools)).sum()
+  var forms: List<Form> = [Form { plan: @number, score: walk.choices.plan.pattern.points }]
+  var reserved = needs.map((need, count) => fewest_wilds(need, count, @pools)).sum()
   for need, count in needs {
-    fewest = fewest_wilds(need, count, pools)
+    fewest = fewest_wilds(need, count, @pools)
     reserved -= fewest
     var longer = List<Form>()
     for form in forms {
-      spare = @max_wilds - reserved - form.wild_count
-      for wilds in fewest..=min(min(count, spare), pools.size_of(need.wild)) {
+      spare = walk.max_wilds - reserved - form.wild_count
+      for wilds in fewest..=min(min(count, spare), @pools.size_of(need.wild)) {
         if longer.size == limit { return none }
         longer.push(form.with_places(need, count - wilds, wilds))
       }
@@ -179,12 +149,12 @@ fn Survey.mixes(self, needs: Map<Need, Size>, pools: Pools) -> List<Form>? {
 }
 
 // Its slots only have the ordinary items and the wilds that every mix would take.
-fn Survey.open_form(self, needs: Map<Need, Size>, pools: Pools) -> Form {
-  spare_wilds = @max_wilds - needs.map((need, count) => fewest_wilds(need, count, pools)).sum()
-  var form = Form { plan: @number, score: @choices.plan.pattern.points, spare_wilds }
+fn Survey.open_form(self, needs: Map<Need, Size>, walk: Walk) -> Form {
+  spare_wilds = walk.max_wilds - needs.map((need, count) => fewest_wilds(need, count, @pools)).sum()
+  var form = Form { plan: @number, score: walk.choices.plan.pattern.points, spare_wilds }
   for need, count in needs {
-    fewest = fewest_wilds(need, count, pools)
-    most = min(min(count, fewest + spare_wilds), pools.size_of(need.wild))
+    fewest = fewest_wilds(need, count, @pools)
+    most = min(min(count, fewest + spare_wilds), @pools.size_of(need.wild))
     form = form.with_places(need, count - most, fewest)
     if most > fewest and need.ordinary is some(ordinary) and need.wild is some(wild) {
       form.openings.push(Opening { count: most - fewest, ordinary, wild })
@@ -213,14 +183,14 @@ fn Form.add_slot(edit self, source: Source?, count: Size) {
   }
 }
 
-fn Survey.need_of(edit self, number: Size, edit pools: Pools) -> Need {
-  plan = @choices.plan
+fn Survey.need_of(edit self, number: Size, choices: Choices) -> Need {
+  plan = choices.plan
   place = plan.places[number]
   var decided = List<Size>()
   for cell in plan.cells[place.start..place.end] {
-    domain = @choices.domains[cell.variable]
+    domain = choices.domains[cell.variable]
     if domain.is_decided { decided.push(cell.value_at(domain.low)) }
   }
 
-  @needs.get_or_insert_by((place.group, decided), () => pools.need(@choices, number, decided))
+  @needs.get_or_insert_by((place.group, decided), () => @pools.need(choices, number, decided))
 }

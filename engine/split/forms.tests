@@ -9,10 +9,8 @@ const pips = PointTable { attribute: "rank", points: [("2", 2), ("3", 3), ("4", 
 fn survey(pattern: Pattern, cards: Str) -> List<(Int, Size)> {
   catalog = Catalog([ranks, suits])
   items = hand(cards).map(item => catalog.profile(item)).sorted()
-  var pools = Pools()
-  forms_of([Plan(catalog, pattern, 0)], Bag(items, 2), edit pools)
-    .map(form => (form.score, form.wild_count))
-    .sorted()
+  (forms, _) = forms_of([Plan(catalog, pattern, 0)], Bag(items, 2))
+  forms.map(form => (form.score, form.wild_count)).sorted()
 }
 
 fn by_pips(groups: [Group]) -> Pattern { Pattern { ..pattern_of(groups), table: pips } }
