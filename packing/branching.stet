@@ -30,27 +30,31 @@ type Tree {
 // How far the bound has dropped in all, in a variable's lower halves and in its upper ones.
 data Record { count: Int = 0, drops: [F64; 2] = [0.0, 0.0] }
 
-// Settling the fractions in order is quickest for most programs, so that's done until this many
-// branches are open. Then it starts again with a tighter program, if there is one.
+// Settling the fractions in order is quickest for most programs. Each of these says how many
+// branches have to be open before something slower is worth its cost.
+pub data Thresholds {
+  tighten: Size = 100,  // To start again with a tighter program, if there is one.
+  weigh: Size = 100,    // To weigh the fractions against each other, and settle the best.
+}
+
 // allow(may-not-terminate): a program can only be tightened once
-pub fn best_counts(program: Program, patience: Size = 100) -> List<Int> {
+pub fn best_counts(program: Program, thresholds: Thresholds = Thresholds {}) -> List<Int> {
   simplex = Simplex(program.rows.size, program.columns)
   var tree = Tree { program, widest: program.widest_ranges(), simplex }, queue = Heap<Branch>()
   if tree.explore([]) is some(root) { queue.push(root, is_more_promising) }
-  var is_tight = false
+  var has_tried_tightening = false
   loop {
-    if queue.size >= patience and not is_tight {
+    if queue.size >= thresholds.tighten and not has_tried_tightening {
+      has_tried_tightening = true
       if tightened(program) is some(tighter) {
-        return copy best_counts(tighter, patience)[..program.columns.size]
+        return copy best_counts(tighter, thresholds)[..program.columns.size]
       }
-
-      is_tight = true
     }
 
     branch = queue.pop(is_more_promising) else panic("taking nothing is always possible")
     halves = match branch.outcome {
       :whole(counts) => return counts
-      :fractions(fractions) if queue.size < patience => tree.halves(branch, fractions[0])
+      :fractions(fractions) if queue.size < thresholds.weigh => tree.halves(branch, fractions[0])
       :fractions(fractions) => tree.best_halves(branch, fractions)
     }
 

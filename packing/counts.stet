@@ -39,9 +39,11 @@ pub fn Program.add_balance(edit self, stock: Size? = none) -> Size {
   @rows.size - 1
 }
 
-pub fn Program.add_column(edit self, take column: Column, most: Size) {
+// Adds a column whose count is from 0 to `most`, and returns its number.
+pub fn Program.add_column(edit self, take column: Column, most: Size) -> Size {
   @columns.push(column)
   @counts.push(Range { low: 0, high: most })
+  @columns.size - 1
 }
 
 // Returns a count for each column. Parts that share no limit are solved separately, since their

@@ -1,6 +1,9 @@
 import random { Rng }
+import ./branching { Thresholds }
 import ./tightening { tightened }
 import ./whole { Whole }
+
+const at_once = Thresholds { tighten: 0, weigh: 0 }
 
 // Some rows have to balance, and some have no effect. The amounts and worths may be so large that
 // the simplex's fractions don't fit in an Int.
@@ -66,7 +69,7 @@ test "no other counts are worth more" (seed: u64) {
     program = draw_program(edit rng)
     highest = highest_worth(program, [])
     expect worth_of(program, program.best_counts()) == highest
-    expect worth_of(program, branching.best_counts(program, patience: 0)) == highest
+    expect worth_of(program, branching.best_counts(program, at_once)) == highest
   }
 }
 
@@ -83,7 +86,7 @@ fn draw_stocked_program(edit rng: Rng) -> Program {
     rows: List<List<Size>> = [[0], [0], [1], [1], [0, 1]]
     var terms = rows[rng.below(5)].map(row => Term { row, amount: 1 + rng.below(6) })
     if rng.below(2) == 0 { terms.push(Term { row: limit, amount: 1 }) }
-    program.add_column(Column { worth: Whole(rng.below(12)), terms }, rng.below(5))
+    _ = program.add_column(Column { worth: Whole(rng.below(12)), terms }, rng.below(5))
   }
 
   program
@@ -95,7 +98,6 @@ test "tightening rules out no best counts, and lets in no others" (seed: u64) {
     program = draw_stocked_program(edit rng)
     tighter = tightened(program) else continue
     expect tightened(tighter) is none
-    expect worth_of(program, branching.best_counts(program, patience: 0))
-      == highest_worth(program, [])
+    expect worth_of(program, branching.best_counts(program, at_once)) == highest_worth(program, [])
   }
 }

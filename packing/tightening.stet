@@ -97,7 +97,7 @@ fn add_ways(
     tally = tallies.get_or_insert_by(way, () => program.add_tally())
     terms = way.map(((lot, amount)) => Term { row: unused[lot], amount })
       + [Term { row: choice, amount: 1 }, Term { row: tally, amount: 1 }]
-    program.add_column(Column { worth: Whole(0), terms }, 1)
+    _ = program.add_column(Column { worth: Whole(0), terms }, 1)
   }
 }
 

@@ -10,7 +10,14 @@ import ../search/walk { Guide, Walk, has_right_size }
 import ./pools { Need, Pools, Source }
 import ./wanted_values { wanted_values }
 
-pub const usual_max_mixes = 200
+// A mix is a way to share a pattern's places between ordinary items and wilds. For each way to
+// decide its values, every mix gets a form, unless there are more than this. Then one form leaves
+// the choice open.
+pub data MaxMixes {
+  without_values: Size = 200,  // For a pattern that has no values to decide.
+  // Open forms that only differ in their values are slower to choose among than their mixes are.
+  with_values: Size = 2_000,
+}
 
 pub data Form {
   plan: Size,
@@ -37,7 +44,7 @@ pub fn Form.demands(self) -> List<(Size, Size)> {
 // Guides a walk through every way to decide one plan's variables, and collects their forms.
 type Survey {
   number: Size,
-  max_mixes: Size,
+  max_mixes: MaxMixes,
   pools: Pools,
   // For each variable that needs deciding, the ones to try, in descending order.
   values: List<List<Size>>,
@@ -48,9 +55,8 @@ type Survey {
   open_forms: Set<Form> = Set(),
 }
 
-// A mix is a way to share a pattern's places between ordinary items and wilds. Each gets a form,
-// unless there are more than about `max_mixes`. Then one form leaves the choice open.
-pub fn forms_of(plans: [Plan], bag: Bag, max_mixes: Size = usual_max_mixes) -> (List<Form>, Pools) {
+// Returns the forms, and the pools that they take from.
+pub fn forms_of(plans: [Plan], bag: Bag, max_mixes: MaxMixes = MaxMixes {}) -> (List<Form>, Pools) {
   var forms = List<Form>(), pools = Pools(), seating = Seating(bag.items.size)
   for number, plan in plans {
     if not could_score(plan) or not has_right_size(plan, bag.items.size) { continue }
@@ -66,7 +72,7 @@ pub fn forms_of(plans: [Plan], bag: Bag, max_mixes: Size = usual_max_mixes) -> (
   (forms, pools)
 }
 
-fn Survey.new(number: Size, walk: Walk, take pools: Pools, max_mixes: Size) -> Survey {
+fn Survey.new(number: Size, walk: Walk, take pools: Pools, max_mixes: MaxMixes) -> Survey {
   plan = walk.choices.plan
   values = List.filled_by(plan.variables.size, variable => {
     if plan.needs_deciding(variable) {
@@ -125,9 +131,8 @@ fn Survey.add_forms(edit self, walk: Walk) {
 
 // Returns a form for each mix, or none if there are too many.
 fn Survey.mixes(self, needs: Map<Need, Size>, walk: Walk) -> List<Form>? {
-  // Open forms that only differ in their values are slower to choose among than their mixes are.
   has_values = walk.choices.domains.any(domain => domain.is_decided)
-  limit = if has_values { 10 * @max_mixes } else { @max_mixes }
+  limit = if has_values { @max_mixes.with_values } else { @max_mixes.without_values }
   var forms: List<Form> = [Form { plan: @number, score: walk.choices.plan.pattern.points }]
   var reserved = needs.map((need, count) => fewest_wilds(need, count, @pools)).sum()
   for need, count in needs {

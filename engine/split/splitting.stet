@@ -9,7 +9,9 @@ import ../search/search { Solution }
 import ../trades/rearranging { raises_key }
 import ../trades/trading
 import ../trades/vacancy { Lineup }
-import ./allotting { Share, best_shares }
+import ./allotting { Uses, best_allotment }
+import ./forms { Form, MaxMixes, forms_of }
+import ./pools { Entry, Source }
 
 // One match of a split. Its solution is for a bag of just its own items.
 pub data Portion {
@@ -29,6 +31,48 @@ pub fn best_split(plans: [Plan], bag: Bag, catalog: Catalog) -> List<Portion> {
   portions.sort_with((a, b) => b.solution.key < a.solution.key)
   portions.sort_by(portion => (-portion.score, plans[portion.solution.plan].position))
   portions
+}
+
+// The items of one match, in ascending order, and the points that each of them earns.
+pub data Share { plan: Size, earnings: List<(Size, Int)> }
+
+fn best_shares(plans: [Plan], bag: Bag, max_mixes: MaxMixes = MaxMixes {}) -> List<Share> {
+  (forms, pools) = forms_of(plans, bag, max_mixes)
+  var allotment = best_allotment(forms, pools, plans, bag), shares = List<Share>()
+  for number, uses in allotment.uses {
+    form = forms[number]
+    for turn in 0..uses.count {
+      shares.push(deal(form.plan, slots_in_use(form, uses, turn), edit allotment.given))
+    }
+  }
+
+  shares
+}
+
+// Returns what a form takes in one of its uses. The openings' wilds are dealt round like cards, so
+// no use gets more than its share of them, in one opening or in all together.
+fn slots_in_use(form: Form, uses: Uses, turn: Int) -> List<(Source, Size)> {
+  var slots = copy form.slots, dealt = turn
+  for at, opening in form.openings {
+    own = (dealt + uses.wilds[at]) / uses.count - dealt / uses.count
+    slots.push((opening.ordinary, opening.count - own))
+    slots.push((opening.wild, own))
+    dealt += uses.wilds[at]
+  }
+
+  slots
+}
+
+fn deal(plan: Size, slots: [(Source, Size)], edit given: [List<Entry>]) -> Share {
+  var earnings = List<(Size, Int)>()
+  for (source, count) in slots {
+    for _ in 0..count {
+      entry = given[source.pool].pop() else panic("a pool gets as many items as its forms take")
+      earnings.push((entry.item, source.points - entry.shortfall))
+    }
+  }
+
+  Share { plan, earnings: earnings.sorted() }
 }
 
 // Puts a share's items in the places that give them the highest key. An ordinary item earns the

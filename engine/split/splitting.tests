@@ -1,7 +1,5 @@
 import random
 import ../../tests/games { draw_split_game }
-import ../input/catalog { Catalog }
-import ../search/search
 
 // Returns the total, and the numbers of wilds and matches.
 fn outcome_of(shares: [Share], plans: [Plan], bag: Bag) -> (Int, Int, Int) {
@@ -23,7 +21,7 @@ test "open forms make as good a split as their mixes do" (seed: u64) {
   plans = List.filled_by(game.patterns.size, at => Plan(catalog, game.patterns[at], at))
   items = game.bag.map(item => catalog.profile(item)).sorted()
   bag = Bag(items, game.attributes.size)
-  shares = best_shares(plans, bag, max_mixes: 0)
+  shares = best_shares(plans, bag, MaxMixes { without_values: 0, with_values: 0 })
   expect outcome_of(shares, plans, bag) == outcome_of(best_shares(plans, bag), plans, bag)
   for share in shares {
     own = share.earnings.map(((item, _)) => items[item])
