@@ -10,8 +10,9 @@ import ./engine/input/bag { Bag }
 import ./engine/input/catalog { Catalog }
 import ./engine/input/plan { Place, Plan }
 import ./engine/input/profile { Profile }
-import ./engine/search/search { Binding, Solution }
-import ./engine/split/splitting { Portion }
+import ./engine/lineup { Lineup, Portion }
+import ./engine/search/search { Solution }
+import ./engine/split/splitting
 import ./engine/trades/trading
 
 // Attributes and patterns that have been checked. Make them once, and use them for many bags.
@@ -92,7 +93,7 @@ pub fn Rules.best(self, bag: [Item]) -> Match? fails BadItem {
   indexed = @indexed(sorted)
   any_best = try @solve(indexed)
   positions = sorted_positions(profiles)
-  solution = trading.with_earliest_items(any_best, @plans, indexed, positions)
+  solution = trading.trade_in_best(any_best, @plans, indexed, positions)
   found = @describe(solution, bag, positions)
   if not @checklists[solution.plan].passes(found, @catalog, bag) {
     panic("the search broke a rule")
@@ -134,9 +135,9 @@ pub fn Rules.split(self, bag: [Item]) -> Split fails BadItem {
   indexed = @indexed(sorted)
   positions = sorted_positions(profiles)
   any_best = @solve_split(indexed)
-  portions = splitting.with_earliest_items(any_best, @plans, indexed, @catalog, positions)
-  split = @describe_split(portions, bag, positions)
-  if not @passes_split(split, portions.map(portion => portion.solution.plan), bag) {
+  portions = trading.trade_in_split(any_best, @plans, indexed, positions)
+  split = @describe_split(portions, sorted, positions)
+  if not @passes_split(split, portions.map(portion => portion.lineup.plan), bag) {
     panic("the search broke a rule")
   }
 
@@ -165,9 +166,7 @@ fn Rules.passes_split(self, split: Split, sources: [Size], bag: [Item]) -> Bool 
   true
 }
 
-fn Rules.solve_split(self, bag: Bag) -> List<Portion> {
-  splitting.best_split(@plans, bag, @catalog)
-}
+fn Rules.solve_split(self, bag: Bag) -> List<Portion> { splitting.best_split(@plans, bag) }
 
 fn Rules.profiles(self, bag: [Item]) -> List<Profile> fails BadItem {
   claim succeeds == every item in bag { item.is_valid(@attributes()) }

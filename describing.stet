@@ -3,7 +3,7 @@
 part of best_pattern
 
 // Returns where each item of `items.sorted()` came from.
-internal fn sorted_positions<T: Ordered>(items: [T]) -> List<Size> {
+fn sorted_positions<T: Ordered>(items: [T]) -> List<Size> {
   claim result.size == items.size and result.all_distinct(position => position)
 
   var positions = List.filled_by(items.size, position => Size(position))
@@ -27,7 +27,8 @@ fn Rules.describe(self, solution: Solution, bag: [Item], positions: [Size]) -> M
   plan = @plans[solution.plan]
   binding = solution.binding
   items = binding.items.map(item => positions[item])
-  order = listing_order(plan, binding, items.map(item => bag[item] is :wild(_)))
+  order =
+    listing_order(plan, binding.items, binding.values, items.map(item => bag[item] is :wild(_)))
   var groups = List.filled(plan.pattern.groups.size, List<Member>())
   var is_used = List.filled(bag.size, false)
   for at, number in order {
@@ -47,7 +48,7 @@ fn Rules.describe(self, solution: Solution, bag: [Item], positions: [Size]) -> M
     place = plan.places[number]
     item = items[number]
     var member = Member { item, stood_for: none }
-    if bag[item] is :wild(_) { member.stood_for = @values_in(place, plan, binding) }
+    if bag[item] is :wild(_) { member.stood_for = @values_in(place, plan, binding.values) }
     groups[place.group].push(member)
     is_used[item] = true
   }
@@ -55,27 +56,27 @@ fn Rules.describe(self, solution: Solution, bag: [Item], positions: [Size]) -> M
   Match { pattern: plan.pattern.name, groups, leftovers: unused(is_used), key: solution.key }
 }
 
-fn Rules.values_in(self, place: Place, plan: Plan, binding: Binding) -> List<(Text, Text)> {
+fn Rules.values_in(self, place: Place, plan: Plan, values: [Size]) -> List<(Text, Text)> {
   var pairs = List<(Text, Text)>()
   for cell in place.start..place.end {
-    pairs.push(@catalog.names(plan.cells[cell].attribute, binding.values[cell]))
+    pairs.push(@catalog.names(plan.cells[cell].attribute, values[cell]))
   }
 
   pairs
 }
 
-fn Rules.describe_split(self, portions: [Portion], bag: [Item], positions: [Size]) -> Split {
+fn Rules.describe_split(self, portions: [Portion], sorted: [Profile], positions: [Size]) -> Split {
   claim result.total == result.matches.sum(found => found.score)
   claim result.leftovers.sorted((a, b) => a < b)
   claim identical(result.standings(), @standings(portions))
   claim every item: Int {
-    result.uses_of(item) == if 0 <= item < bag.size { 1 } else { 0 }
+    result.uses_of(item) == if 0 <= item < sorted.size { 1 } else { 0 }
   }
 
-  matches = portions.map(portion => @describe_portion(portion, bag, positions))
-  var is_used = List.filled(bag.size, false)
+  matches = portions.map(portion => @describe_portion(portion, sorted, positions))
+  var is_used = List.filled(sorted.size, false)
   for at, found in matches {
-    invariant is_used.size == bag.size and every item: Int {
+    invariant is_used.size == sorted.size and every item: Int {
       matches[..at].sum(it => it.uses_of(item)) == mark_of(item, is_used)
     }
 
@@ -102,34 +103,43 @@ fn mark_members(found: ScoredMatch, edit is_used: [Bool]) {
   }
 }
 
-// Describes a match as if its items were the whole bag, and then points it at the real one.
-fn Rules.describe_portion(self, portion: Portion, bag: [Item], positions: [Size]) -> ScoredMatch {
+fn Rules.describe_portion(
+  self,
+  portion: Portion,
+  sorted: [Profile],
+  positions: [Size],
+) -> ScoredMatch {
   claim identical(result.standing(), @standing(portion))
 
-  own = portion.items.map(item => bag[positions[item]])
-  var found = @describe(portion.solution, own, List.filled_by(own.size, at => Size(at)))
-  for edit group in found.groups {
-    for edit member in group {
-      if @plans[portion.solution.plan].table is some(table)
-          and portion.scored_values[member.item] is some(value)
-          and edit member.stood_for is some(pairs) {
-        @add_if_absent(edit pairs, table.attribute, value)
-      }
-
-      member.item = positions[portion.items[member.item]]
+  lineup = portion.lineup
+  plan = @plans[lineup.plan]
+  has_wild = lineup.items.map(item => sorted[item].is_wild)
+  var groups = List.filled(plan.pattern.groups.size, List<Member>())
+  for place in listing_order(plan, lineup.items, lineup.values, has_wild) {
+    item = lineup.items[place]
+    var member = Member { item: positions[item], stood_for: none }
+    if has_wild[place] {
+      member.stood_for = @scored_values_in(place, lineup, sorted[item])
     }
+
+    groups[plan.places[place].group].push(member)
   }
 
-  ScoredMatch { pattern: found.pattern, groups: found.groups, key: found.key, score: portion.score }
+  ScoredMatch { pattern: plan.pattern.name, groups, key: portion.key, score: portion.score }
 }
 
-// The pairs are in the order that their attributes were declared, and they stay so.
-fn Rules.add_if_absent(self, edit pairs: List<(Text, Text)>, attribute: Size, value: Size) {
-  pair = @catalog.names(attribute, value)
-  if pairs.any(((name, _)) => name == pair.0) { return }
+// In a split, a wild has a value for the table's attribute, even if its place doesn't ask about
+// that.
+fn Rules.scored_values_in(self, place: Size, lineup: Lineup, wild: Profile) -> List<(Text, Text)> {
+  plan = @plans[lineup.plan]
+  cells = plan.cells_in(place)
+  var pairs = @values_in(plan.places[place], plan, lineup.values)
+  if plan.table is some(table) and not cells.any(cell => cell.attribute == table.attribute) {
+    pair = @catalog.names(table.attribute, table.value_worth(lineup.points[place], wild))
+    pairs.insert(cells.count(cell => cell.attribute < table.attribute), pair)
+  }
 
-  earlier = @catalog.attributes[..attribute]
-  pairs.insert(pairs.count(((name, _)) => earlier.any(it => it.name == name)), pair)
+  pairs
 }
 
 fn unused(is_used: [Bool]) -> List<Size> {
@@ -150,27 +160,25 @@ fn unused(is_used: [Bool]) -> List<Size> {
 
 // Returns the places in the order to list them. Where a group's items could swap places, the search
 // leaves them in no useful order, so this puts the ordinary ones first, from the highest down.
-fn listing_order(plan: Plan, binding: Binding, has_wild: [Bool]) -> List<Size> {
+fn listing_order(plan: Plan, items: [Size], values: [Size], has_wild: [Bool]) -> List<Size> {
   claim result.all_distinct(place => place)
 
   var keys = List<(Int, Bool, Int)>(), tier = 0
-  for number, item in binding.items {
-    if number > 0 and not can_swap_with_previous(plan, binding, number) { tier += 1 }
+  for number, item in items {
+    if number > 0 and not can_swap_with_previous(plan, values, number) { tier += 1 }
     keys.push((tier, has_wild[number], -item))
   }
 
   sorted_positions(keys)
 }
 
-fn can_swap_with_previous(plan: Plan, binding: Binding, number: Size) -> Bool {
+fn can_swap_with_previous(plan: Plan, values: [Size], number: Size) -> Bool {
   place = plan.places[number]
   if plan.places[number - 1].group != place.group { return false }
 
   width = place.end - place.start
   for cell in place.start..place.end {
-    if plan.cells[cell].sets_order and binding.values[cell] != binding.values[cell - width] {
-      return false
-    }
+    if plan.cells[cell].sets_order and values[cell] != values[cell - width] { return false }
   }
 
   true

@@ -33,8 +33,8 @@ spec fn Rules.standings(self, portions: [Portion]) -> [(Text, Int, Key)] {
 }
 
 spec fn Rules.standing(self, portion: Portion) -> (Text, Int, Key) {
-  name = if @plans.get(portion.solution.plan) is some(plan) { plan.pattern.name } else { "" }
-  (name, portion.score, portion.solution.key)
+  name = if @plans.get(portion.lineup.plan) is some(plan) { plan.pattern.name } else { "" }
+  (name, portion.score, portion.key)
 }
 
 // A bag with a bad item has no answer, so it doesn't matter what this gives for one.

@@ -38,6 +38,8 @@ fn index(items: [Profile], attribute: Size) -> List<Holder> {
   holders
 }
 
+pub fn Bag.attribute_count(self) -> Size { @indexes.size }
+
 pub fn Bag.wild_count(self) -> Size { @items.size - @first_wild }
 
 pub fn Bag.is_wild(self, item: Size) -> Bool { item >= @first_wild }

@@ -4,7 +4,7 @@
 // that must differ belong to different parts of a spread. Places that must all differ in each of
 // two attributes are also listed as a team, since neither spread shows by itself that they compete.
 
-import ../../best_pattern { Attribute, Ends, Pattern, Problem }
+import ../../best_pattern { Attribute, Ends, Key, Pattern, Problem }
 import ./catalog { Catalog }
 import ./checking { CheckedGroup, CheckedPattern, Demand }
 import ./profile { Profile, Values }
@@ -91,6 +91,21 @@ pub fn Plan.places_beside(self, place: Size) -> (Size, Size) {
   group = @places[place].group
   start = @layouts[group].first_place
   (start, start + @pattern.groups[group].size)
+}
+
+// `values` has one for each cell.
+pub fn Plan.key_of(self, values: [Size]) -> Key {
+  Key { rank: @pattern.rank, tie_breaks: @key_cells.map(cell => values[cell]) }
+}
+
+// Returns a member of a split's match as it may be rearranged. An ordinary item earns the same
+// wherever it goes, and a wild is limited to the values that earn what it was counted for.
+pub fn Plan.held_to(self, points: Int, take member: Profile) -> Profile {
+  if member.is_wild and @table is some(table) {
+    member.values[table.attribute] = table.values_worth(points, member)
+  }
+
+  member
 }
 
 pub fn Plan.is_ranked(self, place: Size) -> Bool { @cells_in(place).any(cell => cell.is_ranked) }

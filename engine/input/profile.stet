@@ -48,5 +48,11 @@ pub fn Values.highest_where(self, count: Size, accepts: fn(Size) -> Bool) -> Siz
 // Returns all of them that are accepted.
 pub fn Values.filter(self, count: Size, accepts: fn(Size) -> Bool) -> Values {
   if not @is_unlimited { return Values.of(@listed.filter(accepts)) }
-  Values.of(List.filled_by(count, value => Size(value)).filter(accepts))
+
+  var accepted = List<Size>()
+  for value in 0..count {
+    if accepts(value) { accepted.push(value) }
+  }
+
+  Values.of(accepted)
 }

@@ -54,3 +54,18 @@ pub fn Table.may_vary_for(self, item: Profile) -> Bool {
 pub fn Table.values_worth(self, points: Int, wild: Profile) -> Values {
   wild.values[@attribute].filter(@value_count, value => @points(value) == points)
 }
+
+// Returns the highest of those, which is the one that a wild is reported with if its place doesn't
+// ask about the attribute.
+pub fn Table.value_worth(self, points: Int, wild: Profile) -> Size {
+  own = wild.values[@attribute]
+
+  // Only a listed value is worth anything, and going through those is quicker than looking them up.
+  highest = if own.is_unlimited and points != 0 {
+    @listed.filter_map((value, worth) => if worth == points { value } else { none }).max()
+  } else {
+    own.highest_where(@value_count, value => @points(value) == points)
+  }
+
+  highest else panic("the wild earned these points")
+}

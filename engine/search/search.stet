@@ -45,21 +45,26 @@ pub fn best(plans: [Plan], bag: Bag) -> Solution? {
 
   var leader: Solution? = none, seating = Seating(bag.items.size)
   for number, plan in plans {
-    rank = plan.pattern.rank
-    if leader is some(ahead) and ahead.key.rank > rank { break }
+    if leader is some(ahead) and ahead.key.rank > plan.pattern.rank { break }
     if not has_right_size(plan, bag.items.size) { continue }
 
     var search = Search(plan, bag, seating)
     found = search.best_binding()
     seating = take search.walk.seating
     binding = found else continue
-    key = Key { rank, tie_breaks: plan.key_cells.map(cell => binding.values[cell]) }
-    solution = Solution { plan: number, key, binding }
+    solution = Solution { plan: number, key: plan.key_of(binding.values), binding }
     if leader is some(ahead) and not solution.beats(ahead) { continue }
     leader = solution
   }
 
   leader
+}
+
+// Returns the binding with the highest key, for a bag that's known to be just one match of the
+// plan.
+pub fn best_arrangement(plan: Plan, members: Bag) -> Binding {
+  var search = Search(plan, members, Seating(members.items.size))
+  search.best_binding() else panic("a match's members make its pattern")
 }
 
 fn Solution.beats(self, other: Solution) -> Bool {

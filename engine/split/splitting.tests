@@ -1,12 +1,11 @@
 import random
 import ../../tests/games { draw_split_game }
+import ../input/catalog { Catalog }
 
 // Returns the total, and the numbers of wilds and matches.
-fn outcome_of(shares: [Share], plans: [Plan], bag: Bag) -> (Int, Int, Int) {
-  earnings = shares.flat_map(share => share.earnings)
-  total =
-    shares.sum(share => plans[share.plan].pattern.points) + earnings.sum(((_, points)) => points)
-  (total, earnings.count(((item, _)) => bag.is_wild(item)), shares.size)
+fn outcome_of(portions: [Portion], bag: Bag) -> (Int, Int, Int) {
+  wilds = portions.sum(portion => portion.lineup.items.count(item => bag.is_wild(item)))
+  (portions.sum(portion => portion.score), wilds, portions.size)
 }
 
 // The games that a model can finish have too few mixes to get an open form by themselves.
@@ -21,11 +20,11 @@ test "open forms make as good a split as their mixes do" (seed: u64) {
   plans = List.filled_by(game.patterns.size, at => Plan(catalog, game.patterns[at], at))
   items = game.bag.map(item => catalog.profile(item)).sorted()
   bag = Bag(items, game.attributes.size)
-  shares = best_shares(plans, bag, MaxMixes { without_values: 0, with_values: 0 })
-  expect outcome_of(shares, plans, bag) == outcome_of(best_shares(plans, bag), plans, bag)
-  for share in shares {
-    own = share.earnings.map(((item, _)) => items[item])
-    expect search.best(plans[share.plan..share.plan + 1], Bag(own, game.attributes.size))
-      is not none
+  portions = best_split(plans, bag, MaxMixes { without_values: 0, with_values: 0 })
+  expect outcome_of(portions, bag) == outcome_of(best_split(plans, bag), bag)
+  for portion in portions {
+    number = portion.lineup.plan
+    own = portion.lineup.items.sorted().map(item => items[item])
+    expect search.best(plans[number..number + 1], Bag(own, game.attributes.size)) is not none
   }
 }

@@ -1,16 +1,18 @@
-// Tells whether a trade would let a match's members be rearranged for a higher key. A search can
-// always tell, but a match may have thousands of trades, and one search may take a tenth of a
-// second.
+// Tells whether a trade would let a split's match be rearranged for a higher key. A match has the
+// highest key that its own items make, and the bag's order never changes a key, so such a trade
+// can't be made. A search can always tell, but a match may have thousands of trades, and one search
+// may take a tenth of a second, so it's the last resort.
 
+import ../../best_pattern { Key }
 import ../input/bag { Bag }
 import ../input/plan { Plan }
 import ../input/profile { Profile }
+import ../lineup { Lineup }
+import ../search/search { best_arrangement }
 import ./likeness { could_fill, counts_every_value, covers, covers_in, height_in }
-import ./vacancy { Lineup }
 
-// The item has to be one that the place's vacancy admits. Returns none if it takes a search to
-// tell.
-pub fn raises_key(item: Profile, lineup: Lineup, place: Size, plan: Plan, bag: Bag) -> Bool? {
+// The item has to be one that the place's vacancy admits.
+pub fn raises_key(item: Profile, lineup: Lineup, place: Size, plan: Plan, bag: Bag) -> Bool {
   if plan.key_cells.is_empty() { return false }
 
   // One group of ordinary items has no other arrangement that it didn't have before.
@@ -20,7 +22,19 @@ pub fn raises_key(item: Profile, lineup: Lineup, place: Size, plan: Plan, bag: B
   if outranks_a_member(item, lineup, place, plan, bag) { return true }
   if must_stay(item, lineup, place, plan, bag) { return false }
   if is_outnumbered(item, lineup, place, plan, bag) { return false }
-  none
+  highest_key_with(item, lineup, place, plan, bag) != plan.key_of(lineup.values)
+}
+
+fn highest_key_with(item: Profile, lineup: Lineup, place: Size, plan: Plan, bag: Bag) -> Key {
+  // A bag has to have its wilds last.
+  var places = List.filled_by(lineup.items.size, at => Size(at))
+  places.sort_by_int(at => lineup.items[at])
+  members = places.map(at => {
+    member = if at == place { item } else { bag.items[lineup.items[at]] }
+    plan.held_to(lineup.points.get(at) else 0, member)
+  })
+
+  plan.key_of(best_arrangement(plan, Bag(members, bag.attribute_count())).values)
 }
 
 // Whether the item could raise the key by changing places with a member that's like it, but lower.

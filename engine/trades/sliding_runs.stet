@@ -2,7 +2,8 @@
 // its 5 for a 2. The other members keep their values, but move to other places.
 
 import ../input/plan { Cell, Plan }
-import ./vacancy { Lineup, earns, taken_values }
+import ../lineup { Lineup }
+import ./vacancy { earns, taken_values }
 
 // Returns the lineup as it would be if this place's member had the one other value that makes a run
 // with the rest, and the place that it would then be in. It's none if that breaks a rule or changes

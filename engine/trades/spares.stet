@@ -7,9 +7,10 @@
 import ../input/bag { Bag }
 import ../input/plan { Plan }
 import ../input/profile { Profile }
+import ../lineup { Lineup }
 import ./likeness { Trait, covers, heights_of, traits_of }
 import ./pile { Pile, Spare }
-import ./vacancy { Lineup, Role, Span, Vacancy }
+import ./vacancy { Role, Span, Vacancy }
 
 pub type Spares {
   pub readonly bag: read Bag,

@@ -4,13 +4,15 @@
 import ../input/bag { Bag }
 import ../input/plan { Plan }
 import ../input/profile { Profile }
+import ../lineup { Lineup, Portion }
 import ../search/search { Solution }
+import ./rearranging { raises_key }
 import ./sliding_runs { slid }
 import ./spares { Spares }
-import ./vacancy { Lineup, Vacancy }
+import ./vacancy { Vacancy }
 
 // `positions` says where each of the search's items is in the user's bag.
-pub fn with_earliest_items(
+pub fn trade_in_best(
   take solution: Solution,
   plans: [Plan],
   bag: Bag,
@@ -34,13 +36,36 @@ pub fn with_earliest_items(
   solution
 }
 
+// Does the same for the matches of a split.
+pub fn trade_in_split(
+  take portions: List<Portion>,
+  plans: [Plan],
+  bag: Bag,
+  positions: [Size],
+) -> List<Portion> {
+  claim result.size == (old portions).size and every at, portion in old portions {
+    result[at].lineup.plan == portion.lineup.plan
+      and result[at].key == portion.key
+      and result[at].score == portion.score
+  }
+
+  var lineups = portions.map(portion => portion.lineup)
+  trade(edit lineups, plans, bag, positions, (lineup, place, item) => {
+    not raises_key(item, lineup, place, plans[lineup.plan], bag)
+  })
+
+  for at, edit portion in portions { swap(edit portion.lineup, edit lineups[at]) }
+
+  portions
+}
+
 // A trade frees an item, and perhaps a value, that a place which has had its turn may want. So this
 // goes round until nothing changes. It ends because each trade lowers the sum of the used
 // positions.
 //
 // `keeps_key` says whether a lineup would still have the highest key for its items, if a place had
 // another item.
-pub fn trade(
+fn trade(
   edit lineups: [Lineup],
   plans: [Plan],
   bag: Bag,

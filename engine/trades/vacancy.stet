@@ -4,28 +4,7 @@ import ../input/bag { Bag }
 import ../input/plan { Cell, Plan }
 import ../input/profile { Profile }
 import ../input/scoring { Table }
-
-// A match whose items may still be traded.
-pub data Lineup {
-  plan: Size,
-  items: List<Size>,   // For each place.
-  values: List<Size>,  // For each cell.
-  // For each place, what its member earns. It's empty unless a table counts.
-  points: List<Int> = [],
-}
-
-pub fn Lineup.values_in(self, place: Size, plan: Plan) -> [Size] {
-  @values[plan.places[place].start..plan.places[place].end]
-}
-
-pub fn Lineup.earn_the_same(self, place: Size, other: Size) -> Bool {
-  @points.get(place) == @points.get(other)
-}
-
-pub fn Lineup.seat(edit self, place: Size, item: Size, values: [Size], plan: Plan) {
-  @items[place] = item
-  for at, value in values { @values[plan.places[place].start + at] = value }
-}
+import ../lineup { Lineup }
 
 // What a member has to be replaced by, whichever match it's in.
 pub data Role {
