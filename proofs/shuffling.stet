@@ -39,11 +39,7 @@ spec fn Rules.standing(self, portion: Portion) -> (Text, Int, Key) {
 
 // A bag with a bad item has no answer, so it doesn't matter what this gives for one.
 spec fn Rules.profile_of(self, item: Item) -> Profile {
-  if @catalog.profile(item) returns profile {
-    profile
-  } else {
-    Profile { is_wild: false, values: [] }
-  }
+  if @catalog.profile(item) returns profile { profile } else { Profile(is_wild: false, lists: []) }
 }
 
 proof fn sorting_forgets_order(a: [Profile], b: [Profile]) {

@@ -2,7 +2,7 @@
 
 import ../../best_pattern { Attribute, Item, Problem }
 import ../../best_pattern { are_valid_limits, are_valid_values, height_of }
-import ./profile { Profile, Values }
+import ./profile { Profile }
 
 // An attribute's number is its position in the list. So is a value's, so higher values have higher
 // numbers.
@@ -70,22 +70,22 @@ pub fn Catalog.height(self, attribute: Str, value: Str) -> Size? {
   @value_numbers[try @attribute_numbers.get(attribute)].get(value)
 }
 
-// Returns what the limits allow of each attribute.
-pub fn Catalog.limits(self, limits: [(Text, List<Text>)]) -> List<Values> fails Problem {
+// Returns a list for each attribute, which has its listed values in ascending order, or is empty
+// if the attribute isn't mentioned.
+pub fn Catalog.limits(self, limits: [(Text, List<Text>)]) -> List<List<Size>> fails Problem {
   claim succeeds == are_valid_limits(limits, @attributes)
 
-  var values = List.filled(@attributes.size, Values.unlimited())
+  var values = List.filled(@attributes.size, List<Size>())
   for at, (name, listed) in limits {
     invariant are_valid_limits(limits[..at], @attributes)
     invariant values.size == @attributes.size and every number, given in values {
-      (not given.is_unlimited)
-        == any limit in limits[..at] { @attribute_numbers.get(limit.0) == number }
+      (given.size > 0) == any limit in limits[..at] { @attribute_numbers.get(limit.0) == number }
     }
 
     attribute = @attribute(name)
-    if not values[attribute].is_unlimited { fail :repeated_attribute(name) }
+    if not values[attribute].is_empty() { fail :repeated_attribute(name) }
     if listed.is_empty() { fail :no_values(name) }
-    values[attribute] = Values.of(listed.map(value => @value(attribute, value)).sorted())
+    values[attribute] = listed.map(value => @value(attribute, value)).sorted()
   }
 
   values
@@ -95,25 +95,24 @@ pub fn Catalog.profile(self, item: Item) -> Profile fails Problem {
   claim succeeds == item.is_valid(@attributes)
 
   match item {
-    :ordinary(pairs) => Profile { is_wild: false, values: @values(pairs) }
-    :wild(limits) => Profile { is_wild: true, values: @limits(limits) }
+    :ordinary(pairs) => Profile(is_wild: false, lists: @values(pairs))
+    :wild(limits) => Profile(is_wild: true, lists: @limits(limits))
   }
 }
 
-fn Catalog.values(self, pairs: [(Text, Text)]) -> List<Values> fails Problem {
+fn Catalog.values(self, pairs: [(Text, Text)]) -> List<List<Size>> fails Problem {
   claim succeeds == are_valid_values(pairs, @attributes)
 
-  var values = List.filled(@attributes.size, Values.of([]))
+  var values = List.filled(@attributes.size, List<Size>())
   for at, (name, value) in pairs {
     invariant are_valid_values(pairs[..at], @attributes)
     invariant values.size == @attributes.size and every number, given in values {
-      (given.listed.size > 0)
-        == any pair in pairs[..at] { @attribute_numbers.get(pair.0) == number }
+      (given.size > 0) == any pair in pairs[..at] { @attribute_numbers.get(pair.0) == number }
     }
 
     attribute = @attribute(name)
-    if not values[attribute].listed.is_empty() { fail :repeated_attribute(name) }
-    values[attribute] = Values.of([@value(attribute, value)])
+    if not values[attribute].is_empty() { fail :repeated_attribute(name) }
+    values[attribute].push(@value(attribute, value))
   }
 
   values

@@ -5,14 +5,12 @@ fn dice() -> Catalog {
 }
 
 test "an item's values are numbered, in whatever order it gives them" {
-  expect dice().profile(:ordinary([("color", "red"), ("face", "6")])).values
-    == [Values.of([5]), Values.of([0])]
-  expect dice().profile(:ordinary([("color", "blue")])).values == [Values.of([]), Values.of([1])]
+  expect dice().profile(:ordinary([("color", "red"), ("face", "6")])) == Profile(false, [[5], [0]])
+  expect dice().profile(:ordinary([("color", "blue")])) == Profile(false, [[], [1]])
 }
 
 test "a wild's limits are numbered and sorted" {
-  expect dice().profile(:wild([("face", ["6", "2"])]))
-    == Profile { is_wild: true, values: [Values.of([1, 5]), Values.unlimited()] }
+  expect dice().profile(:wild([("face", ["6", "2"])])) == Profile(true, [[1, 5], []])
   expect dice().profile(:wild([("face", [])])) fails :no_values("face")
   expect dice().profile(:wild([("face", ["0"])])) fails :unknown_value("face", "0")
 }

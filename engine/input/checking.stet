@@ -4,7 +4,6 @@
 
 import ../../best_pattern { Link, Pattern, PointTable, Problem }
 import ./catalog { Catalog }
-import ./profile { Values }
 import ./scoring { Table }
 
 const max_points = 1_000_000_000
@@ -24,7 +23,7 @@ pub data CheckedGroup {
 // What a group asks of one attribute.
 pub data Demand {
   attribute: Size,
-  only: Values,
+  only: List<Size>,  // As `Catalog.limits` gives it.
   // If its items are all alike, the first group that has to have the same value. That may be
   // itself.
   first_alike: Size?,
@@ -101,7 +100,7 @@ fn demand_of(
   pattern: Pattern,
   number: Size,
   attribute: Size,
-  only: Values,
+  only: [Size],
 ) -> Demand? fails Problem {
   group = pattern.groups[number]
   declared = catalog.attributes[attribute]
@@ -117,7 +116,7 @@ fn demand_of(
 
   matters = is_alike
     or must_differ
-    or not only.is_unlimited
+    or not only.is_empty()
     or is_ranked
     or is_linked(pattern.distinct, number, name)
   if not matters { return none }

@@ -43,7 +43,7 @@ pub data Cell {
   variable: Size,
   // In a run, how many steps the cell is below its variable. Otherwise it's 0.
   offset: Size,
-  only: Values,
+  limits: List<Size>,  // Its group's `only` list. `Cell.only` says what that allows.
   is_ranked: Bool,
   // Whether its value fixes the order of its group's members, as in a run or a ranked group.
   sets_order: Bool,
@@ -73,13 +73,15 @@ pub fn Cell.value_at(self, variable_value: Size) -> Size {
   if lowered >= 0 { lowered } else { lowered + @value_count }
 }
 
-pub fn Cell.allows(self, value: Size) -> Bool { @only.has(value) }
+pub fn Cell.only(self) -> Values { Values.allowed_by(@limits) }
+
+pub fn Cell.allows(self, value: Size) -> Bool { @only().has(value) }
 
 // Returns the item's values, or the cell's if the item is unlimited. Either includes all that
 // the item could be in the cell.
-pub fn Cell.values_to_try(self, item: Profile) -> read Values {
-  own = item.values[@attribute]
-  if own.is_unlimited { @only } else { own }
+pub fn Cell.values_to_try(self, item: Profile) -> Values {
+  own = item.values(@attribute)
+  if own.is_unlimited { @only() } else { own }
 }
 
 pub fn Plan.cells_in(self, place: Size) -> [Cell] {
@@ -102,7 +104,7 @@ pub fn Plan.key_of(self, values: [Size]) -> Key {
 // wherever it goes, and a wild is limited to the values that earn what it was counted for.
 pub fn Plan.held_to(self, points: Int, take member: Profile) -> Profile {
   if member.is_wild and @table is some(table) {
-    member.values[table.attribute] = table.values_worth(points, member)
+    member.limit_to(table.attribute, table.values_worth(points, member))
   }
 
   member
@@ -271,7 +273,7 @@ fn Plan.add_place(
       value_count: declared.values.size,
       variable,
       offset: if demand.is_run { step } else { 0 },
-      only: demand.only,
+      limits: demand.only,
       is_ranked: demand.is_ranked,
       sets_order: demand.is_run or demand.is_ranked,
     })
@@ -289,8 +291,8 @@ fn Plan.add_cell(edit self, take cell: Cell) {
   edit variable = @variables[cell.variable]
   variable.cells.push(@cells.size)
   if cell.offset == 0
-      and cell.only.listed.first() is some(lowest)
-      and cell.only.listed.last() is some(highest) {
+      and cell.only().listed.first() is some(lowest)
+      and cell.only().listed.last() is some(highest) {
     variable.low = max(variable.low, lowest)
     variable.high = min(variable.high, highest)
   }

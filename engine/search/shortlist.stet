@@ -96,7 +96,7 @@ fn offer(variable_value: Size, cells: [Size], choices: Choices) -> Offer {
   value = first.value_at(variable_value)
   var wilds = List<Size>()
   for wild in bag.first_wild..bag.items.size {
-    if bag.items[wild].values[first.attribute].lists(value) { wilds.push(wild) }
+    if bag.items[wild].values(first.attribute).lists(value) { wilds.push(wild) }
   }
 
   kinds = bag.holders(first.attribute, value, value)
@@ -138,7 +138,7 @@ fn blanks_below(value: Size, variable: Size, choices: Choices) -> Size {
     own = cell.value_at(value)
     var mentioned: Int = bag.holders(cell.attribute, 0, own).last()?.value else -1
     for wild in bag.items[bag.first_wild..] {
-      mentioned = max(mentioned, wild.values[cell.attribute].listed_up_to(own).last() else -1)
+      mentioned = max(mentioned, wild.values(cell.attribute).listed_up_to(own).last() else -1)
     }
 
     count = min(count, own - mentioned - 1)

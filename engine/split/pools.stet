@@ -61,7 +61,7 @@ fn earning(choices: Choices, place: Size, number: Size) -> Int {
   if not item.is_wild { return table.points_of(item) }
 
   cell = plan.cells_in(place).first_where(it => it.attribute == table.attribute)
-    else return table.most_for(item, Values.unlimited())
-  if not plan.needs_deciding(cell.variable) { return table.most_for(item, cell.only) }
+    else return table.most_for(item, Values.allowed_by([]))
+  if not plan.needs_deciding(cell.variable) { return table.most_for(item, cell.only()) }
   table.points(cell.value_at(choices.domains[cell.variable].low))
 }

@@ -11,7 +11,7 @@ pub fn wanted_values(variable: Size, choices: Choices, max_wilds: Size) -> List<
   steps = plan.steps_of(variable).map(cell => plan.cells[cell])
   cells = plan.variables[variable].cells
   limits =
-    Set.of(choices.bag.items[choices.bag.first_wild..].map(it => it.values[steps[0].attribute]))
+    Set.of(choices.bag.items[choices.bag.first_wild..].map(it => it.values(steps[0].attribute)))
   var values = List<Size>(), blanks = Map<List<Bool>, List<Size>>()
   var high: Int = plan.variables[variable].high
   while choices.next_value(variable, high, max_wilds) is some(value) {

@@ -2,14 +2,14 @@
 // Wilds can only be compared if they earn the same points.
 
 import ../input/plan { Cell, Plan }
-import ../input/profile { Profile, Values }
+import ../input/profile { Profile }
 
 // What an item brings to one of a group's cells.
 pub type Trait =
   | unfit
-  | fit           // Any value that it puts in the key is its highest.
-  | capped(Size)  // It's a wild that puts this one in the key instead.
-  | exactly(Values)
+  | fit                  // Any value that it puts in the key is its highest.
+  | capped(Size)         // It's a wild that puts this one in the key instead.
+  | exactly(List<Size>)  // The values that it lists.
 
 // Items of one kind, wild or ordinary, that have the same traits can fill the same places,
 // alongside the same other items. One covers another if its highest value of each attribute is as
@@ -19,10 +19,10 @@ pub fn traits_of(item: Profile, plan: Plan) -> List<Trait> {
   for layout in plan.layouts {
     could_join = could_fill(item, layout.first_place, plan)
     for cell in plan.cells_in(layout.first_place) {
-      own = item.values[cell.attribute]
+      own = item.values(cell.attribute)
       traits.push(match height_in(cell, item) {
         none => :unfit
-        some(_) if could_join and counts_every_value(cell, item, plan) => :exactly(own)
+        some(_) if could_join and counts_every_value(cell, item, plan) => :exactly(own.listed)
         some(height) if could_join and cell.is_ranked and height != own.listed.last() =>
           :capped(height)
         some(_) => :fit
@@ -56,7 +56,7 @@ pub fn covers_in(place: Size, item: Profile, other: Profile, plan: Plan) -> Bool
   if not could_fill(other, place, plan) { return true }
   item.is_wild == other.is_wild and plan.cells_in(place).all(cell => {
     if counts_every_value(cell, item, plan) or counts_every_value(cell, other, plan) {
-      return item.values[cell.attribute] == other.values[cell.attribute]
+      return item.values(cell.attribute) == other.values(cell.attribute)
     }
 
     height = height_in(cell, item) else return false

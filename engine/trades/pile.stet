@@ -51,12 +51,7 @@ fn joined(left: Node?, right: Node?) -> Node? {
   var node = copy (left else return copy right)
   other = right else return node
   if other.first.position < node.first.position { node.first = other.first }
-  for attribute, values in other.floor.values {
-    if values.listed.last_items(1) < node.floor.values[attribute].listed.last_items(1) {
-      node.floor.values[attribute] = values
-    }
-  }
-
+  node.floor.lower_to(other.floor)
   node
 }
 

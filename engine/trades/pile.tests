@@ -1,5 +1,3 @@
-import ../input/profile { Values }
-
 type Height = u8 where it < 4
 
 type Step = push(Height, Height) | use(u8) | search(Height, Height, u8)
@@ -9,7 +7,7 @@ test "a pile finds what trying each item in turn does" (steps: List<Step>) {
   for step in steps {
     match step {
       :push(a, b) => {
-        item = Profile { is_wild: false, values: [Values.of([a]), Values.of([b])] }
+        item = Profile(is_wild: false, lists: [[a], [b]])
         pile.push(Spare { position: items.size, item: items.size }, item, [a, b])
         items.push(item)
         is_used.push(false)
@@ -28,5 +26,5 @@ test "a pile finds what trying each item in turn does" (steps: List<Step>) {
 }
 
 fn is_within(item: Profile, a: Height, b: Height) -> Bool {
-  item.values[0].listed[0] <= a and item.values[1].listed[0] <= b
+  item.values(0).listed[0] <= a and item.values(1).listed[0] <= b
 }

@@ -77,8 +77,8 @@ pub fn taken_values(cell: Cell, plan: Plan, lineup: Lineup) -> List<Size> {
 pub fn Vacancy.span(self, bag: Bag) -> Span? {
   var smallest: Span? = none, fewest = Int.max_value()
   for at, cell in @cells {
-    low = @role.fixed[at] else cell.only.listed.first() else 0
-    high = @role.fixed[at] else cell.only.listed.last() else cell.value_count
+    low = @role.fixed[at] else cell.only().listed.first() else 0
+    high = @role.fixed[at] else cell.only().listed.last() else cell.value_count
     count = bag.holders(cell.attribute, low, high).size
     if count < fewest {
       (smallest, fewest) = (Span { attribute: cell.attribute, low, high }, count)
@@ -139,7 +139,7 @@ pub fn Vacancy.values_of(self, item: Profile) -> List<Size> {
 // wild stands for what the member did, if it can.
 fn Vacancy.value_in(self, at: Size, item: Profile, taken: [(Size, Size)]) -> Size? {
   cell = @cells[at]
-  own = item.values[cell.attribute]
+  own = item.values(cell.attribute)
   current = @values[at]
   if own.has(current) { return current }
   if @role.fixed[at] is not none { return none }
