@@ -26,6 +26,16 @@ pub proof fn shuffling_keeps_the_split(rules: Rules, bag: [Item], shuffled: [Ite
     bag.map(item => rules.profile_of(item)),
     shuffled.map(item => rules.profile_of(item)),
   )
+
+  if rules.split(bag) returns first and rules.split(shuffled) returns second {
+    prove identical(first.standings(), second.standings())
+    standings_settle_the_scores(first, second)
+  }
+}
+
+proof fn standings_settle_the_scores(first: Split, second: Split) {
+  require identical(first.standings(), second.standings())
+  claim first.matches.sum(found => found.score) == second.matches.sum(found => found.score)
 }
 
 spec fn Rules.standings(self, portions: [Portion]) -> [(Text, Int, Key)] {

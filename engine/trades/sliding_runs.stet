@@ -10,6 +10,7 @@ import ./vacancy { earns, taken_values }
 // the key or the score.
 pub fn slid(plan: Plan, lineup: Lineup, place: Size) -> (Lineup, Size)? {
   claim if result is some((moved, _)) { is_permutation(moved.items, lineup.items) }
+  claim if result is some((moved, _)) { moved.plan == lineup.plan }
 
   cell = try plan.cells_in(place).first_where(it => not it.is_ranked and plan.is_run(it.variable))
   run = plan.variables[cell.variable].cells

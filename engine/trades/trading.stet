@@ -73,6 +73,7 @@ fn trade(
   keeps_key: fn(Lineup, Size, Profile) -> Bool,
 ) {
   claim every item: Size { uses_of(item, lineups) <= max(uses_of(item, old lineups), 1) }
+  claim every at, lineup in lineups { lineup.plan == (old lineups)[at].plan }
 
   var spares = Spares(bag, positions, lineups), has_changed = true
   while has_changed {
@@ -109,6 +110,7 @@ fn trade_member(
   edit spares: Spares,
   keeps_key: fn(Lineup, Size, Profile) -> Bool,
 ) -> Bool {
+  claim lineup.plan == old lineup.plan
   claim every item: Size {
     unmarked(item, lineup, spares) <= unmarked(item, old lineup, old spares)
   }
@@ -132,6 +134,7 @@ fn slide_run(
   edit spares: Spares,
   keeps_key: fn(Lineup, Size, Profile) -> Bool,
 ) -> Bool {
+  claim lineup.plan == old lineup.plan
   claim every item: Size {
     unmarked(item, lineup, spares) <= unmarked(item, old lineup, old spares)
   }
