@@ -28,7 +28,6 @@ pub proof fn shuffling_keeps_the_split(rules: Rules, bag: [Item], shuffled: [Ite
   )
 
   if rules.split(bag) returns first and rules.split(shuffled) returns second {
-    prove identical(first.standings(), second.standings())
     standings_settle_the_scores(first, second)
   }
 }
