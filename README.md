@@ -1,7 +1,8 @@
 # best_pattern
-Finds the highest-ranked pattern in an unordered collection, such as a hand of cards, a roll of dice, a crafting grid or a shopping cart. You describe the items by attributes, and the patterns by groups. It returns which items fill each group, what each wild stood for, what's left over, and a key for comparing one bag with another. It can also split a bag into several patterns, for the highest total score.
+This Stet package finds the highest-ranked pattern in a *bag*, which is any unordered collection, such as a hand of cards, a roll of dice, a crafting grid or a shopping cart. You describe the items by attributes, and the patterns by groups. It tells you which items fill each group, what each wild stood for and what's left over, and gives you a key for comparing one bag with another. It can also split a bag into several patterns, for the highest total score.
 
-Add it to a Stet project with `stet add DIR games/best_pattern`, where DIR is this folder.
+## A first program
+In your own Stet project, run `stet add DIR games/best_pattern`, where DIR is this folder. Save this program there as dice.stet, and run it with `stet run dice.stet`. The comments show what it prints.
 
 ```stet
 import games/best_pattern { Item, Link, Pattern, Rules, alike, numbered, run }
@@ -34,7 +35,7 @@ fn main() {
 }
 ```
 
-demo/main.stet has poker, dice, crafting, shop bundles and a split of a gin hand. demo/poker.stet has all of poker's hands, and demo/gin.stet has gin's melds. Build it with `stet build demo/main.stet -o tmp/demo`, and run tmp/demo.
+For more examples, run `stet run demo/main.stet` in this folder. It shows poker, dice, crafting, shop bundles and a split of a gin hand. All of poker's hands are in demo/poker.stet, and gin's melds are in demo/gin.stet.
 
 ## Items
 An `Attribute` lists its values from lowest to highest. Runs stop at the ends of that list, unless its `ends` is `:highest_may_start` (A-2-3-4-5) or `:wrap` (K-A-2 as well).
@@ -80,7 +81,7 @@ Every group has a fixed size. For alternatives, such as "a run of three or more"
 `rules.best(bag)` returns none if the bag has no pattern, and otherwise a `Match`. It refers to items by their positions in the bag, so keep your own objects in a list beside it.
 
 - **`groups`** has the members of each group. A wild's `stood_for` gives a value for each attribute that mattered in its place.
-- **`leftovers`** has all the other items, including any wilds that weren't used.
+- **`leftovers`** has all the other items in the bag's order, including any wilds that weren't used.
 - **`key`** is the pattern's `rank`, and then the ranked values of each group in turn. Compare keys from the same rules with `<` and `==`. Values are compared one at a time, as in poker, and are never added up.
 
 The answer has the highest key that the bag can make, and the fewest wilds for that key. If two patterns still tie, the first listed wins.
@@ -119,7 +120,7 @@ fn main() {
 
 A `Split` has its `matches`, the `total` of their scores, and the `leftovers` in the bag's order. Each match has a `pattern`, `groups` and `key`, as a `Match` does, and a `score`. Positions are those of the whole bag. A wild adds the points of the value that it stood for, so it's always reported with the table's attribute.
 
-The split has the highest total, then the fewest wilds, and then the fewest matches. Rank and key don't choose it. Its matches are listed by score, highest first, then as their patterns were listed, and then by key, highest first. A bag with nothing worth taking gets no matches and a total of 0.
+The split has the highest total, then the fewest wilds, and then the fewest matches. Rank and key don't choose it. Its matches are listed by score, highest first, then as their patterns were listed, and then by key, highest first. Each match has the highest key that its own items make, with each wild earning the points that it scored. A match that would score 0 or less is left out, so a bag with nothing worth taking gets no matches and a total of 0.
 
 Links and `max_wilds` apply to each match by itself. A pattern that allows no leftovers can only be a split's sole match, and one with no groups is never in a split. `best` ignores `points`, `table` and `max_uses`.
 
@@ -149,26 +150,23 @@ fn main() {
 - **It's one item for one,** while the other members stay as they are. An earlier item may be left over if using it would mean changing several, or changing what another wild stood for. Which place or match an item goes to isn't promised.
 
 ## Speed
-On one core, the best five of seven cards takes about 10 µs, and a mahjong hand from 0.1 ms with no jokers to 3 ms with four. A bag of 100,000 items takes about 50 ms, or 4 s to pick its 1,000 highest. A cart of 15 items with a few wilds usually takes milliseconds, even if the catalog has 100,000 products. So does picking a team of 11, all different in position and club, from 200 players.
+A hand of cards, a roll of dice or an ordinary cart usually takes a few milliseconds at most, for either call. A small pattern stays quick in a large bag or catalog, and 100,000 items usually take under a second.
 
-The search is exact and has no time limit, so these can be slow:
-- **Many groups.** The worst case is exponential in the size of a *pattern*. Random patterns of 14 to 20 places took a few milliseconds on average, but the worst of 6,000 took 6 s. Eighteen triples of one product each, ranked by price, took 7 s.
-- **Several groups that each tie two attributes together,** such as one product in different brands, when a bag of hundreds of items has wilds and only just makes or misses the pattern. Among random patterns of up to 12 places, with 300 items, 1 in 100 took over 5 s.
-- **A large group that's different in three or more attributes,** or in two and ranked by a third, if the bag only just fills it. Of 600 teams of 11 that were ranked by skill, the worst took 0.8 s.
-- **A very large group.** The time grows at least with the square of its size, so 10,000 of one ingredient take about a second, and 100,000 take minutes. If its items must be `different`, the memory grows that way too. 2,000 different stickers take 0.2 s, but 20,000 passed 4 GB.
+Both calls are exact, and neither has a limit on its time or memory. The worst case of `best` is exponential in the size of a *pattern*, and that of `split` in the size of the *bag* as well. `Rules` also takes memory for each place in each pattern, with a copy of its group's `only` lists. So if strangers can write the patterns or fill the bags, limit their size, and the time and memory that a call gets.
 
-`Rules` takes memory for each place in each pattern, and each place has its own copy of its group's `only` lists. If strangers can write patterns, limit their size and the time that a call gets.
+These can be slow in both calls:
+- **A pattern with many groups can take minutes,** even in a small bag.
+- **Several groups that each tie two attributes together,** such as one product in different brands, can take many seconds. That happens when a bag of hundreds of items has wilds, and only just makes or misses the pattern.
+- **A large group that's different in three or more attributes,** or in two and ranked by a third, is slow if the bag only just fills it.
+- **A very large group** takes time that grows at least with the square of its size. Picking the 1,000 highest from a large bag takes seconds, and 100,000 of one ingredient take minutes. If its items must be `different`, the memory grows that way too, and 20,000 of them take gigabytes.
 
-### Splits
-A gin hand takes under a millisecond, or up to 3 ms with two jokers. 300 iron and 200 wood take under a millisecond with two recipes. A cart of 30 products, with an "any three" offer and five bundles, takes about 1 ms, and a cart of 100,000 takes 0.5 s. Several each of 60 products, with a limited offer on three alike and another on two, take up to about 30 ms, and so do 39 cards for "two pair". A recipe of 80 items with 20 spare wilds takes under a millisecond, and one of 5,000 iron and a ranked gem takes 0.25 s. Twenty rummy tiles with two jokers usually take a few milliseconds. Hands that are all one color are the hardest. Of 10,000 of those under random scoring, the worst took about a second, and the next half that.
-
-A split is exact too, and has no time limit. Its worst case is exponential in the size of the *bag*, and its memory grows as it searches, so limit the time of a call whose bag comes from a stranger. Whatever is slow for `best` is slow here, and so are these:
-- **A pattern with many ways to choose its values.** Each way is listed, for the values that are alike, different, linked or in a run. "Any ten" of 30 products takes 1 ms, but three that must be `different` take 0.2 s, and four take a second or more. Several such groups in one pattern multiply, and so do wilds. Splitting a 52-card deck into poker hands takes from milliseconds to many seconds, depending on the scores.
-- **A large group of `different` items,** even if there's only one way to choose them. Two full sets of 200 different stickers took over a minute.
-- **Many patterns that compete for the same plentiful items.** With 1,000 items or so, 10 recipes of 5 materials take milliseconds, 20 recipes of 10 take up to 2 s, and 30 recipes of 20 can take a minute or more.
-- **Patterns that all score the same for each item,** when the bag is large and doesn't come out even. Recipes of 6, 10 and 14 iron, at a point for each, took half a second on 3,001 iron.
-- **Many small choices that are tied together** by a wild or a limit on uses. A deck splits into sets of three in different suits in 1 ms, but with just one joker it took over a minute. So did four each of 30 products, with a limited offer whose table scored a product's items differently by their quality. Without a table, a limited offer on three each of 1,000 products takes 2 s. One chain of 3,000 overlapping runs takes 2 s.
-- **Thousands of different leftovers that would each raise a key,** if they fit a group that isn't ranked, and differ in an attribute that the pattern ties together, as `same` does. Each is tried for each match. 200 uses of "the highest, any other, and two of one product" took up to 2.5 s on 5,000 mostly different products. The same goes for wilds whose limits allow values that a table scores differently, where 500 matches from 10,000 wilds took 7 s.
+These can be slow in a split:
+- **A pattern with many ways to choose its values** is slow because each way is listed. That goes for values that are alike, different, linked or in a run, and several such groups multiply, as do wilds. Four `different` products out of 30 take a second or more, and a whole deck can take many seconds to split into poker hands.
+- **A large group of `different` items** is slow even if there's only one way to choose them. Two full sets of 200 stickers take over a minute.
+- **Many patterns that compete for the same plentiful items** can take a minute or more, as 30 recipes of 20 materials do. Twenty rummy tiles of one color, with jokers, can take a second.
+- **Patterns that all score the same for each item** are slow when the bag is large and doesn't come out even.
+- **Many small choices that are tied together** by a wild, a limit on uses or a long chain of overlapping runs can take over a minute. A deck with one joker does, for sets of three in different suits. So can a cart of 100 to 200 items with a limited offer, if its table scores one product's items differently, or if an unlimited offer of the same size scores nearly as much.
+- **Thousands of different leftovers that would each raise a key** can take seconds, since each is tried for each match. That happens if they fit a group that isn't ranked, and differ in an attribute that the pattern ties together, as `same` does. It also happens with thousands of wilds whose limits allow values that a table scores differently.
 
 ## What's proved, checked and tested
 The proofs and checks say that an answer is valid. **That it's the best answer is only tested,** and so is that a call finds one at all, and doesn't panic.
@@ -178,23 +176,23 @@ A rule that's *checked on every call* is one that the search isn't proved to kee
 The claims are on `Rules.best` and `Rules.split`, and promises.stet defines their terms.
 
 ### The best pattern
-**Proved:**
+**These are proved:**
 - No item fills two places, even after earlier items are swapped in.
 - No item goes missing. The leftovers are exactly the items that aren't in a place, in the bag's order.
 - Shuffling a bag never changes its rank or its key, or whether it has a pattern.
 - Every wild in a place is reported as standing in, and no ordinary item is. What it stood for is checked on every call.
 - A bag is refused exactly when one of its items has an undeclared name, gives an attribute twice, or is a wild that's limited to no values. The position and the problem that it's refused with are only tested.
 
-**Checked on every call:**
+**These are checked on every call:**
 - The answer names one of the patterns that you gave, and its items form that pattern, with the wilds as reported. That covers the groups' sizes, `same`, `different`, `run` and `only`, the `shared` links, and the limits on wilds and leftovers.
 - Groups declared distinct don't share a value.
 - A wild has one declared value for each attribute that matters in its place, and no others. Each is within the wild's limits.
 - The key is the pattern's rank, and then the ranked values of the members that are shown.
 
-So a bag is never awarded a pattern with more places than it has items, or with an ingredient that none of its items is or could stand for (proofs/harm.stet). The checks take about 5% of a poker hand's time.
+So a bag is never awarded a pattern with more places than it has items, or with an ingredient that none of its items is or could stand for (proofs/harm.stet).
 
-**Only tested:**
-- That a pattern is found if there is one, that no better answer exists, that no wild is wasted, and that a call ends without a panic.
+**These are only tested:**
+- A pattern is found if there is one, no better answer exists, no wild is wasted, and a call ends without a panic.
   - Thousands of small random games are compared with a model that tries every binding.
   - Larger ones, with three attributes and up to four wilds, are compared with a quicker model. Some have up to 38 items, and some up to seven crowded groups. A game that's too slow for that model is skipped.
   - Games of those sizes, slow or not, are also compared with changed copies of themselves, such as one with an item added.
@@ -202,17 +200,17 @@ So a bag is never awarded a pattern with more places than it has items, or with 
   - Teams of 11 are compared with matching positions to clubs, within two seconds and 200 MB (test/time_and_memory.stet).
   - Still larger bags and near misses have answers that were worked out by hand (test/large_best_patterns.stet).
   - All 2,869,685 five-card poker hands from a deck with a joker are counted against the published totals (slow/poker_census.stet).
-- That no leftover would have served as well as a member behind it. In random games, a model tries every leftover in place of every later member (tests/swap_model.tests). Bags of 100,000 have answers that were worked out by hand (test/large_trades.stet).
-- The order of the members in a group that isn't a run, and which of two patterns wins a tie.
-- Which rules `Rules(…)` accepts and refuses. Each random pattern that it refuses as a contradiction is given to a model, to see that no bag could form it.
+- No leftover would have served as well as a member behind it. In random games, a model tries every leftover in place of every later member (tests/swap_model.tests). Bags of 100,000 have answers that were worked out by hand (test/large_trades.stet).
+- The members of a group that isn't a run are listed in the right order, and the first listed of two patterns wins a tie.
+- `Rules(…)` refuses bad rules, and accepts the rest. Each random pattern that it refuses as a contradiction is given to a model, to see that no bag could form it.
 
 ### A split
-**Proved:**
+**These are proved:**
 - Shuffling a bag never changes the total, or the matches' names, scores and keys, or the order that they're listed in.
 - The total is the sum of the matches' scores, and the leftovers are in the bag's order.
 - A bag is refused exactly when `best` would refuse it.
 
-**Checked on every call:**
+**These are checked on every call:**
 - No item is in two places or two matches, and every other item is left over.
 - Each match passes all of the checks above for one of the patterns that you gave, and its wilds have a value for the table's attribute too. Only wilds are reported as standing in.
 - Its score is its pattern's points and its members' points, and is above 0.
@@ -220,13 +218,13 @@ So a bag is never awarded a pattern with more places than it has items, or with 
 
 So a split never uses a pattern whose `max_uses` is 0, or one with an ingredient that none of the bag's items is or could stand for (proofs/harm.stet).
 
-**Only tested:**
-- That no other split has a higher total, or fewer wilds or matches, and that a call ends without a panic. A split with no matches would meet every claim.
+**These are only tested:**
+- No other split has a higher total, or the same total with fewer wilds or matches, and a call ends without a panic. A split with no matches would meet every claim.
   - Random games of up to 10 items are compared with a model that scores every set of items.
   - Totals for 20 rummy tiles, carts of 30 and 100,000 products, large inventories and 100,000 dice are compared with methods that only work for those games, within time limits (test/large_splits.stet).
   - Carts with a limited offer, deals of alike sets, recipes with wilds and large matches with a ranked group are checked in the same way, within two seconds and 200 MB (test/time_and_memory.stet).
   - The integer programs behind a split are solved in exact arithmetic, and small random ones are compared with trying every count (packing/counts.tests).
-- That no leftover would have served as well as a member behind it, in the same ways as for `best`.
-- The order of the matches, and that `best` ignores scores.
-- That each match has the highest key that its items make, with each wild earning the points that it scored.
-- Which points, tables and limits `Rules(…)` refuses.
+- No leftover would have served as well as a member behind it. That's tested in the same ways as for `best`.
+- The matches are listed in the right order, and `best` ignores scores.
+- Each match has the highest key that its items make, with each wild earning the points that it scored.
+- `Rules(…)` refuses bad points, tables and limits on uses.
