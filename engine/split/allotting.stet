@@ -6,7 +6,6 @@
 // take. A form's openings each have two more, for how many ordinary items and wilds they take in
 // all of its uses. Where splits tie, the order of the rows and the columns decides which is found.
 
-import arrays
 import ../../packing/counts { Program }
 import ../../packing/simplex { Column, Term }
 import ../../packing/whole { Whole }
@@ -155,21 +154,23 @@ fn add_openings(
   most_uses = program.counts[uses].high
   unspent = program.add_row(form.spare_wilds * most_uses)
   program.columns[uses].terms.push(Term { row: unspent, amount: form.spare_wilds })
-  form.openings.map(opening => {
+  var wild_columns = List<Size>()
+  for opening in form.openings {
     places = program.add_balance()
     program.columns[uses].terms.push(Term { row: places, amount: opening.count })
-    [_, wilds] = arrays.map([(opening.ordinary, 0), (opening.wild, 1)], ((source, wild_count)) => {
+    for (source, wild_count) in [(opening.ordinary, 0), (opening.wild, 1)] {
       terms: List<Term> = [
         Term { row: places, amount: -1 },
         Term { row: balances[source.pool], amount: 1 },
         Term { row: unspent, amount: -wild_count },
       ]
       worth = weights.worth(source.points, wild_count)
-      program.add_column(Column { worth, terms }, opening.count * most_uses)
-    })
+      column = program.add_column(Column { worth, terms }, opening.count * most_uses)
+      if wild_count > 0 { wild_columns.push(column) }
+    }
+  }
 
-    wilds
-  })
+  wild_columns
 }
 
 // Returns none if the bag is too small to reach the pattern's limit.
