@@ -143,7 +143,8 @@ fn Choices.highest_admitted(self, cell: Cell, values: Values) -> Size? {
   none
 }
 
-pub fn Choices.admits(self, cell: Cell, value: Size) -> Bool {
+// The seating calls this for nearly every item that it looks at.
+pub inline fn Choices.admits(self, cell: Cell, value: Size) -> Bool {
   domain = @domains[cell.variable]
   domain.low <= cell.variable_value(value) <= domain.high
     and cell.allows(value)

@@ -136,8 +136,8 @@ pub fn Vacancy.values_of(self, item: Profile) -> List<Size> {
 }
 
 // Returns the value that the item would have in one of the cells, or none if it can't go there. A
-// wild stands for what the member did, if it can.
-fn Vacancy.value_in(self, at: Size, item: Profile, taken: [(Size, Size)]) -> Size? {
+// wild stands for what the member did, if it can. A trade may call this for thousands of leftovers.
+inline fn Vacancy.value_in(self, at: Size, item: Profile, taken: [(Size, Size)]) -> Size? {
   cell = @cells[at]
   own = item.values(cell.attribute)
   current = @values[at]
